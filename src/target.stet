@@ -1,0 +1,53 @@
+// A target, and how far a reading is from it.
+//
+// Distances are counted in tolerances, so that readings in different units can be compared. A
+// reading's *miss* is its signed distance from the target, and its *excess* is the part of that
+// which lies beyond the tolerance.
+
+// Misses get squared and multiplied, so one that's much larger than this would overflow an F64.
+const max_miss = 1e100
+
+pub type Target { pub readonly name: Text, pub readonly value: F64, pub readonly tolerance: F64 }
+
+pub data BadTarget { name: Text, reason: TargetFault }
+
+pub table TargetFault | message: Str {
+  bad_value           | "needs a finite value"
+  bad_tolerance       | "needs a finite tolerance above zero"
+}
+
+pub BadTarget is Shown {
+  fn text(self) -> Text { "the target {@name} {@reason.message}" }
+}
+
+// A reading meets the target if it's no further than `tolerance` from `value`, on either side.
+pub fn Target.new(name: Str, value: F64, tolerance: F64) -> Target fails BadTarget {
+  claim if succeeds {
+    identical(result.value, value) and identical(result.tolerance, tolerance)
+  }
+
+  if not value.is_finite() { fail BadTarget { name, reason: :bad_value } }
+  if not tolerance.is_finite() or tolerance <= 0.0 {
+    fail BadTarget { name, reason: :bad_tolerance }
+  }
+
+  Target { name, value, tolerance }
+}
+
+pub fn Target.is_met_by(self, reading: F64) -> Bool { (reading - @value).abs() <= @tolerance }
+
+internal fn Target.miss(self, reading: F64) -> F64 { (reading - @value) / @tolerance }
+
+// This is false for a NaN or an infinity too.
+internal fn Target.can_use(self, reading: F64) -> Bool { @miss(reading).abs() <= max_miss }
+
+internal fn excess(miss: F64) -> F64 { max(miss.abs() - 1.0, 0.0) }
+
+// Returns the number that a calibration brings down. It leaves out whatever is within tolerance,
+// since the plain sum of squared misses can be least at a setting that fails a target, even though
+// another setting meets them all.
+internal fn error_of(misses: [F64]) -> F64 {
+  var error = 0.0
+  for miss in misses { error += excess(miss) * excess(miss) }
+  error
+}

@@ -1,0 +1,34 @@
+test "a target is met up to its tolerance on either side, and no further" {
+  target = Target("lux", 100.0, tolerance: 2.0)
+  expect target.is_met_by(each(98.0, 100.0, 102.0))
+  expect not target.is_met_by(each(97.999, F64(102).nextafter(200.0), F64.nan(), F64.infinity()))
+}
+
+test "the error counts only what's beyond each tolerance" {
+  expect Target("lux", 100.0, 2.0).miss(94.0) == -3.0
+  expect error_of([-3.0, 0.5, 4.0]) == 13.0
+  expect error_of([1.0, -1.0, 0.0]) == 0.0
+}
+
+test "the error is zero exactly when the target is met" (value: F64, tolerance: F64, reading: F64) {
+  target = Target("a", value, tolerance) catch _ { return }
+  expect (error_of([target.miss(reading)]) == 0.0) == target.is_met_by(reading)
+}
+
+test "a target that makes no sense is refused" {
+  expect Target("a", each(F64.nan(), F64.infinity()), 1.0) fails BadTarget {
+    name: "a",
+    reason: :bad_value,
+  }
+
+  expect Target("a", 1.0, each(0.0, -1.0, F64.nan(), F64.infinity())) fails BadTarget {
+    name: "a",
+    reason: :bad_tolerance,
+  }
+}
+
+test "a reading can't be used if its error would overflow" {
+  target = Target("a", 0.0, 1.0)
+  expect target.can_use(-1e100)
+  expect not target.can_use(each(1e101, F64.nan(), -F64.infinity()))
+}
