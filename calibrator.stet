@@ -2,7 +2,9 @@
 
 pub module
 
+import ./src/calibration
 import ./src/knob
+import ./src/strategy
 import ./src/target
 
 pub type Value = knob.Value
@@ -13,3 +15,12 @@ pub type KnobFault = knob.KnobFault
 pub type Target = target.Target
 pub type BadTarget = target.BadTarget
 pub type TargetFault = target.TargetFault
+
+pub type Calibrator = calibration.Calibrator
+pub type Status = calibration.Status
+pub type Trial = calibration.Trial
+pub type Purpose = strategy.Purpose
+pub type Measurement = calibration.Measurement
+pub type Outcome = calibration.Outcome
+pub type BadSetup = calibration.BadSetup
+pub type BadReadings = calibration.BadReadings
