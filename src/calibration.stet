@@ -2,7 +2,7 @@
 
 import ./knob { Knob, Value }
 import ./reach { Reach }
-import ./strategy { Base, Purpose, Strategy }
+import ./strategy { Point, Purpose, Strategy }
 import ./target { Target, error_of }
 
 // A setting to measure. It has a value for each knob, in the order that they were declared.
@@ -89,8 +89,8 @@ pub fn Calibrator.record(edit self, readings: [F64]) fails BadReadings {
 
   var best = copy measured
   if @best is some(before) {
-    base = Base { setting: before.setting, misses: misses_of(@targets, before.readings) }
-    @strategy.learn(@knobs, base, trial.setting, misses)
+    from = Point { setting: before.setting, misses: misses_of(@targets, before.readings) }
+    @strategy.learn(@knobs, from, Point { setting: trial.setting, misses }, trial.purpose)
 
     // A tie counts as worse, so that a flat stretch can't be explored forever.
     is_better = measured.error < before.error
@@ -114,8 +114,8 @@ fn next_status(
   best: Measurement,
   reach: Reach,
 ) -> Status {
-  base = Base { setting: best.setting, misses: misses_of(targets, best.readings) }
-  proposal = strategy.propose(knobs, base, reach) else return :finished(:stuck(best))
+  point = Point { setting: best.setting, misses: misses_of(targets, best.readings) }
+  proposal = strategy.propose(knobs, point, reach) else return :finished(:stuck(best))
 
   // The reach says how far the model is trusted, and a nudge doesn't rely on the model.
   limit = if proposal.purpose is :move { copy reach } else { Reach.whole(knobs) }

@@ -1,0 +1,68 @@
+// Runs a calibration, and checks every trial against the spec's rules with its own arithmetic.
+
+import calibrator { Calibrator, Knob, Outcome, Target, Value }
+
+// Far more than any test needs, so a calibration that gets this far isn't going to end.
+const too_many_trials = 1000
+
+pub data Run { outcome: Outcome, trial_count: Int }
+
+pub fn audited(knobs: [Knob], targets: [Target], measure: fn([F64]) -> List<F64>) -> Run {
+  var calibration = Calibrator(knobs, targets), largest_next_move = 1.0
+  loop {
+    trial = copy match calibration.status {
+      :waiting(waiting) => waiting
+      :finished(outcome) => return Run { outcome, trial_count: calibration.trial_count }
+    }
+
+    expect calibration.trial_count < too_many_trials and trial.setting.size == knobs.size
+    for k, value in trial.setting {
+      expect knobs[k].low <= value <= knobs[k].high
+      expect (value - knobs[k].low) % knobs[k].increment == 0
+    }
+
+    before = copy calibration.best
+    readings = measure(trial.setting.map(value => F64(value)))
+    calibration.record(readings)
+    best = calibration.best else panic("a trial has been recorded")
+    error = error_of(targets, readings)
+    expect (calibration.status is :finished(:calibrated(_))) == (error == 0.0)
+
+    is_better = before is none or (before is some(b) and error < error_of(targets, b.readings))
+    if is_better {
+      expect best.setting == trial.setting and best.readings == readings
+    } else {
+      expect before == best
+    }
+
+    if before is some(from) {
+      size = size_of(knobs, from.setting, trial.setting)
+      expect size > 0.0
+      if trial.purpose is :move {
+        expect size <= largest_next_move * (1.0 + 1e-12)
+        largest_next_move = if is_better { 1.0 } else { size / 2.0 }
+      }
+    }
+  }
+}
+
+fn error_of(targets: [Target], readings: [F64]) -> F64 {
+  var error = 0.0
+  for t, target in targets {
+    tolerances = (readings[t] - target.value).abs() / target.tolerance
+    if tolerances > 1.0 { error += (tolerances - 1.0) * (tolerances - 1.0) }
+  }
+
+  error
+}
+
+fn size_of(knobs: [Knob], from: [Value], to: [Value]) -> F64 {
+  var size = 0.0
+  for k, knob in knobs {
+    if to[k] != from[k] {
+      size = max(size, F64(to[k] - from[k]).abs() / F64(knob.high - knob.low))
+    }
+  }
+
+  size
+}

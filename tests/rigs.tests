@@ -1,0 +1,108 @@
+// Whole calibrations of simulated equipment.
+
+import calibrator { Knob, Target, Value }
+import random
+import ./audit { Run, audited }
+
+// Each reading is a weighted sum of the knobs, after each has been raised to a power.
+data Rig { weights: List<List<F64>>, powers: List<F64> }
+
+fn Rig.read(self, setting: [F64]) -> List<F64> {
+  @weights.map(row => List.filled_by(row.size, k => row[k] * setting[k].pow(@powers[k])).sum())
+}
+
+// Every channel leaks into every reading, and responds along a curve.
+fn lamp(edit rng: random.Rng, size: Size) -> Rig {
+  weights = List.filled_by(size, t => {
+    List.filled_by(size, k => (if t == k { 0.7 } else { 0.0 }) + 0.2 + 0.2 * rng.float())
+  })
+
+  Rig { weights, powers: List.filled_by(size, _ => 1.0 + 1.2 * rng.float()) }
+}
+
+fn unit_knobs(increments: [Value]) -> List<Knob> {
+  List.filled_by(increments.size, k => Knob("knob {k}", 0, 1, increments[k]))
+}
+
+// Returns targets that some setting of the knobs meets.
+fn reachable(edit rng: random.Rng, rig: Rig, knobs: [Knob], tolerance: F64) -> List<Target> {
+  setting = knobs.map(knob => {
+    F64(knob.increment * rng.between(0, knob.high.units / knob.increment.units))
+  })
+
+  readings = rig.read(setting)
+  List.filled_by(readings.size, t => Target("target {t}", readings[t], tolerance))
+}
+
+fn Run.succeeded_within(self, trials: Int) -> Bool {
+  @outcome is :calibrated(_) and @trial_count <= trials
+}
+
+test "a linear rig takes a nudge for each knob, and a move or two" {
+  var rng = random.new(each(0..60))
+  size = rng.between(1, 5)
+  weights = List.filled_by(size, _ => List.filled_by(size, _ => rng.normal()))
+  rig = Rig { weights, powers: List.filled(size, 1.0) }
+  knobs = unit_knobs(List.filled(size, Value(0.001)))
+  run = audited(knobs, reachable(edit rng, rig, knobs, 1e-4), setting => rig.read(setting))
+  expect run.succeeded_within(1 + size + 2)
+}
+
+test "a curved lamp is calibrated, even with one very coarse knob" {
+  var rng = random.new(each(0..60))
+  rig = lamp(edit rng, 3)
+  knobs = unit_knobs([each(Value(0.0001), 0.25), 0.0001, 0.0001])
+  run = audited(knobs, reachable(edit rng, rig, knobs, 1e-3), setting => rig.read(setting))
+  expect run.succeeded_within(25)
+}
+
+test "a lamp is calibrated through a noisy meter" {
+  var rng = random.new(each(0..60))
+  rig = lamp(edit rng, 3)
+  knobs = unit_knobs([0.001, 0.001, 0.001])
+  targets = reachable(edit rng, rig, knobs, 0.003)
+  run = audited(knobs, targets, setting => rig.read(setting).map(x => x + 0.001 * rng.normal()))
+  expect run.succeeded_within(25)
+}
+
+test "forty coupled knobs take few trials beyond their nudges" {
+  var rng = random.new(1)
+  rig = lamp(edit rng, 40)
+  knobs = unit_knobs(List.filled(40, Value(0.001)))
+  run = audited(knobs, reachable(edit rng, rig, knobs, 0.01), setting => rig.read(setting))
+  expect run.succeeded_within(100)
+}
+
+test "it follows Rosenbrock's curved valley" {
+  knobs = [Knob("x", -2, 2, 0.0001, each(Value(-1.2), -2, 0, 2)), Knob("y", -2, 2, 0.0001, 1)]
+  targets = [Target("floor", 0.0, 0.01), Target("along", 1.0, 0.01)]
+  expect audited(knobs, targets, s => [10.0 * (s[1] - s[0] * s[0]), s[0]]).succeeded_within(60)
+}
+
+test "it recovers from a move that sends a reading through the roof" {
+  targets = [Target("population", 5000.0, 10.0)]
+  run = audited([Knob("rate", 0, 10, 0.0001, start: 0)], targets, s => [(5.0 * s[0]).exp()])
+  expect run.succeeded_within(60)
+}
+
+test "a knob with one value is left alone" {
+  knobs = [Knob("locked", 3, 3, 1), Knob("free", 0, 10, 1)]
+  expect audited(knobs, [Target("sum", 11.0, 0.1)], s => [s[0] + s[1]]).succeeded_within(3)
+  expect audited(knobs[..1], [Target("sum", 11.0, 0.1)], s => [s[0]]).trial_count == 1
+}
+
+test "the rules hold for any knobs and any readings" (
+  ranges: List<(Value, Value, Value)>,
+  seed: u16,
+) {
+  var knobs: List<Knob> = [Knob("plain", 0, 100, 1)], rng = random.new(seed)
+  for k, (a, b, increment) in ranges.first_items(4) {
+    knobs.push(Knob("knob {k}", min(a, b), max(a, b), increment) catch _ { continue })
+  }
+
+  targets = List.filled_by(rng.between(1, 4), t => Target("target {t}", 0.0, 1.0))
+  scales = [0.0, 1e-300, 3.0, 3.0, 100.0, 1e9, 1e99]
+  _ = audited(knobs, targets, _ => {
+    targets.map(_ => 2.0 + scales[rng.below(scales.size)] * (rng.float() - 0.5))
+  })
+}
