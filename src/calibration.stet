@@ -64,7 +64,7 @@ pub fn Calibrator.new(knobs: [Knob], targets: [Target]) -> Calibrator fails BadS
     knobs,
     targets,
     status: :waiting(Trial { setting: knobs.map(knob => knob.start), purpose: :start }),
-    reach: Reach.first(knobs),
+    reach: Reach.whole(knobs),
     strategy: Strategy(knobs, targets.size),
   }
 }

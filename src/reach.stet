@@ -9,11 +9,6 @@ pub type Distance = Value where it >= 0
 
 pub type Reach { pub readonly distances: List<Distance> }
 
-// The first move may cross half of each range.
-pub fn Reach.first(knobs: [Knob]) -> Reach {
-  Reach { distances: knobs.map(knob => Distance(max(half(knob.width()), knob.increment))) }
-}
-
 // Returns a reach that only the knobs' ranges limit.
 pub fn Reach.whole(knobs: [Knob]) -> Reach {
   Reach { distances: knobs.map(knob => Distance(knob.width())) }

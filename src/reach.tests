@@ -4,8 +4,8 @@ fn three_knobs() -> List<Knob> {
 
 test "a worse move holds every knob to half of its largest share" {
   knobs = three_knobs()
-  var reach = Reach.first(knobs)
-  expect reach.distances == [500, 0.5, 1]
+  var reach = Reach.whole(knobs)
+  expect reach.distances == [1000, 1, 1]
   reach.halve(knobs, [500, 0.5, 0], [600, 0.3, 0])
   expect reach.distances == [100, 0.1, 0.1]
 }
@@ -39,7 +39,7 @@ test "a turn stops at the end of the range or the reach, whichever is nearer" {
 test "the widest and finest knob doesn't overflow" {
   top = Value.units(Int.max_value())
   knobs = [Knob("vast", 0, top, Value.units(1))]
-  var reach = Reach.first(knobs)
+  var reach = Reach { distances: [1] }
   reach.grow(knobs, [0], [top])
   expect reach.apply(knobs, [0], [1e19]) == [top]
   reach.halve(knobs, [top], [0])

@@ -48,6 +48,15 @@ test "a linear rig takes a nudge for each knob, and a move or two" {
   expect run.succeeded_within(1 + size + 2)
 }
 
+test "spare knobs on coarse increments are combined to land on the targets" {
+  var rng = random.new(each(0..60))
+  weights = List.filled_by(2, _ => List.filled_by(4, _ => rng.normal()))
+  rig = Rig { weights, powers: List.filled(4, 1.0) }
+  knobs = unit_knobs([0.1, 0.1, 0.1, 0.1])
+  run = audited(knobs, reachable(edit rng, rig, knobs, 1e-3), setting => rig.read(setting))
+  expect run.succeeded_within(7)
+}
+
 test "a curved lamp is calibrated, even with one very coarse knob" {
   var rng = random.new(each(0..60))
   rig = lamp(edit rng, 3)
