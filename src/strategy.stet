@@ -2,7 +2,7 @@
 //
 // Everything here is a matter of using few trials. The package's guarantees don't depend on it.
 
-import ./knob { Knob, Value }
+import ./knob { End, Knob, Value }
 import ./model { Model }
 import ./planner { is_progress, plan }
 import ./reach { Reach }
@@ -15,6 +15,11 @@ const nudges_per_range = 16
 // Later nudges are only large enough to move the readings by this many tolerances. That stands
 // clear of noise, and is small enough to measure the slope nearby.
 const clear_effect = 8.0
+
+// A nudge that moves no reading by this many tolerances may have shown only noise, or be lost in a
+// dead zone or between a meter's digits. So it's repeated, `widening` times as wide.
+const faint_effect = 0.5
+const widening = 4.0
 
 // After this many bad moves in a row, the knobs are nudged again before the reach shrinks further.
 const max_failures = 2
@@ -37,15 +42,19 @@ pub type Strategy {
 
 // A round of nudges, which measures each knob's effects in turn.
 type Round {
-  to_nudge: List<Int>,   // the knobs that are left, with the next one last
-  model: Model,          // the model as the nudges left it
-  began_at: List<F64>?,  // the best misses when it began, unless it's the first round
+  to_nudge: List<Nudge>,  // those that are left, with the next one last
+  model: Model,           // the model as the nudges left it
+  began_at: List<F64>?,   // the best misses when it began, unless it's the first round
 }
+
+// `size` is in increments. Without `toward`, the direction is chosen when the nudge is made.
+type Nudge { knob: Int, size: F64, toward: End? = none }
 
 pub fn Strategy.new(knobs: [Knob], target_count: Size) -> Strategy {
   spans = knobs.map(knob => F64(knob.increments_in(knob.width())))
   model = Model.blank(target_count, knobs.size)
-  Strategy { spans, model, round: Round { to_nudge: turnable(spans), model, began_at: none } }
+  round = Round { to_nudge: nudges_for(model, spans), model, began_at: none }
+  Strategy { spans, model, round }
 }
 
 // Revises the model by a trial. `best` is from before that trial.
@@ -63,7 +72,36 @@ pub fn Strategy.learn(edit self, knobs: [Knob], best: Point, tried: Point, purpo
   })
 
   @model.learn(turns, @spans, best.misses, tried.misses)
-  if purpose is :nudge(_) { @round.model = @model }
+  if purpose is :nudge(k) {
+    @round.model = @model
+    nudge = @round.to_nudge.pop() else panic("a nudge stays in its round until it's learned from")
+    if is_faint(best, tried) and @widened(nudge, turns[k], knobs[k], best) is some(wider) {
+      @round.to_nudge.push(wider)
+    }
+  }
+}
+
+fn is_faint(best: Point, tried: Point) -> Bool {
+  for t, miss in tried.misses {
+    if (miss - best.misses[t]).abs() >= faint_effect { return false }
+  }
+
+  true
+}
+
+// Returns the nudge to try after a faint one that came out as `turn`. They widen as far as one end
+// of the range, and then the last one goes to the other end.
+fn Strategy.widened(self, nudge: Nudge, turn: F64, knob: Knob, best: Point) -> Nudge? {
+  if nudge.toward is not none { return none }
+  k = nudge.knob
+  (ahead, behind) = if turn > 0.0 { (End.high, End.low) } else { (End.low, End.high) }
+  if turn.abs() < F64(knob.room(best.setting[k], ahead)) {
+    Nudge { knob: k, size: nudge.size * widening }
+  } else if knob.room(best.setting[k], behind) > 0 {
+    Nudge { knob: k, size: @spans[k], toward: behind }
+  } else {
+    none
+  }
 }
 
 // Returns none if no trial seems worth making, even by fresh nudges around the best setting.
@@ -75,12 +113,12 @@ pub fn Strategy.propose(edit self, knobs: [Knob], best: Point, reach: Reach) -> 
     }
 
     if @failures < max_failures and @move_by(@model, best, bounds) is some(move) { return move }
-    @round = Round { to_nudge: turnable(@spans), model: @model, began_at: best.misses }
+    @round = Round { to_nudge: nudges_for(@model, @spans), model: @model, began_at: best.misses }
     @failures = 0
   }
 
-  k = try @round.to_nudge.pop()
-  @nudge(knobs, best, k)
+  nudge = try @round.to_nudge.last()
+  Proposal { purpose: :nudge(nudge.knob), turns: @turns_of(nudge, knobs, best) }
 }
 
 // Whether the round measured the slopes near `best`. The first one's nudges are too wide for that.
@@ -94,34 +132,37 @@ fn Strategy.move_by(self, model: Model, best: Point, bounds: [Bounds]) -> Propos
   Proposal { purpose: :move, turns: planned.turns }
 }
 
-// Goes whichever way looks better, if there's room.
-fn Strategy.nudge(self, knobs: [Knob], best: Point, k: Int) -> Proposal {
-  size = max(min(@spans[k] / nudges_per_range, clear_effect / @model.strength(k)).ceil(), 1.0)
-  up = @turning(k, size)
-  down = @turning(k, -size)
-  goes_up = if F64(knobs[k].room(best.setting[k], :high)) < size {
-    false
-  } else if F64(knobs[k].room(best.setting[k], :low)) < size {
-    true
+// Goes whichever way looks better, if there's room for that.
+fn Strategy.turns_of(self, nudge: Nudge, knobs: [Knob], best: Point) -> List<F64> {
+  k = nudge.knob
+  above = F64(knobs[k].room(best.setting[k], :high))
+  below = F64(knobs[k].room(best.setting[k], :low))
+  up = @turning(k, min(nudge.size, above))
+  down = @turning(k, -min(nudge.size, below))
+  goes_up = if nudge.toward is some(end) {
+    end == :high
+  } else if min(above, below) < nudge.size {
+    above >= below
   } else {
     error_of(@model.predict(best.misses, up)) <= error_of(@model.predict(best.misses, down))
   }
 
-  Proposal { purpose: :nudge(k), turns: if goes_up { up } else { down } }
+  if goes_up { up } else { down }
 }
 
 fn Strategy.turning(self, k: Int, turn: F64) -> List<F64> {
   List.filled_by(@spans.size, other => if other == k { turn } else { 0.0 })
 }
 
-// Returns the knobs that have more than one value, last first.
-fn turnable(spans: [F64]) -> List<Int> {
-  var positions = List<Int>()
+// Returns a nudge for each knob that has more than one value, last knob first.
+fn nudges_for(model: Model, spans: [F64]) -> List<Nudge> {
+  var nudges = List<Nudge>()
   for k, span in reverse spans {
-    if span > 0.0 { positions.push(k) }
+    size = min(span / nudges_per_range, clear_effect / model.strength(k))
+    if span > 0.0 { nudges.push(Nudge { knob: k, size: max(size.ceil(), 1.0) }) }
   }
 
-  positions
+  nudges
 }
 
 fn bounds_of(reach: Reach, knobs: [Knob], from: [Value]) -> List<Bounds> {

@@ -94,6 +94,27 @@ test "it recovers from a move that sends a reading through the roof" {
   expect run.succeeded_within(60)
 }
 
+test "wider nudges get out of a dead zone, on either side" {
+  knobs = [Knob("drive", 0, 100, 1)]
+  targets = [Target("light", 10.0, 0.1)]
+  expect audited(knobs, targets, s => [max(s[0] - 85.0, 0.0)]).succeeded_within(15)
+  expect audited(knobs, targets, s => [max(15.0 - s[0], 0.0)]).succeeded_within(15)
+}
+
+// Here the nudge that leaves the dead zone overshoots, so the best setting stays inside it. Every
+// move from there is a tie, and ties have to shrink.
+test "it gives up if the only way out of a dead zone is worse" {
+  knobs = [Knob("drive", 0, 100, 1)]
+  run = audited(knobs, [Target("light", 5.0, 0.1)], s => [max(s[0] - 85.0, 0.0)])
+  expect run.outcome is :stuck(_) and run.trial_count <= 15
+}
+
+test "wider nudges show through a meter with few digits" {
+  knobs = [Knob("drive", 0, 100, 1)]
+  targets = [Target("bars", each(0.0, 1.0, 3.0), 0.5)]
+  expect audited(knobs, targets, s => [(s[0] / 25.0).floor()]).succeeded_within(15)
+}
+
 test "a knob with one value is left alone" {
   knobs = [Knob("locked", 3, 3, 1), Knob("free", 0, 10, 1)]
   expect audited(knobs, [Target("sum", 11.0, 0.1)], s => [s[0] + s[1]]).succeeded_within(3)
