@@ -4,6 +4,9 @@ pub module
 
 import ./src/calibration
 import ./src/knob
+import ./src/measurement
+import ./src/obstacles
+import ./src/report
 import ./src/strategy
 import ./src/target
 
@@ -20,7 +23,12 @@ pub type Calibrator = calibration.Calibrator
 pub type Status = calibration.Status
 pub type Trial = calibration.Trial
 pub type Purpose = strategy.Purpose
-pub type Measurement = calibration.Measurement
+pub type Measurement = measurement.Measurement
 pub type Outcome = calibration.Outcome
 pub type BadSetup = calibration.BadSetup
 pub type BadReadings = calibration.BadReadings
+
+pub type Report = report.Report
+pub type Obstacle = obstacles.Obstacle
+pub type Limit = report.Limit
+pub type End = knob.End

@@ -1,18 +1,16 @@
 // The calibration itself: it asks for trials, keeps the best, and says when it's over.
 
 import ./knob { Knob, Value }
+import ./measurement { Measurement, meets_all, misses_of }
 import ./reach { Reach }
+import ./report { Report, report_on }
 import ./strategy { Point, Purpose, Strategy }
 import ./target { Target, error_of }
 
 // A setting to measure. It has a value for each knob, in the order that they were declared.
 pub data Trial { setting: List<Value>, purpose: Purpose }
 
-// A trial that was made. `error` adds up the squares of how far each reading is beyond its
-// tolerance, counted in tolerances, and a trial with a lower one is better.
-pub data Measurement { setting: List<Value>, readings: List<F64>, error: F64 }
-
-pub type Outcome = calibrated(Measurement) | stuck(Measurement)
+pub type Outcome = calibrated(Measurement) | stuck(Report)
 
 pub type Status = waiting(Trial) | finished(Outcome)
 
@@ -115,7 +113,8 @@ fn next_status(
   reach: Reach,
 ) -> Status {
   point = Point { setting: best.setting, misses: misses_of(targets, best.readings) }
-  proposal = strategy.propose(knobs, point, reach) else return :finished(:stuck(best))
+  proposal = strategy.propose(knobs, point, reach)
+    else return :finished(:stuck(report_on(knobs, targets, best, strategy.evidence(knobs, point))))
 
   // The reach says how far the model is trusted, and a nudge doesn't rely on the model.
   limit = if proposal.purpose is :move { copy reach } else { Reach.whole(knobs) }
@@ -132,18 +131,6 @@ pub fn Calibrator.run<E>(edit self, measure: fn([Value]) -> List<F64> fails E) -
       :finished(outcome) => return outcome
     }
   }
-}
-
-fn misses_of(targets: [Target], readings: [F64]) -> List<F64> {
-  List.filled_by(targets.size, t => targets[t].miss(readings[t]))
-}
-
-fn meets_all(targets: [Target], readings: [F64]) -> Bool {
-  for t, target in targets {
-    if not target.is_met_by(readings[t]) { return false }
-  }
-
-  true
 }
 
 fn repeated(names: [Text]) -> Text? {

@@ -4,6 +4,7 @@
 
 import ./knob { End, Knob, Value }
 import ./model { Model }
+import ./obstacles { Evidence }
 import ./planner { is_progress, plan }
 import ./reach { Reach }
 import ./solver { Bounds, Problem }
@@ -119,6 +120,11 @@ pub fn Strategy.propose(edit self, knobs: [Knob], best: Point, reach: Reach) -> 
 
   nudge = try @round.to_nudge.last()
   Proposal { purpose: :nudge(nudge.knob), turns: @turns_of(nudge, knobs, best) }
+}
+
+// Returns what the last nudges showed, for a calibration that has given up.
+pub fn Strategy.evidence(self, knobs: [Knob], best: Point) -> Evidence {
+  Evidence(@round.model, best.misses, bounds_of(Reach.whole(knobs), knobs, best.setting), @spans)
 }
 
 // Whether the round measured the slopes near `best`. The first one's nudges are too wide for that.

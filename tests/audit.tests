@@ -1,6 +1,6 @@
 // Runs a calibration, and checks every trial against the spec's rules with its own arithmetic.
 
-import calibrator { Calibrator, Knob, Outcome, Target, Value }
+import calibrator { Calibrator, Knob, Outcome, Report, Target, Value }
 
 // Far more than any test needs, so a calibration that gets this far isn't going to end.
 const too_many_trials = 1000
@@ -12,7 +12,10 @@ pub fn audited(knobs: [Knob], targets: [Target], measure: fn([F64]) -> List<F64>
   loop {
     trial = copy match calibration.status {
       :waiting(waiting) => waiting
-      :finished(outcome) => return Run { outcome, trial_count: calibration.trial_count }
+      :finished(outcome) => {
+        if outcome is :stuck(report) { audit_report(calibration, report) }
+        return Run { outcome, trial_count: calibration.trial_count }
+      }
     }
 
     expect calibration.trial_count < too_many_trials and trial.setting.size == knobs.size
@@ -44,6 +47,25 @@ pub fn audited(knobs: [Knob], targets: [Target], measure: fn([F64]) -> List<F64>
       }
     }
   }
+}
+
+fn audit_report(calibration: Calibrator, report: Report) {
+  expect calibration.best == report.best and not report.obstacles.is_empty()
+  var missed = List<Text>(), limits = List<Text>()
+  for t, target in calibration.targets {
+    if (report.best.readings[t] - target.value).abs() > target.tolerance {
+      missed.push(target.name)
+    }
+  }
+
+  for k, knob in calibration.knobs {
+    value = report.best.setting[k]
+    if value == knob.low { limits.push("{knob.name} low") }
+    if knob.high - value < knob.increment { limits.push("{knob.name} high") }
+  }
+
+  expect report.missed == missed and not missed.is_empty()
+  expect report.limits.map(limit => "{limit.knob} {limit.end.name}") == limits
 }
 
 fn error_of(targets: [Target], readings: [F64]) -> F64 {

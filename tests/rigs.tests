@@ -106,7 +106,8 @@ test "wider nudges get out of a dead zone, on either side" {
 test "it gives up if the only way out of a dead zone is worse" {
   knobs = [Knob("drive", 0, 100, 1)]
   run = audited(knobs, [Target("light", 5.0, 0.1)], s => [max(s[0] - 85.0, 0.0)])
-  expect run.outcome is :stuck(_) and run.trial_count <= 15
+  expect run.outcome is :stuck(report) and report.obstacles == [:unpredictable]
+  expect run.trial_count <= 15
 }
 
 test "wider nudges show through a meter with few digits" {

@@ -1,0 +1,20 @@
+// The readings from one trial, and how good they are.
+
+import ./knob { Value }
+import ./target { Target }
+
+// A trial that was made. `error` adds up the squares of how far each reading is beyond its
+// tolerance, counted in tolerances, and a trial with a lower one is better.
+pub data Measurement { setting: List<Value>, readings: List<F64>, error: F64 }
+
+internal fn misses_of(targets: [Target], readings: [F64]) -> List<F64> {
+  List.filled_by(targets.size, t => targets[t].miss(readings[t]))
+}
+
+internal fn meets_all(targets: [Target], readings: [F64]) -> Bool {
+  for t, target in targets {
+    if not target.is_met_by(readings[t]) { return false }
+  }
+
+  true
+}

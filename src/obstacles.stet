@@ -1,0 +1,84 @@
+// Works out from the model why the targets weren't all met.
+
+import ./model { Model, dot }
+import ./planner { plan }
+import ./solver { Bounds, Problem }
+import ./target { Target, error_of, excess }
+
+// The solver's damping leaves a trace of error even where every target can be met.
+const negligible_error = 1e-6
+
+pub type Obstacle =
+  // No setting in range meets this target, even if the others are ignored.
+  | out_of_reach(Text)
+  // These targets can't be met together, but could be if any one of them were left out.
+  | conflict(List<Text>)
+  // The targets could be met between increments, but no setting on them was found that does it.
+  | coarse_increments
+  // The targets seem within reach, but the trials didn't bear that out. The readings may be noisy,
+  // or bend too sharply, or the search may have settled in a dip that isn't the lowest.
+  | unpredictable
+
+pub Obstacle is Shown {
+  fn text(self) -> Text {
+    match self {
+      :out_of_reach(name) => "{name} is out of the knobs' reach"
+      :conflict(names) => "these targets conflict: {names.join(", ")}"
+      :coarse_increments => "the increments are too coarse for the tolerances"
+      :unpredictable => "the readings didn't respond as the nudges predicted"
+    }
+  }
+}
+
+// `problem` is the model around the best setting, and `bounds` are the knobs' whole ranges.
+pub type Evidence { problem: Problem, bounds: List<Bounds>, spans: List<F64> }
+
+pub fn Evidence.new(model: Model, misses: [F64], bounds: [Bounds], spans: [F64]) -> Evidence {
+  Evidence { problem: Problem(model, misses, spans), bounds, spans }
+}
+
+// Takes the targets in order, and keeps each that can be met along with those kept so far. Each of
+// the others gets an obstacle, in which it's the last target named.
+pub fn Evidence.obstacles(self, targets: [Target]) -> List<Obstacle> {
+  claim not result.is_empty()
+
+  var found = List<Obstacle>(), kept = List<Int>()
+  for t, target in targets {
+    if not @can_meet([t]) {
+      found.push(:out_of_reach(target.name))
+    } else if @can_meet(kept + [t]) {
+      kept.push(t)
+    } else {
+      found.push(:conflict((@rivals_of(t, kept) + [t]).map(i => targets[i].name)))
+    }
+  }
+
+  if not found.is_empty() { return found }
+  if plan(@problem, @bounds).error > 0.0 { [:coarse_increments] } else { [:unpredictable] }
+}
+
+// Cuts `others` down to a set that still rules out the target, and has no member to spare.
+fn Evidence.rivals_of(self, target: Int, others: [Int]) -> List<Int> {
+  var rivals = copy others
+  for other in others {
+    without = rivals.filter(rival => rival != other)
+    if not @can_meet(without + [target]) { rivals = without }
+  }
+
+  rivals
+}
+
+// Whether the model can meet these targets together, if knobs may stop between increments.
+fn Evidence.can_meet(self, chosen: [Int]) -> Bool {
+  model = Model { slopes: chosen.map(t => @problem.model.slopes[t]) }
+  problem = Problem(model, chosen.map(t => @problem.misses[t]), @spans)
+  turns = problem.solve(@bounds, 1.0, @spans.map(_ => 0.0))
+  error_of(problem.predict(turns)) <= negligible_error
+}
+
+// Returns a number that's positive if turning a knob up should raise the error, and negative if it
+// should lower it.
+pub fn Evidence.error_slope(self, knob: Int) -> F64 {
+  excesses = @problem.misses.map(miss => excess(miss).copysign(miss))
+  dot(@problem.model.slopes.map(row => row[knob]), excesses)
+}

@@ -1,0 +1,83 @@
+// What's reported when the targets can't all be met.
+
+import calibrator { Knob, Limit, Report, Target }
+import ./audit { audited }
+
+fn report_of(knobs: [Knob], targets: [Target], measure: fn([F64]) -> List<F64>) -> Report {
+  run = audited(knobs, targets, measure)
+  expect run.trial_count <= 30
+  :stuck(report) = run.outcome else panic("the targets can't be met")
+  report
+}
+
+fn two_knobs() -> List<Knob> { [Knob("a", 0, 10, 0.01), Knob("b", 0, 10, 0.01)] }
+
+test "a target beyond a knob's range names that knob, and doesn't spoil the other target" {
+  targets = [Target("far", each(15.0, 1e6), 0.1), Target("near", 13.0, 0.1)]
+  report = report_of(two_knobs(), targets, s => [s[0], s[0] + s[1]])
+  expect report.best.setting == [10, 3] and report.missed == ["far"]
+  expect report.obstacles == [:out_of_reach("far")]
+  expect report.limits == [Limit { knob: "a", end: :high, is_pressing: true }]
+  expect "{report}"
+    == "missed far; far is out of the knobs' reach; a is at its high limit, and needs more room"
+}
+
+test "targets that contradict each other are named, and a bystander isn't" {
+  targets = [Target("sum", 8.0, 0.1), Target("gap", 1.0, 0.1), Target("double", 20.0, 0.2)]
+  report = report_of(two_knobs(), targets, s => [s[0] + s[1], s[0] - s[1], 2.0 * (s[0] + s[1])])
+  expect report.obstacles == [:conflict(["sum", "double"])]
+  expect report.missed == ["sum", "double"] and report.limits.is_empty()
+  expect report.best.readings[0].is_near(9.0, 0.02)
+}
+
+test "three targets can conflict though any two can be met" {
+  targets = [Target("x", 2.0, 0.1), Target("y", 2.0, 0.1), Target("product", 9.0, 0.1)]
+  report = report_of(two_knobs(), targets, s => [s[0], s[1], s[0] * s[1]])
+  expect report.obstacles == [:conflict(["x", "y", "product"])]
+}
+
+test "separate conflicts are reported separately" {
+  targets = [
+    Target("a low", 2.0, 0.1),
+    Target("b low", 2.0, 0.1),
+    Target("a high", 7.0, 0.1),
+    Target("b high", 7.0, 0.1),
+  ]
+
+  report = report_of(two_knobs(), targets, s => [s[0], s[1], s[0], s[1]])
+  expect report.obstacles == [:conflict(["a low", "a high"]), :conflict(["b low", "b high"])]
+}
+
+test "targets can conflict only because a knob has run out" {
+  targets = [Target("sum", 4.0, 0.1), Target("gap", 8.0, 0.1)]
+  report = report_of(two_knobs(), targets, s => [s[0] + s[1], s[0] - s[1]])
+  expect report.obstacles == [:conflict(["sum", "gap"])]
+  expect report.limits == [Limit { knob: "b", end: :low, is_pressing: true }]
+}
+
+test "a knob that just happens to be at its limit isn't pressing" {
+  knobs = [Knob("main", 0, 10.5, 1), Knob("idle", 0, 10, 1, start: 0)]
+  report = report_of(knobs, [Target("level", 20.0, 0.1)], s => [s[0]])
+  expect report.limits == [
+    Limit { knob: "main", end: :high, is_pressing: true },
+    Limit { knob: "idle", end: :low, is_pressing: false },
+  ]
+}
+
+test "a target between two increments blames the increments" {
+  report = report_of([Knob("a", 0, 10, 1)], [Target("level", 2.4, 0.1)], s => [s[0]])
+  expect report.best.setting == [2] and report.obstacles == [:coarse_increments]
+}
+
+test "a target that no knob affects is out of reach" {
+  report = report_of(two_knobs(), [Target("level", 1.0, 0.1)], _ => [0.0])
+  expect report.best.setting == [5, 5] and report.obstacles == [:out_of_reach("level")]
+}
+
+test "a target above a peak ends near the peak" {
+  report = report_of([Knob("a", 0, 10, 0.01)], [Target("level", 5.0, 0.1)], s => {
+    [-(s[0] - 3.0).powi(2)]
+  })
+
+  expect report.best.readings[0] > -0.1 and report.missed == ["level"]
+}
