@@ -1,8 +1,8 @@
 // The calibration itself: it asks for trials, keeps the best, and says when it's over.
 
-import ./knob { Knob, Value }
-import ./measurement { Measurement, meets_all, misses_of }
-import ./reach { Reach }
+import ./knob { Knob, Value, allows_all }
+import ./measurement { Measurement, is_on_target, meets_all, misses_of }
+import ./reach { Reach, is_half_or_less }
 import ./report { Report, report_on }
 import ./strategy { Point, Purpose, Strategy }
 import ./target { Target, error_of }
@@ -48,9 +48,36 @@ pub type Calibrator {
   reach: Reach,
   strategy: Strategy,
 }
+  // Every setting is within each knob's range and on its increments.
+  claim if @status is :waiting(trial) { allows_all(@knobs, trial.setting) }
+  claim if @best is some(best) {
+    allows_all(@knobs, best.setting) and best.readings.size == @targets.size
+  }
+
+  // A move stays within reach of the best setting.
+  claim @reach.distances.size == @knobs.size
+  claim if @status is :waiting(trial) and trial.purpose is :move {
+    @best is some(best) and @reach.covers(best.setting, trial.setting)
+  }
+
+  // An outcome is about the best measurement, a success is within every tolerance, and a report
+  // names just the targets that were missed and the knobs that are at their limits.
+  claim match @status {
+    :waiting(_) => true
+    :finished(:calibrated(found)) =>
+      identical(@best, some(found)) and is_on_target(@targets, found.readings)
+    :finished(:stuck(report)) =>
+      identical(@best, some(report.best)) and report.is_accurate(@knobs, @targets)
+  }
 
 // Starts a calibration, whose first trial has each knob at its start.
 pub fn Calibrator.new(knobs: [Knob], targets: [Target]) -> Calibrator fails BadSetup {
+  claim if succeeds {
+    identical(result.knobs, knobs) and identical(result.targets, targets)
+  }
+
+  claim if succeeds { result.status is :waiting(_) and result.best is none }
+
   if knobs.is_empty() { fail :no_knobs }
   if targets.is_empty() { fail :no_targets }
 
@@ -70,6 +97,50 @@ pub fn Calibrator.new(knobs: [Knob], targets: [Target]) -> Calibrator fails BadS
 // Takes the readings for the trial that's waiting, in the order of the targets, and moves `status`
 // on to the next trial or the outcome.
 pub fn Calibrator.record(edit self, readings: [F64]) fails BadReadings {
+  spec was = old self
+
+  claim succeeds
+    == (was.status is :waiting(_)
+      and readings.size == @targets.size
+      and every t, target in @targets { target.can_use(readings[t]) })
+  claim if fails { identical(self, was) }
+  claim identical(@knobs, was.knobs) and identical(@targets, was.targets)
+
+  // It's a success exactly when these readings are within every tolerance.
+  claim if succeeds {
+    (@status is :finished(:calibrated(_))) == is_on_target(@targets, readings)
+  }
+
+  // The best is this very trial if it's better, and otherwise stays as it was.
+  claim if succeeds and was.status is :waiting(asked) {
+    if was.is_bettered_by(readings) {
+      @best is some(kept)
+        and kept.setting == asked.setting
+        and identical(kept.readings, readings)
+        and identical(kept.error, error_of(misses_of(@targets, readings)))
+    } else {
+      identical(@best, was.best)
+    }
+  }
+
+  // Whatever counts as better, the best is never lost, and its error never rises short of success.
+  claim if was.best is some(earlier) {
+    @best is some(kept)
+      and (identical(kept, earlier)
+        or kept.error < earlier.error
+        or @status is :finished(:calibrated(_)))
+  }
+
+  // A trial that's no better shrinks the reach, and only a better move ever widens it.
+  claim if succeeds and was.status is :waiting(asked) and was.best is some(kept) {
+    is_worse = not was.is_bettered_by(readings)
+    match asked.purpose {
+      :move => not is_worse or @is_held_to_half(kept.setting, asked.setting)
+      :nudge(k) if is_worse => @reaches_no_further(was) and @is_trimmed(was, k)
+      :nudge(_) | :start => @reaches_no_further(was)
+    }
+  }
+
   :waiting(trial) = copy @status else fail :already_finished
   if readings.size != @targets.size { fail :wrong_count }
   for t, target in @targets {
@@ -112,6 +183,20 @@ fn next_status(
   best: Measurement,
   reach: Reach,
 ) -> Status {
+  require reach.distances.size == knobs.size
+  require best.setting.size == knobs.size, best.readings.size == targets.size
+
+  claim if result is :waiting(trial) and allows_all(knobs, best.setting) {
+    allows_all(knobs, trial.setting)
+      and (trial.purpose is not :move or reach.covers(best.setting, trial.setting))
+  }
+
+  claim if result is :finished(outcome) {
+    outcome is :stuck(report)
+      and identical(report.best, best)
+      and (not allows_all(knobs, best.setting) or report.is_accurate(knobs, targets))
+  }
+
   point = Point { setting: best.setting, misses: misses_of(targets, best.readings) }
   proposal = strategy.propose(knobs, point, reach)
     else return :finished(:stuck(report_on(knobs, targets, best, strategy.evidence(knobs, point))))
@@ -125,6 +210,8 @@ fn next_status(
 // Runs a whole calibration, and calls `measure` for the readings at each setting.
 pub fn Calibrator.run<E>(edit self, measure: fn([Value]) -> List<F64> fails E) -> Outcome
     fails BadReadings | E {
+  claim if succeeds { @status is :finished(outcome) and identical(result, outcome) }
+
   loop {
     match @status {
       :waiting(trial) => @record(measure(trial.setting))
@@ -141,4 +228,29 @@ fn repeated(names: [Text]) -> Text? {
   }
 
   none
+}
+
+// The claims above are written in these terms.
+
+pub spec fn Calibrator.is_bettered_by(self, readings: [F64]) -> Bool {
+  best = @best else return true
+  readings.size == @targets.size
+    and (is_on_target(@targets, readings) or error_of(misses_of(@targets, readings)) < best.error)
+}
+
+// Whether the reach allows no move of over half the size of the one from `from` to `to`.
+pub spec fn Calibrator.is_held_to_half(self, from: [Value], to: [Value]) -> Bool {
+  every k, knob in @knobs {
+    is_half_or_less(@reach.distances[k].units, knob, @knobs, from, to)
+  }
+}
+
+pub spec fn Calibrator.reaches_no_further(self, was: Calibrator) -> Bool {
+  @knobs.size == was.knobs.size
+    and every k, distance in @reach.distances { distance <= was.reach.distances[k] }
+}
+
+spec fn Calibrator.is_trimmed(self, was: Calibrator, k: Int) -> Bool {
+  0 <= k < min(@knobs.size, was.knobs.size)
+    and (@reach.distances[k] < was.reach.distances[k] or @reach.distances[k] <= @knobs[k].increment)
 }

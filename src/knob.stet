@@ -50,6 +50,10 @@ pub spec fn Knob.allows(self, value: Value) -> Bool {
   @low <= value <= @high and (value.units - @low.units) % @increment.units == 0
 }
 
+pub spec fn allows_all(knobs: [Knob], setting: [Value]) -> Bool {
+  setting.size == knobs.size and every k, knob in knobs { knob.allows(setting[k]) }
+}
+
 internal fn Knob.width(self) -> Value { @high - @low }
 
 // Returns how many whole increments fit in a distance.

@@ -12,9 +12,21 @@ internal fn misses_of(targets: [Target], readings: [F64]) -> List<F64> {
 }
 
 internal fn meets_all(targets: [Target], readings: [F64]) -> Bool {
+  claim if readings.size == targets.size { result == is_on_target(targets, readings) }
+
   for t, target in targets {
     if not target.is_met_by(readings[t]) { return false }
   }
 
   true
+}
+
+// The claims are written in these terms.
+
+pub spec fn is_within(target: Target, reading: F64) -> Bool {
+  (reading - target.value).abs() <= target.tolerance
+}
+
+pub spec fn is_on_target(targets: [Target], readings: [F64]) -> Bool {
+  readings.size == targets.size and every t, target in targets { is_within(target, readings[t]) }
 }

@@ -44,10 +44,11 @@ pub fn Evidence.obstacles(self, targets: [Target]) -> List<Obstacle> {
 
   var found = List<Obstacle>(), kept = List<Int>()
   for t, target in targets {
+    together = copy kept + [t]
     if not @can_meet([t]) {
       found.push(:out_of_reach(target.name))
-    } else if @can_meet(kept + [t]) {
-      kept.push(t)
+    } else if @can_meet(together) {
+      kept = together
     } else {
       found.push(:conflict((@rivals_of(t, kept) + [t]).map(i => targets[i].name)))
     }

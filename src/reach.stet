@@ -3,7 +3,7 @@
 // Knobs have different units, so a move's *size* is the largest share of its range that any one
 // knob is turned.
 
-import ./knob { Knob, Value }
+import ./knob { Knob, Value, allows_all }
 
 pub type Distance = Value where it >= 0
 
@@ -11,12 +11,16 @@ pub type Reach { pub readonly distances: List<Distance> }
 
 // Returns a reach that only the knobs' ranges limit.
 pub fn Reach.whole(knobs: [Knob]) -> Reach {
+  claim result.distances.size == knobs.size
+
   Reach { distances: knobs.map(knob => Distance(knob.width())) }
 }
 
 // Allows moves of up to twice the size of the one from `from` to `to`, and frees any knob whose
 // increment had become too large to fit.
 pub fn Reach.grow(edit self, knobs: [Knob], from: [Value], to: [Value]) {
+  claim @distances.size == old @distances.size
+
   longest = longest_turn(knobs, from, to)
   for k, knob in knobs {
     same_size = longest.scaled_to(knob)
@@ -27,6 +31,11 @@ pub fn Reach.grow(edit self, knobs: [Knob], from: [Value], to: [Value]) {
 
 // Allows no move of more than half the size of the one from `from` to `to`.
 pub fn Reach.halve(edit self, knobs: [Knob], from: [Value], to: [Value]) {
+  require @distances.size == knobs.size, from.size == knobs.size, to.size == knobs.size
+
+  claim @distances.size == knobs.size
+  claim every k, knob in knobs { is_half_or_less(@distances[k].units, knob, knobs, from, to) }
+
   longest = longest_turn(knobs, from, to)
   for k, knob in knobs {
     @distances[k] = min(@distances[k], half(longest.scaled_to(knob)))
@@ -36,6 +45,10 @@ pub fn Reach.halve(edit self, knobs: [Knob], from: [Value], to: [Value]) {
 // Takes an eighth off one knob's reach. It stops at one increment, because a nudge that goes the
 // wrong way is no reason to stop turning that knob.
 pub fn Reach.trim(edit self, knobs: [Knob], k: Int) {
+  claim @distances.size == old @distances.size
+  claim every i, distance in @distances { distance <= (old @distances)[i] }
+  claim @distances[k] < (old @distances)[k] or @distances[k] <= knobs[k].increment
+
   distance = @distances[k]
   if distance > knobs[k].increment {
     @distances[k] = max(distance - Value.units(distance.units.ceil_div(8)), knobs[k].increment)
@@ -57,6 +70,9 @@ pub fn Reach.turns(self, knobs: [Knob], from: [Value], k: Int) -> Turns {
 // Returns the setting that whole `turns` lead to. Every trial but the first comes from here, so
 // nothing that the floating-point code gets wrong can take a knob out of its range or its reach.
 pub fn Reach.apply(self, knobs: [Knob], from: [Value], turns: [F64]) -> List<Value> {
+  claim if allows_all(knobs, from) { allows_all(knobs, result) }
+  claim if from.size == knobs.size and @distances.size == knobs.size { @covers(from, result) }
+
   var setting = List<Value>()
   for k, knob in knobs {
     allowed = @turns(knobs, from, k)
@@ -70,6 +86,12 @@ pub fn Reach.apply(self, knobs: [Knob], from: [Value], turns: [F64]) -> List<Val
 type Share { distance: Int, width: Int } where 0 <= distance <= width and width > 0
 
 fn longest_turn(knobs: [Knob], from: [Value], to: [Value]) -> Share {
+  require from.size == knobs.size, to.size == knobs.size
+
+  claim result.distance == 0 or any k, knob in knobs {
+    result.distance == gap(from[k], to[k]) and result.width == width_of(knob)
+  }
+
   var longest = Share { distance: 0, width: 1 }
   for k, knob in knobs {
     distance = (to[k] - from[k]).abs().units
@@ -84,7 +106,37 @@ fn longest_turn(knobs: [Knob], from: [Value], to: [Value]) -> Share {
 
 // Returns the same share of another knob's range, rounded down.
 fn Share.scaled_to(self, knob: Knob) -> Value {
+  claim 0 <= result.units and result.units * @width <= @distance * width_of(knob)
+
   Value.units(Int(i128(@distance) * knob.width().units / @width))
 }
 
 fn half(distance: Value) -> Value { Value.units(distance.units / 2) }
+
+// The claims are written in these terms. Distances are counts of a Value's smallest unit.
+
+pub spec fn gap(a: Value, b: Value) -> Int { max(a.units - b.units, b.units - a.units) }
+
+pub spec fn width_of(knob: Knob) -> Int { knob.high.units - knob.low.units }
+
+pub spec fn Reach.covers(self, from: [Value], to: [Value]) -> Bool {
+  from.size == @distances.size
+    and to.size == @distances.size
+    and every k, distance in @distances { gap(from[k], to[k]) <= distance.units }
+}
+
+// Whether turning `knob` by `distance` is at most half the size of the move from `from` to `to`.
+// The shares of the two ranges are compared by cross-multiplying.
+pub spec fn is_half_or_less(
+  distance: Int,
+  knob: Knob,
+  knobs: [Knob],
+  from: [Value],
+  to: [Value],
+) -> Bool {
+  from.size == knobs.size
+    and to.size == knobs.size
+    and (distance == 0 or any k, other in knobs {
+      width_of(other) > 0 and 2 * distance * width_of(other) <= gap(from[k], to[k]) * width_of(knob)
+    })
+}
