@@ -41,6 +41,10 @@ pub fn audited(knobs: [Knob], targets: [Target], measure: fn([F64]) -> List<F64>
     if before is some(from) {
       size = size_of(knobs, from.setting, trial.setting)
       expect size > 0.0
+      if trial.purpose is :nudge(nudged) {
+        for k, value in trial.setting { expect k == nudged or value == from.setting[k] }
+      }
+
       if trial.purpose is :move {
         expect size <= largest_next_move * (1.0 + 1e-12)
         largest_next_move = if is_better { 1.0 } else { size / 2.0 }

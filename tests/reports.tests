@@ -1,6 +1,7 @@
 // What's reported when the targets can't all be met.
 
-import calibrator { Knob, Limit, Report, Target }
+import calibrator { Knob, Limit, Outcome, Report, Target }
+import random
 import ./audit { audited }
 
 fn report_of(knobs: [Knob], targets: [Target], measure: fn([F64]) -> List<F64>) -> Report {
@@ -80,4 +81,37 @@ test "a target above a peak ends near the peak" {
   })
 
   expect report.best.readings[0] > -0.1 and report.missed == ["level"]
+}
+
+// Calibrates a linear rig to just the chosen targets, which are named by their rows of `weights`.
+fn linear_outcome(weights: Map<Text, List<F64>>, chosen: [Target]) -> Outcome {
+  knobs = ["a", "b", "c"].map(name => Knob(name, -1, 1, 0.000001))
+  rows = chosen.map(target => weights[target.name])
+  audited(knobs, chosen, s => rows.map(w => w[0] * s[0] + w[1] * s[1] + w[2] * s[2])).outcome
+}
+
+test "a report's obstacles are borne out by calibrating to fewer targets" {
+  var rng = random.new(each(0..60))
+  targets = List.filled_by(5, t => Target("target {t}", 1.5 * rng.normal(), 0.05))
+  weights = Map.of(targets, target => (target.name, List.filled_by(3, _ => rng.normal())))
+  :stuck(report) = linear_outcome(weights, targets) else panic("five are too many for three knobs")
+  var rest = copy targets
+  for obstacle in report.obstacles {
+    names: List<Text> = match obstacle {
+      :out_of_reach(name) => [name]
+      :conflict(several) => several
+      else => panic("the rig is linear, and its increments are fine")
+    }
+
+    group = targets.filter(target => names.has(target.name))
+    expect linear_outcome(weights, group) is :stuck(_)
+    for spared in names {
+      others = group.filter(target => target.name != spared)
+      expect others.is_empty() or linear_outcome(weights, others) is :calibrated(_)
+    }
+
+    rest.retain(target => target.name != names[names.size - 1])
+  }
+
+  expect rest.is_empty() or linear_outcome(weights, rest) is :calibrated(_)
 }
