@@ -51,7 +51,8 @@ fn calibrate_to(lux: F64) {
 
 fn describe(setting: [Value], readings: [F64]) -> Text {
   values = setting.map(value => value.text().without_trailing_zeros().pad_start(3)).join(" ")
-  "{values}  x {readings[0].to_fixed(4)}  y {readings[1].to_fixed(4)}  {readings[2].to_fixed(0)} lux"
+  color = "x {readings[0].to_fixed(4)}  y {readings[1].to_fixed(4)}"
+  "{values}  {color}  {readings[2].to_fixed(0)} lux"
 }
 
 fn main() {
