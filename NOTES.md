@@ -6,8 +6,8 @@
   the next move can't be held below a nudge's own size. A worse nudge instead cuts how far the next
   move may turn that knob, though never below one increment. A worse *move* halves the next move.
 - **What if the worse move was a single increment?** Nothing smaller exists, so that knob sits out
-  until a move of finer knobs succeeds. If there are none, only nudges follow. The rule is kept, though
-  on coarse increments it can give up where a larger move would have met the targets.
+  until a move of finer knobs succeeds. If there are none, only nudges follow. The rule is kept,
+  though on coarse increments it can give up where a larger move would have met the targets.
 - **What is "worse", when one reading improves and another doesn't?** The spec doesn't say. Each
   reading's distance beyond its tolerance is counted in tolerances, and the squares are added up.
   So a tighter tolerance makes a target count for more.
@@ -26,15 +26,17 @@
 - A trial that ties with the best counts as worse, so the earlier setting is kept.
 - The first move may go anywhere in range. After a better move, the next may be twice its size if
   that's more than was allowed, and every knob may turn by at least one increment.
-- A knob's first nudge is a sixteenth of its range, rounded up to whole increments. A nudge that moves
-  no reading by half a tolerance is repeated wider, as far as both ends of the range.
-- Nudges aren't limited by how far moves have shrunk. A nudge that's better becomes the best setting.
-- The knobs are nudged again after two bad moves in a row, and before giving up, unless that has
-  already been done near the best setting.
-- There's no limit on trials. It gives up when no move promises to take 0.1% off the error or to halve
-  how far some target is beyond its tolerance.
+- A knob's first nudge is a sixteenth of its range, rounded up to whole increments. A nudge that
+  moves no reading by half a tolerance is repeated wider, as far as both ends of the range.
+- Nudges aren't limited by how far moves have shrunk. A nudge that's better becomes the best
+  setting.
+- The knobs are nudged again after two moves in a row that do little good, and before giving up,
+  unless that has already been done near the best setting.
+- There's no limit on trials. After fresh nudges, it gives up when no move promises to take 0.1% off
+  the error, or when six better moves haven't taken 3% off. Halving how far some target is beyond
+  its tolerance always counts as enough.
 - A high end that's between increments is never proposed, and the last increment below it counts as
   the knob's limit. A knob with only one value is never nudged, and is reported at both limits.
 - Tolerances are compared in floating point with no allowance, so a reading of 1.1 misses 1.0 ± 0.1.
-- A setup is refused if it has no knobs or no targets, if two knobs or two targets share a name, or if
-  a knob's start isn't one of its values.
+- A setup is refused if it has no knobs or no targets, if two knobs or two targets share a name, or
+  if a knob's start isn't one of its values.

@@ -16,9 +16,6 @@ const max_branches = 2000
 // A branch is only searched if it might beat the best move so far by this share.
 const least_edge = 0.1
 
-// A trial has to promise to take off this share of the error, or else to halve a target's excess.
-const least_gain = 1e-3
-
 // `turns` are whole numbers of increments, and `misses` are what the model expects of them.
 pub data Plan { turns: List<F64>, misses: List<F64>, error: F64 }
 
@@ -77,9 +74,9 @@ fn split(problem: Problem, bounds: [Bounds], turns: [F64]) -> List<Branch> {
   if turns[k].round() < turns[k] { [above, below] } else { [below, above] }
 }
 
-// Whether going from one set of misses to another is enough of a gain to spend trials on. Without
-// the second test, one target that's hopelessly far off would hide the gains on all the others.
-pub fn is_progress(before: [F64], after: [F64]) -> Bool {
+// Whether going from one set of misses to another takes `least_gain` of the error off, or halves a
+// target's excess. Without the latter, one hopeless target would hide the gains on all the others.
+pub fn is_progress(before: [F64], after: [F64], least_gain: F64) -> Bool {
   gain = error_of(before) - error_of(after)
   if gain <= 0.0 { return false }
   if gain >= least_gain * error_of(before) { return true }

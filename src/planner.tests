@@ -42,8 +42,8 @@ test "it meets the targets whenever trying every move would, and otherwise comes
 }
 
 test "a small gain is progress only if it matters to some target" {
-  expect is_progress([5.0, 5.0], [4.9, 5.0])
-  expect is_progress([1e4, 3.0], [1e4, 1.5])
-  expect not is_progress([1e4, 3.0], [9999.0, 3.0])
-  expect not is_progress([3.0, 3.0], [0.0, 9.0])
+  expect is_progress([5.0, 5.0], [4.9, 5.0], 0.001)
+  expect is_progress([1e4, 3.0], [1e4, 1.5], 0.001)
+  expect not is_progress([1e4, 3.0], [9999.0, 3.0], 0.001)
+  expect not is_progress([3.0, 3.0], [0.0, 9.0], 0.001)
 }

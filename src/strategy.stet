@@ -25,6 +25,14 @@ const widening = 4.0
 // After this many bad moves in a row, the knobs are nudged again before the reach shrinks further.
 const max_failures = 2
 
+// A move has to promise to take this share off the error.
+const least_move_gain = 0.001
+
+// A round of nudges has to lead to this much of a gain, within this many better moves. Otherwise a
+// hopeless calibration could creep along for thousands of trials.
+const least_round_gain = 0.03
+const max_small_gains = 6
+
 // Why a trial is asked for. A nudge turns only the knob at that position, to learn its effects.
 pub type Purpose = start | nudge(Int) | move
 
@@ -38,7 +46,7 @@ pub type Strategy {
   spans: List<F64>,  // how many increments each knob's range has
   model: Model,
   round: Round,
-  failures: Int = 0,  // how many moves in a row have done no good
+  failures: Int = 0,  // how many moves in a row have done little or no good
 }
 
 // A round of nudges, which measures each knob's effects in turn.
@@ -46,6 +54,7 @@ type Round {
   to_nudge: List<Nudge>,  // those that are left, with the next one last
   model: Model,           // the model as the nudges left it
   began_at: List<F64>?,   // the best misses when it began, unless it's the first round
+  better_moves: Int = 0,
 }
 
 // `size` is in increments. Without `toward`, the direction is chosen when the nudge is made.
@@ -61,7 +70,9 @@ pub fn Strategy.new(knobs: [Knob], target_count: Size) -> Strategy {
 // Revises the model by a trial. `best` is from before that trial.
 pub fn Strategy.learn(edit self, knobs: [Knob], best: Point, tried: Point, purpose: Purpose) {
   if purpose is :move {
-    @failures = if error_of(tried.misses) < error_of(best.misses) { 0 } else { @failures + 1 }
+    has_helped = is_progress(best.misses, tried.misses, least_round_gain)
+    @failures = if has_helped { 0 } else { @failures + 1 }
+    if error_of(tried.misses) < error_of(best.misses) { @round.better_moves += 1 }
 
     // Moves that overshot say little about the slopes nearby, so they mustn't pile up on nudges
     // that measured those. Only the latest one counts.
@@ -110,6 +121,7 @@ pub fn Strategy.propose(edit self, knobs: [Knob], best: Point, reach: Reach) -> 
   if @round.to_nudge.is_empty() {
     bounds = bounds_of(reach, knobs, best.setting)
     if @round.is_fresh(best) {
+      if @round.better_moves >= max_small_gains { return none }
       return @move_by(@model, best, bounds) else @move_by(@round.model, best, bounds)
     }
 
@@ -129,12 +141,12 @@ pub fn Strategy.evidence(self, knobs: [Knob], best: Point) -> Evidence {
 
 // Whether the round measured the slopes near `best`. The first one's nudges are too wide for that.
 fn Round.is_fresh(self, best: Point) -> Bool {
-  @began_at is some(misses) and not is_progress(misses, best.misses)
+  @began_at is some(misses) and not is_progress(misses, best.misses, least_round_gain)
 }
 
 fn Strategy.move_by(self, model: Model, best: Point, bounds: [Bounds]) -> Proposal? {
   planned = plan(Problem(model, best.misses, @spans), bounds)
-  if not is_progress(best.misses, planned.misses) { return none }
+  if not is_progress(best.misses, planned.misses, least_move_gain) { return none }
   Proposal { purpose: :move, turns: planned.turns }
 }
 

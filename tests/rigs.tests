@@ -122,6 +122,39 @@ test "a knob with one value is left alone" {
   expect audited(knobs[..1], [Target("sum", 11.0, 0.1)], s => [s[0]]).trial_count == 1
 }
 
+fn shaped(shape: Int, x: F64) -> F64 {
+  match shape {
+    0 => x
+    1 => x.sin()
+    2 => x.exp()
+    3 => x.abs()
+    4 => x.tanh()
+    else => (x * 10.0).round() / 10.0
+  }
+}
+
+// The last two seeds once crept along for thousands of trials, each a tiny bit better.
+test "a hopeless rig with kinks, steps and waves is given up on in good time" {
+  var rng = random.new(each(List.filled_by(60, seed => seed) + [13439, 16743]))
+  knob_count = rng.between(1, 5)
+  target_count = rng.between(1, 5)
+  increments: List<Value> = [0.000000001, 0.0001, 0.01, 0.25, 1]
+  knobs = unit_knobs(List.filled_by(knob_count, _ => increments[rng.below(5)]))
+  weights = List.filled_by(target_count, _ => knobs.map(_ => 3.0 * rng.normal()))
+  rig = Rig { weights, powers: knobs.map(_ => 1.0) }
+  shapes = weights.map(_ => rng.below(6))
+  targets = List.filled_by(target_count, t => {
+    Target("target {t}", rng.normal(), F64(10).powi(-rng.between(1, 9)))
+  })
+
+  run = audited(knobs, targets, setting => {
+    sums = rig.read(setting)
+    List.filled_by(target_count, t => shaped(shapes[t], sums[t]))
+  })
+
+  expect run.trial_count <= 150
+}
+
 test "the rules hold for any knobs and any readings" (
   ranges: List<(Value, Value, Value)>,
   seed: u16,
