@@ -54,6 +54,14 @@ pub type Calibrator {
     allows_all(@knobs, best.setting) and best.readings.size == @targets.size
   }
 
+  // The first trial has each knob at its start, and waits until readings are accepted for it.
+  claim if @best is none {
+    @status is :waiting(trial)
+      and trial.purpose is :start
+      and trial.setting.size == @knobs.size
+      and every k, knob in @knobs { trial.setting[k] == knob.start }
+  }
+
   // A move stays within reach of the best setting.
   claim @reach.distances.size == @knobs.size
   claim if @status is :waiting(trial) and trial.purpose is :move {
@@ -72,11 +80,23 @@ pub type Calibrator {
 
 // Starts a calibration, whose first trial has each knob at its start.
 pub fn Calibrator.new(knobs: [Knob], targets: [Target]) -> Calibrator fails BadSetup {
+  claim succeeds
+    == (knobs.size > 0
+      and targets.size > 0
+      and (every i, knob in knobs {
+        every j in 0..i { knobs[j].name != knob.name }
+      })
+      and every i, target in targets {
+        every j in 0..i { targets[j].name != target.name }
+      })
+
   claim if succeeds {
     identical(result.knobs, knobs) and identical(result.targets, targets)
   }
 
-  claim if succeeds { result.status is :waiting(_) and result.best is none }
+  claim if succeeds {
+    result.status is :waiting(_) and result.best is none and result.trial_count == 0
+  }
 
   if knobs.is_empty() { fail :no_knobs }
   if targets.is_empty() { fail :no_targets }
@@ -221,8 +241,14 @@ pub fn Calibrator.run<E>(edit self, measure: fn([Value]) -> List<F64> fails E) -
 }
 
 fn repeated(names: [Text]) -> Text? {
+  claim (result is none) == every i, name in names {
+    every j in 0..i { names[j] != name }
+  }
+
   var seen = Set<Text>()
-  for name in names {
+  for at, name in names {
+    invariant every other: Text { seen.has(other) == names[..at].has(other) }
+
     if seen.has(name) { return name }
     seen.add(name)
   }

@@ -31,8 +31,24 @@ pub BadKnob is Shown {
 // The first trial sets the knob to `start`, or else to the middle of its range.
 pub fn Knob.new(name: Str, low: Value, high: Value, increment: Value, start: Value? = none) -> Knob
     fails BadKnob {
+  claim succeeds
+    == (increment > 0 and 0 <= high.units - low.units <= Int.max_value() and match start {
+      some(given) => low <= given <= high and (given.units - low.units) % increment.units == 0
+      none => true
+    })
+
   claim if succeeds {
-    result.low == low and result.high == high and result.increment == increment
+    result.name == name
+      and result.low == low
+      and result.high == high
+      and result.increment == increment
+  }
+
+  claim if succeeds {
+    match start {
+      some(given) => result.start == given
+      none => result.is_middle(result.start)
+    }
   }
 
   if increment <= 0 { fail BadKnob { name, reason: :increment_not_positive } }
@@ -48,6 +64,11 @@ pub fn Knob.new(name: Str, low: Value, high: Value, increment: Value, start: Val
 
 pub spec fn Knob.allows(self, value: Value) -> Bool {
   @low <= value <= @high and (value.units - @low.units) % @increment.units == 0
+}
+
+// Whether a value is at the middle of the range, or less than an increment below it.
+spec fn Knob.is_middle(self, value: Value) -> Bool {
+  2 * value.units <= @low.units + @high.units < 2 * (value.units + @increment.units)
 }
 
 pub spec fn allows_all(knobs: [Knob], setting: [Value]) -> Bool {

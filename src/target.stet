@@ -22,8 +22,11 @@ pub BadTarget is Shown {
 
 // A reading meets the target if it's no further than `tolerance` from `value`, on either side.
 pub fn Target.new(name: Str, value: F64, tolerance: F64) -> Target fails BadTarget {
+  claim succeeds == (value.is_finite() and tolerance.is_finite() and tolerance > 0.0)
   claim if succeeds {
-    identical(result.value, value) and identical(result.tolerance, tolerance)
+    result.name == name
+      and identical(result.value, value)
+      and identical(result.tolerance, tolerance)
   }
 
   if not value.is_finite() { fail BadTarget { name, reason: :bad_value } }

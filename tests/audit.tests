@@ -25,6 +25,8 @@ pub fn audited(knobs: [Knob], targets: [Target], measure: fn([F64]) -> List<F64>
     }
 
     before = copy calibration.best
+    expect (trial.purpose is :start) == (before is none)
+    expect before is not none or trial.setting == knobs.map(knob => knob.start)
     readings = measure(trial.setting.map(value => F64(value)))
     calibration.record(readings)
     best = calibration.best else panic("a trial has been recorded")

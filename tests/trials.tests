@@ -32,6 +32,16 @@ test "it tries the start, nudges each knob, and then moves them together" {
   expect calibration.best == found and calibration.trial_count == 4
 }
 
+test "the first trial has each knob at the start that it was given" {
+  knobs = [
+    Knob("low", -1, 1, 0.5, start: -1),
+    Knob("top", 0, 10.5, 1, start: 10),
+    Knob("middle", 2, 9, 1),
+  ]
+  calibration = Calibrator(knobs, [Target("level", 0.0, 1.0)])
+  expect calibration.status == :waiting(Trial { setting: [-1, 10, 5], purpose: :start })
+}
+
 test "a start or a nudge that happens to meet the targets ends it at once" {
   var calibration = taps()
   for _ in 0..each(0..3) { calibration.record([50.0, 50.0]) }
