@@ -230,14 +230,46 @@ fn next_status(
 // Runs a whole calibration, and calls `measure` for the readings at each setting.
 pub fn Calibrator.run<E>(edit self, measure: fn([Value]) -> List<F64> fails E) -> Outcome
     fails BadReadings | E {
+  spec was = old self
+
   claim if succeeds { @status is :finished(outcome) and identical(result, outcome) }
+  claim identical(@knobs, was.knobs) and identical(@targets, was.targets)
+
+  // A success is the last setting that `measure` was given, with the readings that it returned.
+  claim if succeeds and was.status is :waiting(_) and result is :calibrated(found) {
+    last take_readings(setting) returned readings
+      and setting == found.setting
+      and identical(readings, found.readings)
+      and is_on_target(was.targets, readings)
+  }
+
+  // The equipment is never given a setting that a knob doesn't allow, or touched after a success.
+  claim before take_readings(setting, _) { allows_all(old @knobs, setting) }
+  claim before take_readings {
+    every take_readings returned readings { not is_on_target(old @targets, readings) }
+  }
+
+  // So only the last readings could have been a success, and it doesn't give up on one.
+  claim if succeeds and was.status is :waiting(_) and result is :stuck(_) {
+    last take_readings returned readings and not is_on_target(was.targets, readings)
+  }
+
+  claim if was.status is :finished(_) {
+    take_readings never called and succeeds and identical(self, was)
+  }
 
   loop {
     match @status {
-      :waiting(trial) => @record(measure(trial.setting))
+      :waiting(trial) => @record(take_readings(trial.setting, measure))
       :finished(outcome) => return outcome
     }
   }
+}
+
+// A claim can't ask about a closure's calls, so `run` makes them all through this.
+fn take_readings<E>(setting: [Value], measure: fn([Value]) -> List<F64> fails E) -> List<F64>
+    fails E {
+  measure(setting)
 }
 
 fn repeated(names: [Text]) -> Text? {

@@ -78,6 +78,30 @@ test "readings that are refused change nothing" {
   expect calibration.record([12.0, 520.0]) fails :already_finished
 }
 
+test "a run measures each trial once, and succeeds with the last setting and its readings" {
+  var calibration = taps(), by_hand = taps(), last = List<F64>(), drift = 0.0
+  outcome = calibration.run(setting => {
+    expect by_hand.status is :waiting(trial) and trial.setting == setting
+
+    // The meter drifts, so no two calls give the same readings.
+    drift += 0.001
+    last = flow_and_heat(setting).map(reading => reading + drift)
+    by_hand.record(last)
+    last
+  })
+
+  expect outcome is :calibrated(found) and found.setting == [8, 4] and found.readings == last
+  expect by_hand.status == :finished(outcome)
+  expect calibration.run(_ => panic("a finished run measures nothing")) == outcome
+}
+
+test "a run stops at readings that are refused, and the trial still waits" {
+  var calibration = taps()
+  expect calibration.run(_ => [12.0]) fails :wrong_count
+  expect calibration.run(_ => [12.0, F64.nan()]) fails :unusable("heat")
+  expect calibration.status == taps().status and calibration.best is none
+}
+
 data MeterUnplugged {}
 
 test "a run can be resumed after its measuring fails" {
