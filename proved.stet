@@ -1,8 +1,9 @@
-// A law about several trials. This file is only here for its proof, and users can't import it.
+// Laws about several trials. This file is only here for its proofs, and users can't import it.
 
 import ./src/calibration { Calibrator, Trial }
 import ./src/knob { Knob, Value }
-import ./src/reach { gap, is_half_or_less }
+import ./src/reach { gap, is_half_or_less, scaled, trimmed, width_of }
+import ./src/target { Target }
 
 // After a move that's no better, the next move is at most half its size, however many nudges come
 // between the two and whatever they read.
@@ -32,4 +33,62 @@ spec fn next_move_is_half_or_less(calibration: Calibrator, from: [Value], to: [V
   every k, knob in calibration.knobs {
     is_half_or_less(gap(best.setting[k], next.setting[k]), knob, calibration.knobs, from, to)
   }
+}
+
+// In a whole calibration, whatever it reads, no move turns knob `k` further than a limit that the
+// user can work out from the trials alone. Each worse nudge of that knob takes an eighth off it.
+pub fn moves_keep_to_their_limit(
+  knobs: [Knob],
+  targets: [Target],
+  k: Size,
+  answers: [List<F64>],
+) -> ProofOnly<Bool> {
+  require k < knobs.size
+
+  claim if succeeds { result }
+
+  var calibration = Calibrator(knobs, targets)
+  spec var limit = width_of(knobs[k])
+  for readings in answers {
+    invariant identical(calibration.knobs, knobs) and calibration.is_held_to(k, limit)
+
+    spec was = calibration
+    calibration.record(readings) catch _ { continue }
+    spec limit = limit_after(was, readings, k, limit)
+  }
+
+  proof_only(next_move_is_within(calibration, k, limit))
+}
+
+spec fn limit_after(was: Calibrator, readings: [F64], k: Size, limit: Int) -> Int {
+  :waiting(trial) = was.status else return limit
+  best = was.best else return limit
+  knob = was.knobs.get(k) else return limit
+  is_better = was.is_bettered_by(readings)
+  size = size_on(knob, was.knobs, best.setting, trial.setting, was.knobs.size)
+  match trial.purpose {
+    :move if is_better => max(limit, max(min(2 * size, width_of(knob)), knob.increment.units))
+    :move => min(limit, size / 2)
+    :nudge(nudged) if nudged == k and not is_better => trimmed(limit, knob)
+    :nudge(_) | :start => limit
+  }
+}
+
+// The turn of `knob` that's as large as the move of the first `count` knobs from `from` to `to`.
+spec fn size_on(knob: Knob, knobs: [Knob], from: [Value], to: [Value], count: Int) -> Int {
+  require 0 <= count <= min(knobs.size, min(from.size, to.size))
+
+  claim result >= 0
+    and every k in 0..count { scaled(gap(from[k], to[k]), knobs[k], knob) <= result }
+
+  if count == 0 { return 0 }
+  k = count - 1
+  max(scaled(gap(from[k], to[k]), knobs[k], knob), size_on(knob, knobs, from, to, k))
+}
+
+spec fn next_move_is_within(calibration: Calibrator, k: Size, limit: Int) -> Bool {
+  :waiting(next) = calibration.status else return true
+  if next.purpose is not :move { return true }
+  best = calibration.best else return false
+  k < calibration.knobs.size and gap(best.setting[k], next.setting[k]) <= limit
 }

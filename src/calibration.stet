@@ -2,7 +2,7 @@
 
 import ./knob { Knob, Value, allows_all }
 import ./measurement { Measurement, is_on_target, meets_all, misses_of }
-import ./reach { Reach, is_half_or_less }
+import ./reach { Reach, is_half_or_less, trimmed }
 import ./report { Report, report_on }
 import ./strategy { Point, Purpose, Strategy }
 import ./target { Target, error_of }
@@ -155,7 +155,9 @@ pub fn Calibrator.record(edit self, readings: [F64]) fails BadReadings {
   claim if succeeds and was.status is :waiting(asked) and was.best is some(kept) {
     is_worse = not was.is_bettered_by(readings)
     match asked.purpose {
-      :move => not is_worse or @is_held_to_half(kept.setting, asked.setting)
+      :move if is_worse =>
+        @reaches_no_further(was) and @is_held_to_half(kept.setting, asked.setting)
+      :move => @reach.is_grown_from(was.reach, @knobs, kept.setting, asked.setting)
       :nudge(k) if is_worse => @reaches_no_further(was) and @is_trimmed(was, k)
       :nudge(_) | :start => @reaches_no_further(was)
     }
@@ -310,5 +312,9 @@ pub spec fn Calibrator.reaches_no_further(self, was: Calibrator) -> Bool {
 
 spec fn Calibrator.is_trimmed(self, was: Calibrator, k: Int) -> Bool {
   0 <= k < min(@knobs.size, was.knobs.size)
-    and (@reach.distances[k] < was.reach.distances[k] or @reach.distances[k] <= @knobs[k].increment)
+    and @reach.distances[k].units <= trimmed(was.reach.distances[k].units, @knobs[k])
+}
+
+pub spec fn Calibrator.is_held_to(self, k: Int, limit: Int) -> Bool {
+  0 <= k < @knobs.size and @reach.distances[k].units <= limit
 }

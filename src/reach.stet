@@ -19,7 +19,9 @@ pub fn Reach.whole(knobs: [Knob]) -> Reach {
 // Allows moves of up to twice the size of the one from `from` to `to`, and frees any knob whose
 // increment had become too large to fit.
 pub fn Reach.grow(edit self, knobs: [Knob], from: [Value], to: [Value]) {
-  claim @distances.size == old @distances.size
+  require @distances.size == knobs.size, from.size == knobs.size, to.size == knobs.size
+
+  claim @is_grown_from(old self, knobs, from, to)
 
   longest = longest_turn(knobs, from, to)
   for k, knob in knobs {
@@ -34,6 +36,7 @@ pub fn Reach.halve(edit self, knobs: [Knob], from: [Value], to: [Value]) {
   require @distances.size == knobs.size, from.size == knobs.size, to.size == knobs.size
 
   claim @distances.size == knobs.size
+  claim every k, distance in @distances { distance <= (old @distances)[k] }
   claim every k, knob in knobs { is_half_or_less(@distances[k].units, knob, knobs, from, to) }
 
   longest = longest_turn(knobs, from, to)
@@ -45,9 +48,12 @@ pub fn Reach.halve(edit self, knobs: [Knob], from: [Value], to: [Value]) {
 // Takes an eighth off one knob's reach. It stops at one increment, because a nudge that goes the
 // wrong way is no reason to stop turning that knob.
 pub fn Reach.trim(edit self, knobs: [Knob], k: Int) {
+  require 0 <= k < @distances.size
+
   claim @distances.size == old @distances.size
   claim every i, distance in @distances { distance <= (old @distances)[i] }
   claim @distances[k] < (old @distances)[k] or @distances[k] <= knobs[k].increment
+  claim @distances[k].units == trimmed((old @distances)[k].units, knobs[k])
 
   distance = @distances[k]
   if distance > knobs[k].increment {
@@ -107,6 +113,7 @@ fn longest_turn(knobs: [Knob], from: [Value], to: [Value]) -> Share {
 // Returns the same share of another knob's range, rounded down.
 fn Share.scaled_to(self, knob: Knob) -> Value {
   claim 0 <= result.units and result.units * @width <= @distance * width_of(knob)
+  claim result.units == @distance * width_of(knob) / @width
 
   Value.units(Int(i128(@distance) * knob.width().units / @width))
 }
@@ -139,4 +146,41 @@ pub spec fn is_half_or_less(
     and (distance == 0 or any k, other in knobs {
       width_of(other) > 0 and 2 * distance * width_of(other) <= gap(from[k], to[k]) * width_of(knob)
     })
+}
+
+// Seven eighths of a distance, but no less than one increment unless it was less already.
+pub spec fn trimmed(distance: Int, knob: Knob) -> Int {
+  max(distance * 7 / 8, min(distance, knob.increment.units))
+}
+
+// Whether no knob has gained more reach than the move from `from` to `to` earns.
+pub spec fn Reach.is_grown_from(
+  self,
+  was: Reach,
+  knobs: [Knob],
+  from: [Value],
+  to: [Value],
+) -> Bool {
+  @distances.size == knobs.size and was.distances.size == knobs.size and every k, knob in knobs {
+    @distances[k] <= max(was.distances[k], knob.increment)
+      or (@distances[k].units <= width_of(knob)
+        and is_twice_or_less(@distances[k].units, knob, knobs, from, to))
+  }
+}
+
+spec fn is_twice_or_less(
+  distance: Int,
+  knob: Knob,
+  knobs: [Knob],
+  from: [Value],
+  to: [Value],
+) -> Bool {
+  from.size == knobs.size
+    and to.size == knobs.size
+    and any k, other in knobs { distance <= 2 * scaled(gap(from[k], to[k]), other, knob) }
+}
+
+// The same share of `onto`'s range as `distance` is of `knob`'s, rounded down.
+pub spec fn scaled(distance: Int, knob: Knob, onto: Knob) -> Int {
+  if width_of(knob) > 0 { distance * width_of(onto) / width_of(knob) } else { 0 }
 }

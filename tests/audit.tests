@@ -9,6 +9,7 @@ pub data Run { outcome: Outcome, trial_count: Int }
 
 pub fn audited(knobs: [Knob], targets: [Target], measure: fn([F64]) -> List<F64>) -> Run {
   var calibration = Calibrator(knobs, targets), largest_next_move = 1.0
+  var limits = knobs.map(_ => 1.0)  // the share of its range that the next move may turn each knob
   loop {
     trial = copy match calibration.status {
       :waiting(waiting) => waiting
@@ -45,11 +46,20 @@ pub fn audited(knobs: [Knob], targets: [Target], measure: fn([F64]) -> List<F64>
       expect size > 0.0
       if trial.purpose is :nudge(nudged) {
         for k, value in trial.setting { expect k == nudged or value == from.setting[k] }
+        if not is_better {
+          least = min(limits[nudged], share_of(knobs[nudged], knobs[nudged].increment))
+          limits[nudged] = max(limits[nudged] * 0.875, least)
+        }
       }
 
       if trial.purpose is :move {
         expect size <= largest_next_move * (1.0 + 1e-12)
         largest_next_move = if is_better { 1.0 } else { size / 2.0 }
+        for k, edit limit in limits {
+          expect share_of(knobs[k], trial.setting[k] - from.setting[k]) <= limit * (1.0 + 1e-12)
+          earned = max(min(2.0 * size, 1.0), share_of(knobs[k], knobs[k].increment))
+          limit = if is_better { max(limit, earned) } else { min(limit, size / 2.0) }
+        }
       }
     }
   }
@@ -86,11 +96,10 @@ fn error_of(targets: [Target], readings: [F64]) -> F64 {
 
 fn size_of(knobs: [Knob], from: [Value], to: [Value]) -> F64 {
   var size = 0.0
-  for k, knob in knobs {
-    if to[k] != from[k] {
-      size = max(size, F64(to[k] - from[k]).abs() / F64(knob.high - knob.low))
-    }
-  }
-
+  for k, knob in knobs { size = max(size, share_of(knob, to[k] - from[k])) }
   size
+}
+
+fn share_of(knob: Knob, turn: Value) -> F64 {
+  if turn == 0 { 0.0 } else { F64(turn).abs() / F64(knob.high - knob.low) }
 }

@@ -68,6 +68,23 @@ test "a move that's worse or no better keeps the best, and halves the next move"
   expect next.purpose == :move and next.setting.all(value => 6 <= value <= 10)
 }
 
+test "a nudge that's worse takes an eighth off that knob's next move" {
+  // All three have to go right up, but turning `left` or `right` alone opens a gap.
+  knobs = [
+    Knob("left", 0, 160, 1, start: 0),
+    Knob("right", 0, 160, 1, start: 0),
+    Knob("free", 0, 160, 1, start: 0),
+  ]
+  targets = [Target("gap", 0.0, 0.1), Target("sum", 320.0, 10.0), Target("level", 160.0, 0.1)]
+  var calibration = Calibrator(knobs, targets)
+  while calibration.status is :waiting(trial) and trial.purpose is not :move {
+    s = trial.setting.map(value => F64(value))
+    calibration.record([s[0] - s[1], s[0] + s[1], s[2]])
+  }
+
+  expect calibration.status == :waiting(Trial { setting: [140, 140, 160], purpose: :move })
+}
+
 test "readings that are refused change nothing" {
   var calibration = taps()
   expect calibration.record([1.0]) fails :wrong_count
