@@ -30,8 +30,9 @@
   moves no reading by half a tolerance is repeated wider, as far as both ends of the range.
 - Nudges aren't limited by how far moves have shrunk. A nudge that's better becomes the best
   setting.
-- The knobs are nudged again after two moves in a row that do little good, and before giving up,
-  unless that has already been done near the best setting.
+- The knobs are nudged again after two moves in a row that do little good, before a move that's too
+  small to halve if it would follow another move, and before giving up, unless that has already been
+  done near the best setting.
 - There's no limit on trials. After fresh nudges, it gives up when no move promises to take 0.1% off
   the error, or when six better moves haven't taken 3% off. Halving how far some target is beyond
   its tolerance always counts as enough.

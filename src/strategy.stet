@@ -54,6 +54,7 @@ type Round {
   to_nudge: List<Nudge>,  // those that are left, with the next one last
   model: Model,           // the model as the nudges left it
   began_at: List<F64>?,   // the best misses when it began, unless it's the first round
+  has_moved: Bool = false,
   better_moves: Int = 0,
 }
 
@@ -70,6 +71,7 @@ pub fn Strategy.new(knobs: [Knob], target_count: Size) -> Strategy {
 // Revises the model by a trial. `best` is from before that trial.
 pub fn Strategy.learn(edit self, knobs: [Knob], best: Point, tried: Point, purpose: Purpose) {
   if purpose is :move {
+    @round.has_moved = true
     has_helped = is_progress(best.misses, tried.misses, least_round_gain)
     @failures = if has_helped { 0 } else { @failures + 1 }
     if error_of(tried.misses) < error_of(best.misses) { @round.better_moves += 1 }
@@ -125,7 +127,12 @@ pub fn Strategy.propose(edit self, knobs: [Knob], best: Point, reach: Reach) -> 
       return @move_by(@model, best, bounds) else @move_by(@round.model, best, bounds)
     }
 
-    if @failures < max_failures and @move_by(@model, best, bounds) is some(move) { return move }
+    if @failures < max_failures and @move_by(@model, best, bounds) is some(move) {
+      // If a move that can't be halved is worse, no other can follow it. So it's only risked on
+      // slopes that have just been measured.
+      if not @round.has_moved or @can_halve(move) { return move }
+    }
+
     @round = Round { to_nudge: nudges_for(@model, @spans), model: @model, began_at: best.misses }
     @failures = 0
   }
@@ -148,6 +155,16 @@ fn Strategy.move_by(self, model: Model, best: Point, bounds: [Bounds]) -> Propos
   planned = plan(Problem(model, best.misses, @spans), bounds)
   if not is_progress(best.misses, planned.misses, least_move_gain) { return none }
   Proposal { purpose: :move, turns: planned.turns }
+}
+
+// Whether a move of half this one's size could still turn the finest knob.
+fn Strategy.can_halve(self, move: Proposal) -> Bool {
+  finest = @spans.max() else return false
+  for k, turn in move.turns {
+    if turn != 0.0 and turn.abs() * finest >= 2.0 * @spans[k] { return true }
+  }
+
+  false
 }
 
 // Goes whichever way looks better, if there's room for that.

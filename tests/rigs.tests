@@ -24,6 +24,20 @@ fn unit_knobs(increments: [Value]) -> List<Knob> {
   List.filled_by(increments.size, k => Knob("knob {k}", 0, 1, increments[k]))
 }
 
+type Ends = low | high | mixed
+
+fn knobs_at(edit rng: random.Rng, ends: Ends, increments: [Value]) -> List<Knob> {
+  List.filled_by(increments.size, k => {
+    start = match ends {
+      :low => 0
+      :high => 1
+      :mixed => rng.below(2)
+    }
+
+    Knob("knob {k}", 0, 1, increments[k], Value(start))
+  })
+}
+
 // Returns targets that some setting of the knobs meets.
 fn reachable(edit rng: random.Rng, rig: Rig, knobs: [Knob], tolerance: F64) -> List<Target> {
   setting = knobs.map(knob => {
@@ -72,6 +86,51 @@ test "a lamp is calibrated through a noisy meter" {
   targets = reachable(edit rng, rig, knobs, 0.003)
   run = audited(knobs, targets, setting => rig.read(setting).map(x => x + 0.001 * rng.normal()))
   expect run.succeeded_within(25)
+}
+
+test "a linear rig is calibrated from the ends of its ranges" {
+  var rng = random.new(each(0..60))
+  size = rng.between(1, 5)
+  weights = List.filled_by(size, _ => List.filled_by(size, _ => rng.normal()))
+  rig = Rig { weights, powers: List.filled(size, 1.0) }
+  knobs = knobs_at(edit rng, each(Ends.all), List.filled(size, Value(0.001)))
+  run = audited(knobs, reachable(edit rng, rig, knobs, 1e-4), setting => rig.read(setting))
+  expect run.succeeded_within(1 + size + 2)
+}
+
+test "a curved lamp is calibrated from the ends of its ranges" {
+  var rng = random.new(each(0..100))
+  rig = lamp(edit rng, 3)
+  (increment, tolerance) = each((Value(0.0001), 0.001), (Value(0.01), 0.003))
+  knobs = knobs_at(edit rng, each(Ends.all), List.filled(3, increment))
+  run = audited(knobs, reachable(edit rng, rig, knobs, tolerance), setting => rig.read(setting))
+  expect run.succeeded_within(25)
+}
+
+// Of 300 lamps whose targets can be met, returns how many end stuck when they start at their ends.
+fn stuck_count(increments: [Value], target_count: Size, tolerance: F64, noise: F64 = 0.0) -> Int {
+  var stuck = 0
+  for seed in 0..300 {
+    var rng = random.new(seed)
+    var rig = lamp(edit rng, increments.size)
+    rig.weights.truncate(target_count)
+    knobs = knobs_at(edit rng, Ends.all[seed % 3], increments)
+    targets = reachable(edit rng, rig, knobs, tolerance)
+    run = audited(knobs, targets, setting => rig.read(setting).map(x => x + noise * rng.normal()))
+    expect run.trial_count <= 50
+    if run.outcome is :stuck(_) { stuck += 1 }
+  }
+
+  stuck
+}
+
+// The search is local, so it doesn't solve all of these. README.md gives the same rates.
+test "few hard lamps end stuck from the ends of their ranges" {
+  expect stuck_count([0.25, 0.0001, 0.0001], 3, 0.001) <= 3
+  expect stuck_count([0.1, 0.1, 0.1], 3, 0.01) <= 3
+  expect stuck_count(List.filled(6, Value(0.01)), 6, 0.005) <= 3
+  expect stuck_count([0.001, 0.001, 0.001], 3, 0.003, noise: 0.001) <= 6
+  expect stuck_count(List.filled(5, Value(0.05)), 2, 0.005) <= 45
 }
 
 test "forty coupled knobs take few trials beyond their nudges" {
