@@ -16,7 +16,8 @@ pub type Obstacle =
   // The targets could be met between increments, but no setting on them was found that does it.
   | coarse_increments
   // The targets seem within reach, but the trials didn't bear that out. The readings may be noisy,
-  // or bend too sharply, or the search may have settled in a dip that isn't the lowest.
+  // or bend too sharply, or the search may have settled in a dip that isn't the lowest. Or worse
+  // trials may have ruled out a move as large as the one that's needed.
   | unpredictable
 
 pub Obstacle is Shown {

@@ -84,7 +84,7 @@ fn audit_report(calibration: Calibrator, report: Report) {
   expect report.limits.map(limit => "{limit.knob} {limit.end.name}") == limits
 }
 
-fn error_of(targets: [Target], readings: [F64]) -> F64 {
+pub fn error_of(targets: [Target], readings: [F64]) -> F64 {
   var error = 0.0
   for t, target in targets {
     tolerances = (readings[t] - target.value).abs() / target.tolerance

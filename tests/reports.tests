@@ -68,6 +68,22 @@ test "a knob that just happens to be at its limit isn't pressing" {
 test "a target between two increments blames the increments" {
   report = report_of([Knob("a", 0, 10, 1)], [Target("level", 2.4, 0.1)], s => [s[0]])
   expect report.best.setting == [2] and report.obstacles == [:coarse_increments]
+  expect "{report}" == "missed level; the increments are too coarse for the tolerances"
+}
+
+test "a setting that worse nudges have put out of a move's reach isn't blamed on the increments" {
+  // Only a = 4 and b = 1 will do, and a nudge of either one alone is worse.
+  knobs = [Knob("a", 0, 4, 1, start: 0), Knob("b", 0, 4, 1, start: 0)]
+  targets = [Target("gap", 0.0, 0.001), Target("level", 4.0, 0.5)]
+  report = report_of(knobs, targets, s => [s[0] - 4.0 * s[1], s[0]])
+  expect report.best.setting == [0, 0] and report.obstacles == [:unpredictable]
+}
+
+test "a knob with one value is at both limits, and nothing is known to press it" {
+  report = report_of([Knob("locked", 3, 3, 1)], [Target("level", 9.0, 0.1)], s => [s[0]])
+  expect "{report}"
+    == "missed level; level is out of the knobs' reach; "
+      + "locked is at its low limit; locked is at its high limit"
 }
 
 test "a target that no knob affects is out of reach" {

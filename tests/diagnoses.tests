@@ -1,0 +1,181 @@
+// Sets what reports estimate beside the truth, on drawn rigs of many shapes.
+
+import calibrator { Knob, Limit, Outcome, Report, Target, Value }
+import random
+import ./audit { audited, error_of }
+import ./bands { Band, can_all_hold }
+
+// Targets that can be brought within this many tolerances may count as no obstacle (NOTES.md).
+const nearly = 1.001
+
+// A span with so many increments that they don't matter.
+const fine = 1_000_000
+
+// Each reading is a weighted sum of the knobs' *levels*. A level is the share of its range that a
+// knob is at, raised to `power`. So whatever the power, the same readings are within reach.
+data Rig { knobs: List<Knob>, targets: List<Target>, weights: List<List<F64>>, power: F64 }
+
+// Knobs differ in range and start, and targets in tolerance. Some knobs miss some readings. Each
+// knob has `span` increments, and the targets are up to about `stray` from readings in reach.
+fn drawn_rig(seed: Int, span: Int, stray: F64, power: F64 = 1.0) -> Rig {
+  var rng = random.new(seed)
+  knobs = List.filled_by(rng.between(1, 4), k => {
+    low = Value(rng.between(-50, 50))
+    increment = Value.units(Int(10).pow(rng.between(0, 9)))
+    start = [0, span, rng.between(0, span)][rng.below(3)]
+    Knob("{k}", low, low + increment * span, increment, low + increment * start)
+  })
+
+  weights = List.filled_by(rng.between(1, 5), _ => {
+    knobs.map(_ => if rng.below(5) == 0 { 0.0 } else { rng.normal() })
+  })
+
+  readings = sums(weights, knobs.map(_ => rng.float()))
+  targets = List.filled_by(weights.size, t => {
+    Target("{t}", readings[t] + stray * rng.normal(), 0.01 + 0.09 * rng.float())
+  })
+
+  Rig { knobs, targets, weights, power }
+}
+
+fn sums(weights: [List<F64>], levels: [F64]) -> List<F64> {
+  weights.map(row => List.filled_by(row.size, k => row[k] * levels[k]).sum())
+}
+
+fn Rig.levels(self, setting: [F64]) -> List<F64> {
+  List.filled_by(setting.size, k => {
+    knob = @knobs[k]
+    ((setting[k] - F64(knob.low)) / F64(knob.high - knob.low)).pow(@power)
+  })
+}
+
+fn Rig.outcome(self) -> Outcome {
+  audited(@knobs, @targets, setting => sums(@weights, @levels(setting))).outcome
+}
+
+// Whether some setting in range meets the named targets, if knobs may stop between increments.
+// Each tolerance is multiplied by `stretch`.
+fn Rig.can_meet(self, names: [Text], stretch: F64 = 1.0) -> Bool {
+  count = @knobs.size
+  var bands = List.filled_by(count, k => {
+    weights = List.filled_by(count, other => if other == k { 1.0 } else { 0.0 })
+    Band { weights, center: 0.5, radius: 0.5 }
+  })
+
+  for t, target in @targets {
+    if names.has(target.name) {
+      bands.push(Band {
+        weights: @weights[t],
+        center: target.value,
+        radius: stretch * target.tolerance,
+      })
+    }
+  }
+
+  can_all_hold(bands, count)
+}
+
+// Whether each obstacle means what README.md says, and giving up their last names is enough.
+fn Rig.bears_out(self, report: Report) -> Bool {
+  var rest = @targets.map(target => target.name)
+  for obstacle in report.obstacles {
+    names: List<Text> = match obstacle {
+      :out_of_reach(name) => [name]
+      :conflict(several) if several.size > 1 => several
+      :coarse_increments | :unpredictable if report.obstacles.size == 1 => continue
+      else => return false
+    }
+
+    if @can_meet(names) or not names.is_sorted() { return false }
+    if not names.all(spared => @can_meet(names.filter(name => name != spared), nearly)) {
+      return false
+    }
+
+    rest.retain(name => name != names[names.size - 1])
+  }
+
+  @can_meet(rest, nearly)
+}
+
+// Whether going a little past a limit would lower the error.
+fn Rig.gains_past(self, limit: Limit, report: Report) -> Bool {
+  k = @knobs.find_where(knob => knob.name == limit.knob) else panic("a limit names a knob")
+  var levels = @levels(report.best.setting.map(value => F64(value)))
+  levels[k] += if limit.end is :high { 1e-7 } else { -1e-7 }
+  error_of(@targets, sums(@weights, levels)) < error_of(@targets, report.best.readings)
+}
+
+fn Rig.has_setting_on_target(self, span: Int) -> Bool {
+  values = span + 1
+  for n in 0..values.pow(@knobs.size) {
+    levels =
+      List.filled_by(@knobs.size, k => (F64(n / values.pow(k) % values) / F64(span)).pow(@power))
+    if error_of(@targets, sums(@weights, levels)) == 0.0 { return true }
+  }
+
+  false
+}
+
+// Returns the rigs that end stuck, out of 2,000, with their reports.
+fn stuck_rigs(span: Int, stray: F64, power: F64 = 1.0) -> List<(Rig, Report)> {
+  var stuck = List<(Rig, Report)>()
+  for seed in 0..2000 {
+    rig = drawn_rig(seed, span, stray, power)
+    if rig.outcome() is :stuck(report) { stuck.push((rig, report)) }
+  }
+
+  expect 1000 < stuck.size < 1900
+  stuck
+}
+
+test "on a linear rig, every conflict and every target out of reach is real" {
+  span = each(fine, 6)
+  for (rig, report) in stuck_rigs(span, stray: 0.5) {
+    expect rig.bears_out(report)
+    expect span != fine or not rig.can_meet(rig.targets.map(target => target.name))
+  }
+}
+
+test "a knob is pressing exactly when going past its limit would help" {
+  var pressing = 0, resting = 0
+  (span, power) = each((fine, 1.0), (fine, 2.2), (4, 1.5))
+  for (rig, report) in stuck_rigs(span, stray: 0.5, power: power) {
+    for limit in report.limits {
+      expect limit.is_pressing == rig.gains_past(limit, report)
+      if limit.is_pressing { pressing += 1 } else { resting += 1 }
+    }
+  }
+
+  expect pressing > 1000 and resting > 50
+}
+
+test "on a linear rig, the increments are blamed exactly when no setting on them would do" {
+  span = each(1, 4)
+  var early = 0
+  for (rig, report) in stuck_rigs(span, stray: 0.0) {
+    if rig.has_setting_on_target(span) {
+      // Worse nudges can rule out the only move that would do. reports.tests has an example.
+      expect report.obstacles == [:unpredictable]
+      early += 1
+    } else {
+      expect report.obstacles == [:coarse_increments]
+    }
+  }
+
+  expect early <= 3
+}
+
+// The slopes near the best setting don't hold across a curved range. README.md gives these rates.
+test "on a curved rig with fine increments, it's right to give up, and most reports say why" {
+  (power, percent_right) = each((1.5, 78), (2.2, 68))
+  stuck = stuck_rigs(fine, stray: 0.5, power: power)
+  expect stuck.all(((rig, _)) => not rig.can_meet(rig.targets.map(target => target.name)))
+  expect 100 * stuck.count(((rig, report)) => rig.bears_out(report)) >= percent_right * stuck.size
+}
+
+test "on a curved rig, the increments are seldom blamed when a setting on them would do" {
+  stuck = stuck_rigs(4, stray: 0.0, power: 1.5)
+  blamed = stuck.filter(((_, report)) => report.obstacles == [:coarse_increments])
+  expect blamed.size > 1000
+  expect 100 * blamed.count(((rig, _)) => rig.has_setting_on_target(4)) <= 4 * blamed.size
+}
