@@ -13,6 +13,11 @@ const slacks: [F64; 5] = [0.0, 0.5, 0.8, 0.95, 0.999]
 // The search is exponential at worst, so after this many branches it settles for the best so far.
 const max_branches = 2000
 
+// A branch's work is about knobs × knobs × targets, so with hundreds of each, those branches take
+// minutes. After this much work, which is all of them for fifty of each, it settles for a move that
+// promises to halve the error.
+const ample_work = 2.5e8
+
 // A branch is only searched if it might beat the best move so far by this share.
 const least_edge = 0.1
 
@@ -24,7 +29,7 @@ type Branch { bounds: List<Bounds>, guess: List<F64> }
 
 // Returns the best move that it finds within `bounds`, which are whole numbers and include zero.
 // That may be no move at all.
-pub fn plan(problem: Problem, bounds: [Bounds]) -> Plan {
+pub fn plan(problem: Problem, bounds: [Bounds], work_limit: F64 = ample_work) -> Plan {
   var guess = bounds.map(_ => 0.0)
   stay = rounded(problem, guess)
   var best = copy stay
@@ -36,7 +41,9 @@ pub fn plan(problem: Problem, bounds: [Bounds]) -> Plan {
   }
 
   var branches: List<Branch> = [Branch { bounds, guess }]
-  for _ in 0..max_branches {
+  branch_work = F64(bounds.size).powi(2) * F64(problem.misses.size)
+  for searched in 0..max_branches {
+    if F64(searched) * branch_work > work_limit and best.error <= stay.error / 2.0 { break }
     branch = branches.pop() else break
     turns = problem.solve(branch.bounds, 1.0, branch.guess)
     candidate = rounded(problem, turns)

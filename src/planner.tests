@@ -41,6 +41,23 @@ test "it meets the targets whenever trying every move would, and otherwise comes
   expect found.error * 0.9 <= least
 }
 
+test "past its limit on work, it settles only for a move that halves the error" {
+  var settled = 0
+  for seed in 0..300 {
+    var rng = random.new(seed)
+    model = Model { slopes: List.filled_by(2, _ => List.filled_by(4, _ => 9.0 * rng.normal())) }
+    problem = Problem(model, [20.0 * rng.normal(), 20.0 * rng.normal()], [8.0; 4])
+    bounds = [Bounds { low: -4.0, high: 4.0 }; 4]
+    hasty = plan(problem, bounds, work_limit: 0.0)
+    if hasty != plan(problem, bounds) {
+      expect hasty.error <= error_of(problem.misses) / 2.0
+      settled += 1
+    }
+  }
+
+  expect settled > 100
+}
+
 test "a small gain is progress only if it matters to some target" {
   expect is_progress([5.0, 5.0], [4.9, 5.0], 0.001)
   expect is_progress([1e4, 3.0], [1e4, 1.5], 0.001)

@@ -1,0 +1,41 @@
+// Calibrates a smooth rig with as many targets as knobs, and prints the trials and the time that it
+// took. It exits with 1 if it's stuck, or over either limit.
+
+import calibrator { Calibrator, Knob, Target }
+import random
+
+// Every knob leaks into every reading, and responds along a curve.
+fn readings_at(weights: [List<F64>], setting: [F64]) -> List<F64> {
+  levels = setting.map(value => value.pow(1.5))
+  weights.map(row => List.filled_by(row.size, k => row[k] * levels[k]).sum())
+}
+
+fn main() -> u8 {
+  [size, seed, max_trials, max_seconds] = Env.args().filter_map(arg => arg.to_int()) else {
+    Log.line("usage: many_knobs KNOBS SEED MAX-TRIALS MAX-SECONDS")
+    return 2
+  }
+
+  var rng = random.new(seed)
+  weights = List.filled_by(size, t => {
+    List.filled_by(size, k => (if t == k { 0.7 } else { 0.0 }) + 0.2 + 0.2 * rng.float())
+  })
+
+  wanted = readings_at(weights, List.filled_by(size, _ => F64(rng.between(0, 1000)) / 1000.0))
+  var calibration = Calibrator(
+    List.filled_by(size, k => Knob("knob {k}", 0, 1, 0.001)),
+    List.filled_by(size, t => Target("target {t}", wanted[t], 0.01)),
+  )
+
+  began = Clock.monotonic()
+  outcome = calibration.run(setting => readings_at(weights, setting.map(value => F64(value))))
+  seconds = (Clock.monotonic() - began).float_seconds()
+  trials = calibration.trial_count
+  ending = if outcome is :calibrated(_) { "calibrated" } else { "stuck" }
+  Console.print("{size} knobs, seed {seed}: {ending} in {trials} trials, {seconds.to_fixed(2)} s")
+  if outcome is :calibrated(_) and trials <= max_trials and seconds <= F64(max_seconds) {
+    0
+  } else {
+    1
+  }
+}
