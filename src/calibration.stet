@@ -68,6 +68,11 @@ pub type Calibrator {
     @best is some(best) and @reach.covers(best.setting, trial.setting)
   }
 
+  // It never carries on or gives up from a best that's on target.
+  claim if @best is some(best) {
+    is_on_target(@targets, best.readings) == (@status is :finished(:calibrated(_)))
+  }
+
   // An outcome is about the best measurement, a success is within every tolerance, and a report
   // names just the targets that were missed and the knobs that are at their limits.
   claim match @status {
@@ -124,6 +129,7 @@ pub fn Calibrator.record(edit self, readings: [F64]) fails BadReadings {
       and readings.size == @targets.size
       and every t, target in @targets { target.can_use(readings[t]) })
   claim if fails { identical(self, was) }
+  claim if succeeds { @trial_count == was.trial_count + 1 }
   claim identical(@knobs, was.knobs) and identical(@targets, was.targets)
 
   // It's a success exactly when these readings are within every tolerance.

@@ -83,6 +83,7 @@ fn limits_of(knobs: [Knob], setting: [Value], evidence: Evidence) -> List<Limit>
 pub spec fn Report.is_accurate(self, knobs: [Knob], targets: [Target]) -> Bool {
   names_the_missed(@missed, targets, @best.readings)
     and names_the_limits(@limits, knobs, @best.setting)
+    and @obstacles.size > 0
 }
 
 spec fn names_the_missed(names: [Text], targets: [Target], readings: [F64]) -> Bool {

@@ -36,7 +36,10 @@ pub fn audited(knobs: [Knob], targets: [Target], measure: fn([F64]) -> List<F64>
 
     is_better = before is none or (before is some(b) and error < error_of(targets, b.readings))
     if is_better {
-      expect best.setting == trial.setting and best.readings == readings
+      expect best.setting == trial.setting and best.readings == readings and best.error == error
+
+      // However the error is worked out, a trial that brings no reading closer can't be better.
+      expect before is none or (before is some(b) and is_any_closer(targets, readings, b.readings))
     } else {
       expect before == best
     }
@@ -92,6 +95,14 @@ pub fn error_of(targets: [Target], readings: [F64]) -> F64 {
   }
 
   error
+}
+
+fn is_any_closer(targets: [Target], readings: [F64], earlier: [F64]) -> Bool {
+  for t, target in targets {
+    if (readings[t] - target.value).abs() < (earlier[t] - target.value).abs() { return true }
+  }
+
+  false
 }
 
 fn size_of(knobs: [Knob], from: [Value], to: [Value]) -> F64 {

@@ -229,3 +229,27 @@ test "the rules hold for any knobs and any readings" (
     targets.map(_ => 2.0 + scales[rng.below(scales.size)] * (rng.float() - 0.5))
   })
 }
+
+// Readings that tend to improve put many better moves among the worse ones.
+test "the rules hold from any start, as wild readings die down" (seed: u32) {
+  var rng = random.new(seed)
+  for _ in 0..10 {
+    knobs = List.filled_by(rng.between(1, 4), k => {
+      span = [0, 1, 2, 3, 255, Int(10).pow(9), Int(10).pow(18)][rng.below(7)]
+      step = rng.between(1, 9)
+      start = [0, span, rng.between(0, span)][rng.below(3)]
+      high = Value.units(span * step + rng.below(step))
+      Knob("knob {k}", 0, high, Value.units(step), Value.units(start * step))
+    })
+
+    tolerance = [1e-200, 1.0, 1e200][rng.below(3)]
+    targets = List.filled_by(rng.between(1, 4), t => Target("target {t}", 0.0, tolerance))
+    var scale = [30.0, 1e9, 1e99][rng.below(3)]
+    _ = audited(knobs, targets, _ => {
+      scale *= rng.float()
+      targets.map(
+        _ => tolerance * scale * [0.0, 1e-9, 1.0, 1.0][rng.below(4)] * (rng.float() - 0.5)
+      )
+    })
+  }
+}

@@ -1,6 +1,8 @@
 // The exchange of trials and readings, as a caller sees it.
 
-import calibrator { Calibrator, Knob, Target, Trial, Value }
+import calibrator {
+  BadKnob, BadReadings, BadSetup, BadTarget, Calibrator, Knob, Target, Trial, Value,
+}
 
 fn taps() -> Calibrator {
   knobs = [Knob("hot", 0, 16, 0.1), Knob("cold", 0, 16, 0.1)]
@@ -139,4 +141,13 @@ test "a setup needs knobs and targets, with names of their own" {
   expect Calibrator([knob], []) fails :no_targets
   expect Calibrator([knob, knob], [target]) fails :repeated_knob("a")
   expect Calibrator([knob], [target, target]) fails :repeated_target("a")
+}
+
+test "a refusal says what was wrong, and names the knob or the target" {
+  expect "{BadKnob { name: "hot", reason: :range_reversed }}"
+    == "the knob hot has its low end above its high end"
+  expect "{BadTarget { name: "flow", reason: :bad_value }}"
+    == "the target flow needs a finite value"
+  expect "{BadSetup.repeated_knob("hot")}" == "two knobs are named hot"
+  expect "{BadReadings.unusable("flow")}".starts_with("the reading for flow isn't a number")
 }
