@@ -3,11 +3,16 @@
 ## Open questions
 - **What does a nudge that makes things worse shrink?** The spec says that a worse trial "always
   shrinks the next move". About half of all nudges are worse, and one may be a single increment, so
-  the next move can't be held below a nudge's own size. A worse nudge instead cuts how far the next
-  move may turn that knob, though never below one increment. A worse *move* halves the next move.
+  the next move can't be held below a nudge's own size. A worse nudge instead takes an eighth off
+  how far the next move may turn that knob, though never below one increment. That's often more room
+  than the move would use, and the move is then no smaller. A worse *move* halves the next move.
 - **What if the worse move was a single increment?** Nothing smaller exists, so that knob sits out
   until a move of finer knobs succeeds. If there are none, only nudges follow. The rule is kept,
   though on coarse increments it can give up where a larger move would have met the targets.
+  Fresh nudges before such a move make that rare.
+- **How sure must it be that targets conflict?** The spec says that it "identifies" them. It judges
+  by the slopes near the best setting, and is often wrong on curved readings (README.md has rates).
+  Being sure would take further trials, aimed at fewer targets.
 - **What is "worse", when one reading improves and another doesn't?** The spec doesn't say. Each
   reading's distance beyond its tolerance is counted in tolerances, and the squares are added up.
   So a tighter tolerance makes a target count for more.
@@ -21,6 +26,7 @@
 5. When it gives up, the targets that it says I missed and the knobs that it says are at their
    limits are exactly those.
 6. Readings that are refused change nothing, so I can take them again.
+7. The first setting that I'm asked for has each knob at the start that I gave it.
 
 ## Other rules
 - A trial that ties with the best counts as worse, so the earlier setting is kept.
