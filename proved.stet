@@ -1,7 +1,8 @@
 // Laws about several trials. This file is only here for its proofs, and users can't import it.
 
-import ./src/calibration { Calibrator, Trial }
-import ./src/knob { Knob, Value }
+import ./src/calibration { Calibrator, Outcome, Trial }
+import ./src/knob { Knob, Value, allows_all }
+import ./src/measurement { is_on_target }
 import ./src/reach { gap, is_half_or_less, scaled, trimmed, width_of }
 import ./src/target { Target }
 
@@ -91,4 +92,36 @@ spec fn next_move_is_within(calibration: Calibrator, k: Size, limit: Int) -> Boo
   if next.purpose is not :move { return true }
   best = calibration.best else return false
   k < calibration.knobs.size and gap(best.setting[k], next.setting[k]) <= limit
+}
+
+// Stands for any equipment: it may give different readings each time, or none.
+pub port Meter {
+  read(setting: [Value]) -> List<F64>?
+}
+
+pub data MeterFailed {}
+
+// `run`'s own claims are about its helper. These are about what reaches the equipment itself.
+pub fn run_on_any_meter(edit calibration: Calibrator) -> Outcome {
+  spec was = old calibration
+
+  claim if succeeds and was.status is :waiting(_) {
+    last Meter.read(setting) returned some(readings) and match result {
+      :calibrated(found) => setting == found.setting
+        and identical(readings, found.readings)
+        and is_on_target(was.targets, readings)
+      :stuck(_) => not is_on_target(was.targets, readings)
+    }
+  }
+
+  claim before Meter.read(setting) { allows_all(was.knobs, setting) }
+  claim before Meter.read {
+    every Meter.read returned answer {
+      if answer is some(readings) { not is_on_target(was.targets, readings) }
+    }
+  }
+
+  claim if was.status is :finished(_) { Meter.read never called }
+
+  calibration.run(setting => Meter.read(setting) else fail MeterFailed {})
 }
