@@ -43,8 +43,8 @@
   the error, or when six better moves haven't taken 3% off. Halving how far some target is beyond
   its tolerance always counts as enough.
 - A high end that's between increments is never proposed, and the last increment below it counts as
-  the knob's limit. A knob with only one value is never nudged, and is reported at both limits,
-  as not pressing.
+  the knob's limit. A knob with only one value is never nudged, and is reported at both
+  limits, as not pressing.
 - Targets that could be met but for a thousandth of a tolerance may not be named as an obstacle.
 - Tolerances are compared in floating point with no allowance, so a reading of 1.1 misses 1.0 ± 0.1.
 - A setup is refused if it has no knobs or no targets, if two knobs or two targets share a name, or
