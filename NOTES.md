@@ -1,21 +1,9 @@
 # Notes
 
 ## Open questions
-- **What does a nudge that makes things worse shrink?** The spec says that a worse trial "always
-  shrinks the next move". About half of all nudges are worse, and one may be a single increment, so
-  the next move can't be held below a nudge's own size. A worse nudge instead takes an eighth off
-  how far the next move may turn that knob, though never below one increment. That's often more room
-  than the move would use, and the move is then no smaller. A worse *move* halves the next move.
-- **What if the worse move was a single increment?** Nothing smaller exists, so that knob sits out
-  until a move of finer knobs succeeds. If there are none, only nudges follow. The rule is kept,
-  though on coarse increments it can give up where a larger move would have met the targets.
-  Fresh nudges before such a move make that rare.
 - **How sure must it be that targets conflict?** The spec says that it "identifies" them. It judges
   by the slopes near the best setting, and is often wrong on curved readings (README.md has rates).
   Being sure would take further trials, aimed at fewer targets.
-- **What is "worse", when one reading improves and another doesn't?** The spec doesn't say. Each
-  reading's distance beyond its tolerance is counted in tolerances, and the squares are added up.
-  So a tighter tolerance makes a target count for more.
 
 ## Rules that must always hold
 1. I'm never asked for a setting that's outside a knob's range or between its increments.
@@ -29,6 +17,13 @@
 7. The first setting that I'm asked for has each knob at the start that I gave it.
 
 ## Other rules
+- "Worse" goes by the sum of the squares of how far each reading is beyond its tolerance, counted in
+  tolerances. So a tighter tolerance makes a target count for more.
+- A worse move halves the next move. A worse nudge takes an eighth off that knob's limit, down to
+  one increment, and if the next move wouldn't have gone that far, it's no smaller.
+- After a worse move of one increment, that knob sits out of moves until one of finer knobs
+  succeeds. If there are none, only nudges follow. Shrinking has no exception, even where a larger
+  move would have met the targets.
 - A trial that ties with the best counts as worse, so the earlier setting is kept.
 - The first move may go anywhere in range. After a better move, the next may be twice its size if
   that's more than was allowed, and every knob may turn by at least one increment.
