@@ -1,3 +1,4 @@
+import calibrator { Outcome }
 import random
 import system { FakeLog, FakeStdout }
 import /tests/audit { audited }
@@ -25,8 +26,34 @@ test "the lamp reaches a drawn color from the middle and from every corner" {
   corners = List.filled_by(8, n => [n % 2, n / 2 % 2, n / 4].map(bit => 255 * bit))
   for starts in corners + [List.filled(3, 127)] {
     knobs = List.filled_by(3, k => Knob("knob {k}", 0, 255, 1, Value(starts[k])))
-    run = audited(knobs, targets, s => measure(s.map(x => Value(x.to_int_clamped(0, 255)))))
+    run = audited(knobs, targets, read_lamp)
     expect run.outcome is :calibrated(_)
       and run.trial_count <= if starts[0] == 127 { 15 } else { 30 }
   }
+}
+
+fn lamp_knobs() -> List<Knob> { ["red", "green", "blue"].map(name => Knob(name, 0, 255, 1)) }
+
+fn lamp_targets(x: F64, y: F64, lux: F64, lux_tolerance: F64 = 5.0) -> List<Target> {
+  [Target("x", x, 0.002), Target("y", y, 0.002), Target("lux", lux, lux_tolerance)]
+}
+
+fn read_lamp(setting: [F64]) -> List<F64> {
+  measure(setting.map(value => Value(value.to_int_clamped(0, 255))))
+}
+
+// The lamp starts out brighter by the share `extra`, which falls by a factor of e in `trials`.
+fn while_warming(targets: [Target], extra: F64, trials: F64) -> Outcome {
+  var n = 0.0
+  audited(lamp_knobs(), targets, setting => {
+    var readings = read_lamp(setting)
+    readings[2] *= 1.0 + extra * (-n / trials).exp()
+    n += 1.0
+    readings
+  }).outcome
+}
+
+test "a lamp that dims as it warms up is calibrated to 400 lux of white" {
+  targets = lamp_targets(0.3127, 0.329, 400.0, 4.0)
+  expect while_warming(targets, extra: 0.1, trials: 6.0) is :calibrated(_)
 }
