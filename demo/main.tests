@@ -15,14 +15,7 @@ test "the lamp reaches 500 lux of white, and runs out of red before 950" {
 
 // From 0, 0, 0, one run in ten used to end stuck after a worse move of one increment.
 test "the lamp reaches a drawn color from the middle and from every corner" {
-  var rng = random.new(each(0..100))
-  wanted = measure(List.filled_by(3, _ => Value(rng.between(51, 255))))
-  targets = [
-    Target("x", wanted[0], 0.002),
-    Target("y", wanted[1], 0.002),
-    Target("lux", wanted[2], wanted[2] / 100.0),
-  ]
-
+  targets = reachable_targets(each(0..100))
   corners = List.filled_by(8, n => [n % 2, n / 2 % 2, n / 4].map(bit => 255 * bit))
   for starts in corners + [List.filled(3, 127)] {
     knobs = List.filled_by(3, k => Knob("knob {k}", 0, 255, 1, Value(starts[k])))
@@ -36,6 +29,13 @@ fn lamp_knobs() -> List<Knob> { ["red", "green", "blue"].map(name => Knob(name, 
 
 fn lamp_targets(x: F64, y: F64, lux: F64, lux_tolerance: F64 = 5.0) -> List<Target> {
   [Target("x", x, 0.002), Target("y", y, 0.002), Target("lux", lux, lux_tolerance)]
+}
+
+// Returns what the warm lamp reads at a drawn setting.
+fn reachable_targets(seed: Int) -> List<Target> {
+  var rng = random.new(seed)
+  wanted = measure(List.filled_by(3, _ => Value(rng.between(51, 255))))
+  lamp_targets(wanted[0], wanted[1], wanted[2], wanted[2] / 100.0)
 }
 
 fn read_lamp(setting: [F64]) -> List<F64> {
@@ -56,4 +56,10 @@ fn while_warming(targets: [Target], extra: F64, trials: F64) -> Outcome {
 test "a lamp that dims as it warms up is calibrated to 400 lux of white" {
   targets = lamp_targets(0.3127, 0.329, 400.0, 4.0)
   expect while_warming(targets, extra: 0.1, trials: 6.0) is :calibrated(_)
+}
+
+test "a drifting lamp is nearly always calibrated, whichever way and however fast it settles" {
+  (extra, trials) = each((0.1, 6.0), (-0.1, 6.0), (0.2, 3.0), (0.1, 20.0))
+  outcomes = List.filled_by(1000, seed => while_warming(reachable_targets(seed), extra, trials))
+  expect outcomes.count(outcome => outcome is :calibrated(_)) >= 950
 }
