@@ -28,12 +28,16 @@
 - The first move may go anywhere in range. After a better move, the next may be twice its size if
   that's more than was allowed, and every knob may turn by at least one increment.
 - A knob's first nudge is a sixteenth of its range, rounded up to whole increments. A nudge that
-  moves no reading by half a tolerance is repeated wider, as far as both ends of the range.
+  moves no reading by half a tolerance is repeated wider, as far as both ends of the range, unless
+  it's for drift.
 - Nudges aren't limited by how far moves have shrunk. A nudge that's better becomes the best
   setting.
 - The knobs are nudged again after two moves in a row that do little good, before a move that's too
   small to halve if it would follow another move, and before giving up, unless that has already been
   done near the best setting.
+- After those fresh nudges, a move that's too small to halve twice waits for one more nudge, of a
+  single increment. That shows how far the readings have drifted since the best setting was
+  measured, and the move allows for it. The best's own readings and error are never revised.
 - There's no limit on trials. After fresh nudges, it gives up when no move promises to take 0.1% off
   the error, or when six better moves haven't taken 3% off. Halving how far some target is beyond
   its tolerance always counts as enough.

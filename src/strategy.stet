@@ -56,7 +56,12 @@ type Round {
   began_at: List<F64>?,   // the best misses when it began, unless it's the first round
   has_moved: Bool = false,
   better_moves: Int = 0,
+  drift: Drift = :unknown,
 }
+
+// Readings may drift while a round goes on. Once that's measured, this has the misses that the best
+// setting should give now, and they hold for the next trial.
+type Drift = unknown | being_measured | measured(List<F64>)
 
 // `size` is in increments. Without `toward`, the direction is chosen when the nudge is made.
 type Nudge { knob: Int, size: F64, toward: End? = none }
@@ -85,7 +90,16 @@ pub fn Strategy.learn(edit self, knobs: [Knob], best: Point, tried: Point, purpo
     F64(knobs[k].increments_in(tried.setting[k] - best.setting[k]))
   })
 
-  @model.learn(turns, @spans, best.misses, tried.misses)
+  drift = replace(edit @round.drift, :unknown)
+  if drift is :being_measured {
+    is_best = error_of(tried.misses) < error_of(best.misses)
+    turned_back = turns.map(turn => if is_best { 0.0 } else { -turn })
+    @round.drift = :measured(@model.predict(tried.misses, turned_back))
+    return
+  }
+
+  before: [F64] = if drift is :measured(misses) { misses } else { best.misses }
+  @model.learn(turns, @spans, before, tried.misses)
   if purpose is :nudge(k) {
     @round.model = @model
     nudge = @round.to_nudge.pop() else panic("a nudge stays in its round until it's learned from")
@@ -124,13 +138,13 @@ pub fn Strategy.propose(edit self, knobs: [Knob], best: Point, reach: Reach) -> 
     bounds = bounds_of(reach, knobs, best.setting)
     if @round.is_fresh(best) {
       if @round.better_moves >= max_small_gains { return none }
-      return @move_by(@model, best, bounds) else @move_by(@round.model, best, bounds)
+      return @fresh_move(best, bounds)
     }
 
     if @failures < max_failures and @move_by(@model, best, bounds) is some(move) {
       // If a move that can't be halved is worse, no other can follow it. So it's only risked on
       // slopes that have just been measured.
-      if not @round.has_moved or @can_halve(move) { return move }
+      if not @round.has_moved or @can_divide(move, 2.0) { return move }
     }
 
     @round = Round { to_nudge: nudges_for(@model, @spans), model: @model, began_at: best.misses }
@@ -151,17 +165,37 @@ fn Round.is_fresh(self, best: Point) -> Bool {
   @began_at is some(misses) and not is_progress(misses, best.misses, least_round_gain)
 }
 
+// Proposes a move on slopes that were measured nearby. That took a round of trials, so the best
+// setting's readings are old, and a small move has few chances to correct for that. So one more
+// nudge comes first. It's of a single increment, so that any surprise is drift and not slope.
+fn Strategy.fresh_move(edit self, best: Point, bounds: [Bounds]) -> Proposal? {
+  if @round.drift is :measured(misses) {
+    planned = plan(Problem(@model, misses, @spans), bounds)
+    is_move = planned.turns.any(turn => turn != 0.0)
+    if is_move and is_progress(best.misses, planned.misses, least_move_gain) {
+      return Proposal { purpose: :move, turns: planned.turns }
+    }
+  }
+
+  move = try (@move_by(@model, best, bounds) else @move_by(@round.model, best, bounds))
+  if @round.drift is :measured(_) or @can_divide(move, 4.0) { return move }
+
+  k = move.turns.find_where(turn => turn != 0.0) else panic("a move turns some knob")
+  @round.drift = :being_measured
+  Proposal { purpose: :nudge(k), turns: @turning(k, F64(1).copysign(move.turns[k])) }
+}
+
 fn Strategy.move_by(self, model: Model, best: Point, bounds: [Bounds]) -> Proposal? {
   planned = plan(Problem(model, best.misses, @spans), bounds)
   if not is_progress(best.misses, planned.misses, least_move_gain) { return none }
   Proposal { purpose: :move, turns: planned.turns }
 }
 
-// Whether a move of half this one's size could still turn the finest knob.
-fn Strategy.can_halve(self, move: Proposal) -> Bool {
+// Whether a move that's `divisor` times smaller than this one could still turn the finest knob.
+fn Strategy.can_divide(self, move: Proposal, divisor: F64) -> Bool {
   finest = @spans.max() else return false
   for k, turn in move.turns {
-    if turn != 0.0 and turn.abs() * finest >= 2.0 * @spans[k] { return true }
+    if turn != 0.0 and turn.abs() * finest >= divisor * @spans[k] { return true }
   }
 
   false
