@@ -1,4 +1,4 @@
-import calibrator { Outcome }
+import calibrator { Obstacle, Outcome }
 import random
 import system { FakeLog, FakeStdout }
 import /tests/audit { audited }
@@ -62,4 +62,20 @@ test "a drifting lamp is nearly always calibrated, whichever way and however fas
   (extra, trials) = each((0.1, 6.0), (-0.1, 6.0), (0.2, 3.0), (0.1, 20.0))
   outcomes = List.filled_by(1000, seed => while_warming(reachable_targets(seed), extra, trials))
   expect outcomes.count(outcome => outcome is :calibrated(_)) >= 950
+}
+
+fn obstacles_to(x: F64, y: F64, lux: F64) -> List<Obstacle> {
+  run = audited(lamp_knobs(), lamp_targets(x, y, lux), read_lamp)
+  :stuck(report) = run.outcome else panic("no setting meets these targets")
+  report.obstacles
+}
+
+// What the lamp can meet was found by trying every setting.
+test "a red that's too bright is a conflict of x and lux, and nothing is out of reach" {
+  (y, lux) = each((0.295, 820.0), (0.33, 780.0))
+  expect obstacles_to(0.59, y, lux) is [:conflict(names)] and names.has("x") and names.has("lux")
+}
+
+test "a green that's too bright is a conflict of all three, since each pair can be met" {
+  expect obstacles_to(0.2, 0.56, 800.0) == [:conflict(["x", "y", "lux"])]
 }

@@ -99,6 +99,13 @@ test "a target above a peak ends near the peak" {
   expect report.best.readings[0] > -0.1 and report.missed == ["level"]
 }
 
+test "a target that nearby slopes don't reach, but a far setting does, isn't out of reach" {
+  targets = [Target("side", 10.0, 0.1), Target("area", 8100.0, 100.0)]
+  report = report_of([Knob("a", 0, 100, 1)], targets, s => [s[0], s[0] * s[0]])
+  expect report.best.setting == [10] and report.missed == ["area"]
+  expect report.obstacles == [:conflict(["side", "area"])]
+}
+
 // Calibrates a linear rig to just the chosen targets, which are named by their rows of `weights`.
 fn linear_outcome(weights: Map<Text, List<F64>>, chosen: [Target]) -> Outcome {
   knobs = ["a", "b", "c"].map(name => Knob(name, -1, 1, 0.000001))
