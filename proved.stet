@@ -94,6 +94,24 @@ spec fn next_move_is_within(calibration: Calibrator, k: Size, limit: Int) -> Boo
   k < calibration.knobs.size and gap(best.setting[k], next.setting[k]) <= limit
 }
 
+// Whatever came before a trial and whatever comes after it, no report names targets that it met.
+pub fn met_targets_are_never_named(
+  edit calibration: Calibrator,
+  readings: [F64],
+  later: [List<F64>],
+) {
+  claim if succeeds and calibration.status is :finished(:stuck(report)) {
+    every obstacle in report.obstacles {
+      not obstacle.is_disproved_by(calibration.targets, readings)
+    }
+  }
+
+  calibration.record(readings)
+  for later_readings in later {
+    calibration.record(later_readings) catch _ { continue }
+  }
+}
+
 // Stands for any equipment: it may give different readings each time, or none.
 pub port Meter {
   read(setting: [Value]) -> List<F64>?

@@ -1,7 +1,8 @@
 import calibrator { Obstacle, Outcome }
 import random
 import system { FakeLog, FakeStdout }
-import /tests/audit { audited }
+import /tests/audit { audited, named_by }
+import /tests/bands { Band, can_all_hold }
 
 test "the lamp reaches 500 lux of white, and runs out of red before 950" {
   var stdout = FakeStdout.new()
@@ -78,4 +79,48 @@ test "a red that's too bright is a conflict of x and lux, and nothing is out of 
 
 test "a green that's too bright is a conflict of all three, since each pair can be met" {
   expect obstacles_to(0.2, 0.56, 800.0) == [:conflict(["x", "y", "lux"])]
+}
+
+// Whether the lamp can meet the named targets, if its knobs may stop between increments. Its light
+// is linear in each channel's level, and so is the condition that a ratio is above or below a
+// bound.
+fn lamp_can_meet(targets: [Target], names: [Text]) -> Bool {
+  axes: List<List<F64>> = [[1.0, 0.0, 0.0], [0.0, 1.0, 0.0], [0.0, 0.0, 1.0]]
+  var bands = axes.map(weights => Band { weights, center: 0.5, radius: 0.5 })
+  for t, target in targets {
+    if not names.has(target.name) { continue }
+    for side in [-1.0, 1.0] {
+      bound = target.value + side * target.tolerance
+      dark = light_over(bound, t, [0.0; 3])
+      weights = axes.map(axis => light_over(bound, t, axis.map(level => 255.0 * level)) - dark)
+
+      // The band's far edge is beyond any light that the lamp can give.
+      bands.push(Band { weights, center: -side * 1e4 - dark, radius: 1e4 })
+    }
+  }
+
+  can_all_hold(bands, 3)
+}
+
+// Returns how far reading `t` is over `bound`. For x and y, that's multiplied by their divisor.
+fn light_over(bound: F64, t: Int, setting: [F64]) -> F64 {
+  readings = read_lamp(setting)
+  (readings[t] - bound) * if t == 2 { 1.0 } else { readings[2] / readings[1] }
+}
+
+expect lamp_can_meet(lamp_targets(0.59, 0.295, 820.0), ["y", "lux"])
+expect not lamp_can_meet(lamp_targets(0.59, 0.295, 820.0), ["x", "lux"])
+
+test "at drawn colors and brightnesses, the targets that are named can't be met" {
+  var named = 0, false_ones = 0
+  for seed in 0..1000 {
+    var rng = random.new(seed)
+    color = measure(List.filled_by(3, _ => Value(rng.between(0, 255))))
+    targets = lamp_targets(color[0], color[1], 300.0 + 650.0 * rng.float())
+    :stuck(report) = audited(lamp_knobs(), targets, read_lamp).outcome else continue
+    named += named_by(report).size
+    false_ones += named_by(report).count(names => lamp_can_meet(targets, names))
+  }
+
+  expect named > 500 and false_ones == 0
 }

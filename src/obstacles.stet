@@ -1,5 +1,6 @@
 // Works out from the model why the targets weren't all met.
 
+import ./measurement { is_within }
 import ./model { Model, dot }
 import ./planner { plan }
 import ./solver { Bounds, Problem }
@@ -83,4 +84,19 @@ fn Evidence.can_meet(self, chosen: [Int]) -> Bool {
 pub fn Evidence.error_slope(self, knob: Int) -> F64 {
   excesses = @problem.misses.map(miss => excess(miss).copysign(miss))
   dot(@problem.model.slopes.map(row => row[knob]), excesses)
+}
+
+// The claims are written in these terms.
+
+// Whether these readings meet every target that the obstacle says can't be met.
+pub spec fn Obstacle.is_disproved_by(self, targets: [Target], readings: [F64]) -> Bool {
+  readings.size == targets.size and match self {
+    :out_of_reach(name) => every t, target in targets {
+      target.name != name or is_within(target, readings[t])
+    }
+    :conflict(names) => every t, target in targets {
+      not names.has(target.name) or is_within(target, readings[t])
+    }
+    :coarse_increments | :unpredictable => false
+  }
 }

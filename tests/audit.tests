@@ -1,6 +1,6 @@
 // Runs a calibration, and checks every trial against the spec's rules with its own arithmetic.
 
-import calibrator { Calibrator, Knob, Outcome, Report, Target, Value }
+import calibrator { Calibrator, Knob, Obstacle, Outcome, Report, Target, Value }
 
 // Far more than any test needs, so a calibration that gets this far isn't going to end.
 const too_many_trials = 1000
@@ -10,11 +10,12 @@ pub data Run { outcome: Outcome, trial_count: Int }
 pub fn audited(knobs: [Knob], targets: [Target], measure: fn([F64]) -> List<F64>) -> Run {
   var calibration = Calibrator(knobs, targets), largest_next_move = 1.0
   var limits = knobs.map(_ => 1.0)  // the share of its range that the next move may turn each knob
+  var history = List<List<F64>>()
   loop {
     trial = copy match calibration.status {
       :waiting(waiting) => waiting
       :finished(outcome) => {
-        if outcome is :stuck(report) { audit_report(calibration, report) }
+        if outcome is :stuck(report) { audit_report(calibration, report, history) }
         return Run { outcome, trial_count: calibration.trial_count }
       }
     }
@@ -30,6 +31,7 @@ pub fn audited(knobs: [Knob], targets: [Target], measure: fn([F64]) -> List<F64>
     expect before is not none or trial.setting == knobs.map(knob => knob.start)
     readings = measure(trial.setting.map(value => F64(value)))
     calibration.record(readings)
+    history.push(readings)
     best = calibration.best else panic("a trial has been recorded")
     error = error_of(targets, readings)
     expect (calibration.status is :finished(:calibrated(_))) == (error == 0.0)
@@ -68,7 +70,7 @@ pub fn audited(knobs: [Knob], targets: [Target], measure: fn([F64]) -> List<F64>
   }
 }
 
-fn audit_report(calibration: Calibrator, report: Report) {
+fn audit_report(calibration: Calibrator, report: Report, history: [List<F64>]) {
   expect calibration.best == report.best and not report.obstacles.is_empty()
   var missed = List<Text>(), limits = List<Text>()
   for t, target in calibration.targets {
@@ -85,6 +87,30 @@ fn audit_report(calibration: Calibrator, report: Report) {
 
   expect report.missed == missed and not missed.is_empty()
   expect report.limits.map(limit => "{limit.knob} {limit.end.name}") == limits
+  for names in named_by(report) {
+    expect not history.any(readings => meets(calibration.targets, names, readings))
+  }
+}
+
+// Returns each group of targets that a report says can't be met.
+pub fn named_by(report: Report) -> List<List<Text>> { report.obstacles.filter_map(names_in) }
+
+fn names_in(obstacle: Obstacle) -> List<Text>? {
+  match obstacle {
+    :out_of_reach(name) => [name]
+    :conflict(names) => names
+    :coarse_increments | :unpredictable => none
+  }
+}
+
+fn meets(targets: [Target], names: [Text], readings: [F64]) -> Bool {
+  for t, target in targets {
+    if names.has(target.name) and (readings[t] - target.value).abs() > target.tolerance {
+      return false
+    }
+  }
+
+  true
 }
 
 pub fn error_of(targets: [Target], readings: [F64]) -> F64 {

@@ -2,7 +2,7 @@
 
 import calibrator { Knob, Limit, Outcome, Report, Target, Value }
 import random
-import ./audit { audited, error_of }
+import ./audit { audited, error_of, named_by }
 import ./bands { Band, can_all_hold }
 
 // Targets that can be brought within this many tolerances may count as no obstacle (NOTES.md).
@@ -171,6 +171,16 @@ test "on a curved rig with fine increments, it's right to give up, and most repo
   stuck = stuck_rigs(fine, stray: 0.5, power: power)
   expect stuck.all(((rig, _)) => not rig.can_meet(rig.targets.map(target => target.name)))
   expect 100 * stuck.count(((rig, report)) => rig.bears_out(report)) >= percent_right * stuck.size
+}
+
+test "on a curved rig, targets are hardly ever named if some setting meets them" {
+  var named = 0, false_ones = 0
+  for (rig, report) in stuck_rigs(fine, stray: 0.5, power: each(1.5, 2.2)) {
+    named += named_by(report).size
+    false_ones += named_by(report).count(names => rig.can_meet(names))
+  }
+
+  expect named > 2000 and 1000 * false_ones <= named
 }
 
 test "on a curved rig, the increments are seldom blamed when a setting on them would do" {
