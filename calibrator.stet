@@ -7,7 +7,6 @@ import ./src/knob
 import ./src/measurement
 import ./src/obstacles
 import ./src/report
-import ./src/strategy
 import ./src/target
 
 pub type Value = knob.Value
@@ -22,7 +21,7 @@ pub type TargetFault = target.TargetFault
 pub type Calibrator = calibration.Calibrator
 pub type Status = calibration.Status
 pub type Trial = calibration.Trial
-pub type Purpose = strategy.Purpose
+pub type Purpose = calibration.Purpose
 pub type Measurement = measurement.Measurement
 pub type Outcome = calibration.Outcome
 pub type BadSetup = calibration.BadSetup

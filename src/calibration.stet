@@ -2,13 +2,15 @@
 
 import ./knob { Knob, Value, allows_all }
 import ./measurement { Measurement, is_on_target, meets_all, misses_of }
-import ./reach { Reach, is_half_or_less, trimmed }
 import ./report { Report, report_on }
-import ./strategy { Point, Purpose, Strategy }
+import ./search { Search }
 import ./target { Target, error_of }
 
 // A setting to measure. It has a value for each knob, in the order that they were declared.
 pub data Trial { setting: List<Value>, purpose: Purpose }
+
+// Why a trial is asked for. A nudge turns only the knob at that position, to learn its effects.
+pub type Purpose = start | nudge(Int) | move
 
 pub type Outcome = calibrated(Measurement) | stuck(Report)
 
@@ -45,8 +47,7 @@ pub type Calibrator {
   pub readonly status: Status,
   pub readonly best: Measurement? = none,
   pub readonly trial_count: Int = 0,
-  reach: Reach,
-  strategy: Strategy,
+  search: Search,
 }
   // Every setting is within each knob's range and on its increments.
   claim if @status is :waiting(trial) { allows_all(@knobs, trial.setting) }
@@ -63,9 +64,9 @@ pub type Calibrator {
   }
 
   // A move stays within reach of the best setting.
-  claim @reach.distances.size == @knobs.size
+  claim @search.reach.distances.size == @knobs.size
   claim if @status is :waiting(trial) and trial.purpose is :move {
-    @best is some(best) and @reach.covers(best.setting, trial.setting)
+    @best is some(best) and @search.reach.covers(best.setting, trial.setting)
   }
 
   // It never carries on or gives up from a best that's on target.
@@ -114,8 +115,7 @@ pub fn Calibrator.new(knobs: [Knob], targets: [Target]) -> Calibrator fails BadS
     knobs,
     targets,
     status: :waiting(Trial { setting: knobs.map(knob => knob.start), purpose: :start }),
-    reach: Reach.whole(knobs),
-    strategy: Strategy(knobs, targets.size),
+    search: Search(knobs, targets.size),
   }
 }
 
@@ -159,13 +159,13 @@ pub fn Calibrator.record(edit self, readings: [F64]) fails BadReadings {
 
   // A trial that's no better shrinks the reach, and only a better move ever widens it.
   claim if succeeds and was.status is :waiting(asked) and was.best is some(kept) {
-    is_worse = not was.is_bettered_by(readings)
+    is_better = was.is_bettered_by(readings)
     match asked.purpose {
-      :move if is_worse =>
-        @reaches_no_further(was) and @is_held_to_half(kept.setting, asked.setting)
-      :move => @reach.is_grown_from(was.reach, @knobs, kept.setting, asked.setting)
-      :nudge(k) if is_worse => @reaches_no_further(was) and @is_trimmed(was, k)
-      :nudge(_) | :start => @reaches_no_further(was)
+      _ if is_on_target(@targets, readings) => @reaches_no_further(was)
+      :move => @search.follows(was.search, @knobs, kept.setting, asked.setting, :move, is_better)
+      :nudge(k) =>
+        @search.follows(was.search, @knobs, kept.setting, asked.setting, :nudge(k), is_better)
+      :start => @reaches_no_further(was)
     }
   }
 
@@ -186,37 +186,26 @@ pub fn Calibrator.record(edit self, readings: [F64]) fails BadReadings {
 
   var best = copy measured
   if @best is some(before) {
-    from = Point { setting: before.setting, misses: misses_of(@targets, before.readings) }
-    @strategy.learn(@knobs, from, Point { setting: trial.setting, misses }, trial.purpose)
-
-    // A tie counts as worse, so that a flat stretch can't be explored forever.
-    is_better = measured.error < before.error
-    if not is_better { best = before }
+    if not measured.is_better_than(before) { best = before }
     match trial.purpose {
-      :move if is_better => @reach.grow(@knobs, before.setting, trial.setting)
-      :move => @reach.halve(@knobs, before.setting, trial.setting)
-      :nudge(k) if not is_better => @reach.trim(@knobs, k)
-      :nudge(_) | :start => {}
+      :move => @search.learn(@knobs, @targets, before, measured, :move)
+      :nudge(k) => @search.learn(@knobs, @targets, before, measured, :nudge(k))
+      :start => {}
     }
   }
 
-  @status = next_status(edit @strategy, @knobs, @targets, best, @reach)
+  @status = next_status(edit @search, @knobs, @targets, best)
   @best = best
 }
 
-fn next_status(
-  edit strategy: Strategy,
-  knobs: [Knob],
-  targets: [Target],
-  best: Measurement,
-  reach: Reach,
-) -> Status {
-  require reach.distances.size == knobs.size
+fn next_status(edit search: Search, knobs: [Knob], targets: [Target], best: Measurement) -> Status {
+  require search.reach.distances.size == knobs.size
   require best.setting.size == knobs.size, best.readings.size == targets.size
 
+  claim identical(search.reach, old search.reach)
   claim if result is :waiting(trial) and allows_all(knobs, best.setting) {
     allows_all(knobs, trial.setting)
-      and (trial.purpose is not :move or reach.covers(best.setting, trial.setting))
+      and (trial.purpose is not :move or search.reach.covers(best.setting, trial.setting))
   }
 
   claim if result is :finished(outcome) {
@@ -225,14 +214,17 @@ fn next_status(
       and (not allows_all(knobs, best.setting) or report.is_accurate(knobs, targets))
   }
 
-  point = Point { setting: best.setting, misses: misses_of(targets, best.readings) }
-  proposal = strategy.propose(knobs, point, reach)
-    else return :finished(:stuck(report_on(knobs, targets, best, strategy.evidence(knobs, point))))
+  attempt = search.propose(knobs, targets, best) else {
+    evidence = search.evidence(knobs, targets, best)
+    return :finished(:stuck(report_on(knobs, targets, best, evidence)))
+  }
 
-  // The reach says how far the model is trusted, and a nudge doesn't rely on the model.
-  limit = if proposal.purpose is :move { copy reach } else { Reach.whole(knobs) }
-  setting = limit.apply(knobs, best.setting, proposal.turns)
-  :waiting(Trial { setting, purpose: proposal.purpose })
+  purpose: Purpose = match attempt.step {
+    :nudge(k) => :nudge(k)
+    :move => :move
+  }
+
+  :waiting(Trial { setting: attempt.setting, purpose })
 }
 
 // Runs a whole calibration, and calls `measure` for the readings at each setting.
@@ -304,23 +296,10 @@ pub spec fn Calibrator.is_bettered_by(self, readings: [F64]) -> Bool {
     and (is_on_target(@targets, readings) or error_of(misses_of(@targets, readings)) < best.error)
 }
 
-// Whether the reach allows no move of over half the size of the one from `from` to `to`.
-pub spec fn Calibrator.is_held_to_half(self, from: [Value], to: [Value]) -> Bool {
-  every k, knob in @knobs {
-    is_half_or_less(@reach.distances[k].units, knob, @knobs, from, to)
-  }
-}
-
 pub spec fn Calibrator.reaches_no_further(self, was: Calibrator) -> Bool {
-  @knobs.size == was.knobs.size
-    and every k, distance in @reach.distances { distance <= was.reach.distances[k] }
-}
-
-spec fn Calibrator.is_trimmed(self, was: Calibrator, k: Int) -> Bool {
-  0 <= k < min(@knobs.size, was.knobs.size)
-    and @reach.distances[k].units <= trimmed(was.reach.distances[k].units, @knobs[k])
+  @search.reaches_no_further(was.search)
 }
 
 pub spec fn Calibrator.is_held_to(self, k: Int, limit: Int) -> Bool {
-  0 <= k < @knobs.size and @reach.distances[k].units <= limit
+  0 <= k < @knobs.size and @search.reach.distances[k].units <= limit
 }

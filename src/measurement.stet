@@ -7,6 +7,9 @@ import ./target { Target }
 // tolerance, counted in tolerances, and a trial with a lower one is better.
 pub data Measurement { setting: List<Value>, readings: List<F64>, error: F64 }
 
+// A tie counts as worse, so that a flat stretch can't be explored forever.
+internal fn Measurement.is_better_than(self, other: Measurement) -> Bool { @error < other.error }
+
 internal fn misses_of(targets: [Target], readings: [F64]) -> List<F64> {
   List.filled_by(targets.size, t => targets[t].miss(readings[t]))
 }

@@ -33,11 +33,11 @@ const least_move_gain = 0.001
 const least_round_gain = 0.03
 const max_small_gains = 6
 
-// Why a trial is asked for. A nudge turns only the knob at that position, to learn its effects.
-pub type Purpose = start | nudge(Int) | move
+// A nudge turns only the knob at that position, to learn its effects.
+pub type Step = nudge(Int) | move
 
 // `turns` are counted in increments from the best setting.
-pub data Proposal { purpose: Purpose, turns: List<F64> }
+pub data Proposal { step: Step, turns: List<F64> }
 
 // A setting that was measured, and its misses.
 pub data Point { setting: [Value], misses: [F64] }
@@ -74,8 +74,8 @@ pub fn Strategy.new(knobs: [Knob], target_count: Size) -> Strategy {
 }
 
 // Revises the model by a trial. `best` is from before that trial.
-pub fn Strategy.learn(edit self, knobs: [Knob], best: Point, tried: Point, purpose: Purpose) {
-  if purpose is :move {
+pub fn Strategy.learn(edit self, knobs: [Knob], best: Point, tried: Point, step: Step) {
+  if step is :move {
     @round.has_moved = true
     has_helped = is_progress(best.misses, tried.misses, least_round_gain)
     @failures = if has_helped { 0 } else { @failures + 1 }
@@ -100,7 +100,7 @@ pub fn Strategy.learn(edit self, knobs: [Knob], best: Point, tried: Point, purpo
 
   before: [F64] = if drift is :measured(misses) { misses } else { best.misses }
   @model.learn(turns, @spans, before, tried.misses)
-  if purpose is :nudge(k) {
+  if step is :nudge(k) {
     @round.model = @model
     nudge = @round.to_nudge.pop() else panic("a nudge stays in its round until it's learned from")
     if is_faint(best, tried) and @widened(nudge, turns[k], knobs[k], best) is some(wider) {
@@ -152,7 +152,7 @@ pub fn Strategy.propose(edit self, knobs: [Knob], best: Point, reach: Reach) -> 
   }
 
   nudge = try @round.to_nudge.last()
-  Proposal { purpose: :nudge(nudge.knob), turns: @turns_of(nudge, knobs, best) }
+  Proposal { step: :nudge(nudge.knob), turns: @turns_of(nudge, knobs, best) }
 }
 
 // Returns what the last nudges showed, for a calibration that has given up.
@@ -173,7 +173,7 @@ fn Strategy.fresh_move(edit self, best: Point, bounds: [Bounds]) -> Proposal? {
     planned = plan(Problem(@model, misses, @spans), bounds)
     is_move = planned.turns.any(turn => turn != 0.0)
     if is_move and is_progress(best.misses, planned.misses, least_move_gain) {
-      return Proposal { purpose: :move, turns: planned.turns }
+      return Proposal { step: :move, turns: planned.turns }
     }
   }
 
@@ -182,13 +182,13 @@ fn Strategy.fresh_move(edit self, best: Point, bounds: [Bounds]) -> Proposal? {
 
   k = move.turns.find_where(turn => turn != 0.0) else panic("a move turns some knob")
   @round.drift = :being_measured
-  Proposal { purpose: :nudge(k), turns: @turning(k, F64(1).copysign(move.turns[k])) }
+  Proposal { step: :nudge(k), turns: @turning(k, F64(1).copysign(move.turns[k])) }
 }
 
 fn Strategy.move_by(self, model: Model, best: Point, bounds: [Bounds]) -> Proposal? {
   planned = plan(Problem(model, best.misses, @spans), bounds)
   if not is_progress(best.misses, planned.misses, least_move_gain) { return none }
-  Proposal { purpose: :move, turns: planned.turns }
+  Proposal { step: :move, turns: planned.turns }
 }
 
 // Whether a move that's `divisor` times smaller than this one could still turn the finest knob.
