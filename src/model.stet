@@ -8,6 +8,11 @@ pub fn Model.blank(target_count: Size, knob_count: Size) -> Model {
   Model { slopes: List.filled(target_count, List.filled(knob_count, 0.0)) }
 }
 
+// Returns the model of just the targets at these positions.
+pub fn Model.narrowed(self, chosen: [Int]) -> Model {
+  Model { slopes: chosen.map(t => @slopes[t]) }
+}
+
 // Returns what `misses` should become once each knob is turned by its number of increments.
 pub fn Model.predict(self, misses: [F64], turns: [F64]) -> List<F64> {
   List.filled_by(misses.size, t => misses[t] + dot(@slopes[t], turns))

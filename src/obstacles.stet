@@ -73,8 +73,7 @@ fn Evidence.rivals_of(self, target: Int, others: [Int]) -> List<Int> {
 
 // Whether the model can meet these targets together, if knobs may stop between increments.
 fn Evidence.can_meet(self, chosen: [Int]) -> Bool {
-  model = Model { slopes: chosen.map(t => @problem.model.slopes[t]) }
-  problem = Problem(model, chosen.map(t => @problem.misses[t]), @spans)
+  problem = Problem(@problem.model.narrowed(chosen), chosen.map(t => @problem.misses[t]), @spans)
   turns = problem.solve(@bounds, 1.0, @spans.map(_ => 0.0))
   error_of(problem.predict(turns)) <= negligible_error
 }

@@ -16,6 +16,12 @@ pub fn Search.new(knobs: [Knob], target_count: Size) -> Search {
   Search { reach: Reach.whole(knobs), strategy: Strategy(knobs, target_count) }
 }
 
+// Returns a new search for just the targets at these positions. It keeps the slopes, and not the
+// reach.
+pub fn Search.narrowed(self, knobs: [Knob], chosen: [Int]) -> Search {
+  Search { reach: Reach.whole(knobs), strategy: @strategy.narrowed(chosen) }
+}
+
 // Returns none when it gives up.
 pub fn Search.propose(edit self, knobs: [Knob], targets: [Target], best: Measurement) -> Attempt? {
   require @reach.distances.size == knobs.size

@@ -73,6 +73,13 @@ pub fn Strategy.new(knobs: [Knob], target_count: Size) -> Strategy {
   Strategy { spans, model, round }
 }
 
+// Returns a strategy for just the targets at these positions. It takes the last nudges for its
+// first round, so it can move at once, but it won't give up without nudges of its own.
+pub fn Strategy.narrowed(self, chosen: [Int]) -> Strategy {
+  model = @round.model.narrowed(chosen)
+  Strategy { spans: @spans, model, round: Round { to_nudge: [], model, began_at: none } }
+}
+
 // Revises the model by a trial. `best` is from before that trial.
 pub fn Strategy.learn(edit self, knobs: [Knob], best: Point, tried: Point, step: Step) {
   if step is :move {
