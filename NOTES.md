@@ -1,9 +1,10 @@
 # Notes
 
 ## Open questions
-- **How sure must it be that targets conflict?** The spec says that it "identifies" them. It judges
-  by the slopes near the best setting, and is often wrong on curved readings (README.md has rates).
-  Being sure would take further trials, aimed at fewer targets.
+- **What does a check's nudge shrink?** Among a check's own steps, one that's worse for its targets
+  "shrinks the next". A check nudges as well as moves, so that's read as it is for the search: a
+  worse move halves the check's next move, and a worse nudge takes an eighth off that knob's limit.
+  Checks that only moved left 20 false obstacles in 1,000 runs of the lamp, and these leave none.
 
 ## Rules that must always hold
 1. I'm never asked for a setting that's outside a knob's range or between its increments.
@@ -15,6 +16,9 @@
    limits are exactly those.
 6. Readings that are refused change nothing, so I can take them again.
 7. The first setting that I'm asked for has each knob at the start that I gave it.
+8. I'm never told that a target is out of reach, or that some targets conflict, if one of my trials
+   met them all.
+9. A check that's worse over all my targets never replaces my best setting.
 
 ## Other rules
 - "Worse" goes by the sum of the squares of how far each reading is beyond its tolerance, counted in
@@ -41,6 +45,16 @@
 - There's no limit on trials. After fresh nudges, it gives up when no move promises to take 0.1% off
   the error, or when six better moves haven't taken 3% off. Halving how far some target is beyond
   its tolerance always counts as enough.
+- Targets are named only after a check of just those has failed, or the search has if they're all
+  of them. If no knob has a second value, the first trial has tried everything, so there's no check.
+- Checks begin only when the search gives up, and only checks follow one. A check is otherwise a
+  trial like any other, so it can become the best or a success.
+- A check starts from the best setting, with the knobs' whole ranges as its limits. It ends when it
+  meets its targets, or as the search would give up. No group of targets is checked twice.
+- If a trial meets the targets that the slopes pointed to, the last of them is tried together with
+  every earlier target that isn't to be given up. That conflict may have a target to spare.
+- `is_pressing` goes by the best readings, and by the slopes where the search gave up. If a check
+  has become the best far from there, those may be wrong, and no trial is spent on new ones.
 - A high end that's between increments is never proposed, and the last increment below it counts as
   the knob's limit. A knob with only one value is never nudged, and is reported at both
   limits, as not pressing.

@@ -7,6 +7,7 @@ import ./src/knob
 import ./src/measurement
 import ./src/obstacles
 import ./src/report
+import ./src/strategy
 import ./src/target
 
 pub type Value = knob.Value
@@ -22,6 +23,8 @@ pub type Calibrator = calibration.Calibrator
 pub type Status = calibration.Status
 pub type Trial = calibration.Trial
 pub type Purpose = calibration.Purpose
+pub type CheckStep = calibration.CheckStep
+pub type Step = strategy.Step
 pub type Measurement = measurement.Measurement
 pub type Outcome = calibration.Outcome
 pub type BadSetup = calibration.BadSetup

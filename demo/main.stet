@@ -31,6 +31,7 @@ fn calibrate_to(lux: F64) {
           :start => "start"
           :nudge(k) => "nudge {knobs[k].name}"
           :move => "move"
+          :check(_) => "check"
         }
 
         Console.print("  {purpose.pad_end(12)}{describe(trial.setting, readings)}")

@@ -81,6 +81,19 @@ test "a green that's too bright is a conflict of all three, since each pair can 
   expect obstacles_to(0.2, 0.56, 800.0) == [:conflict(["x", "y", "lux"])]
 }
 
+test "more light than the lamp has is out of reach, once a check has tried for it" {
+  run = audited(lamp_knobs(), lamp_targets(0.3127, 0.329, 1100.0), read_lamp)
+  expect run.outcome is :stuck(report) and report.obstacles == [:out_of_reach("lux")]
+  expect run.check_count > 0
+}
+
+test "no check is made for a success, or for a conflict of all the targets" {
+  for lux in [500.0, 950.0] {
+    run = audited(lamp_knobs(), lamp_targets(0.3127, 0.329, lux), read_lamp)
+    expect run.check_count == 0 and (run.outcome is :calibrated(_)) == (lux == 500.0)
+  }
+}
+
 // Whether the lamp can meet the named targets, if its knobs may stop between increments. Its light
 // is linear in each channel's level, and so is the condition that a ratio is above or below a
 // bound.
@@ -117,7 +130,9 @@ test "at drawn colors and brightnesses, the targets that are named can't be met"
     var rng = random.new(seed)
     color = measure(List.filled_by(3, _ => Value(rng.between(0, 255))))
     targets = lamp_targets(color[0], color[1], 300.0 + 650.0 * rng.float())
-    :stuck(report) = audited(lamp_knobs(), targets, read_lamp).outcome else continue
+    run = audited(lamp_knobs(), targets, read_lamp)
+    :stuck(report) = run.outcome else continue
+    expect run.check_count <= 20
     named += named_by(report).size
     false_ones += named_by(report).count(names => lamp_can_meet(targets, names))
   }

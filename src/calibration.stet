@@ -1,16 +1,22 @@
 // The calibration itself: it asks for trials, keeps the best, and says when it's over.
 
+import ./inquiry { Inquiry }
 import ./knob { Knob, Value, allows_all }
 import ./measurement { Measurement, is_on_target, meets_all, misses_of }
 import ./report { Report, report_on }
 import ./search { Search }
+import ./strategy { Step }
 import ./target { Target, error_of }
 
 // A setting to measure. It has a value for each knob, in the order that they were declared.
 pub data Trial { setting: List<Value>, purpose: Purpose }
 
 // Why a trial is asked for. A nudge turns only the knob at that position, to learn its effects.
-pub type Purpose = start | nudge(Int) | move
+// Checks come after the search has given up, and try some targets before a report names them.
+pub type Purpose = start | nudge(Int) | move | check(CheckStep)
+
+// A nudge or a move that's aimed at just the targets at these positions.
+pub data CheckStep { targets: List<Int>, step: Step }
 
 pub type Outcome = calibrated(Measurement) | stuck(Report)
 
@@ -47,7 +53,9 @@ pub type Calibrator {
   pub readonly status: Status,
   pub readonly best: Measurement? = none,
   pub readonly trial_count: Int = 0,
+  history: List<List<F64>> = [],  // the readings of every trial
   search: Search,
+  inquiry: Inquiry? = none,  // begins when the search gives up
 }
   // Every setting is within each knob's range and on its increments.
   claim if @status is :waiting(trial) { allows_all(@knobs, trial.setting) }
@@ -165,7 +173,7 @@ pub fn Calibrator.record(edit self, readings: [F64]) fails BadReadings {
       :move => @search.follows(was.search, @knobs, kept.setting, asked.setting, :move, is_better)
       :nudge(k) =>
         @search.follows(was.search, @knobs, kept.setting, asked.setting, :nudge(k), is_better)
-      :start => @reaches_no_further(was)
+      :start | :check(_) => @reaches_no_further(was)
     }
   }
 
@@ -178,6 +186,7 @@ pub fn Calibrator.record(edit self, readings: [F64]) fails BadReadings {
   misses = misses_of(@targets, readings)
   measured = Measurement { setting: trial.setting, readings, error: error_of(misses) }
   @trial_count += 1
+  @history.push(readings)
   if meets_all(@targets, readings) {
     @best = measured
     @status = :finished(:calibrated(measured))
@@ -190,15 +199,26 @@ pub fn Calibrator.record(edit self, readings: [F64]) fails BadReadings {
     match trial.purpose {
       :move => @search.learn(@knobs, @targets, before, measured, :move)
       :nudge(k) => @search.learn(@knobs, @targets, before, measured, :nudge(k))
+      :check(check) => {
+        edit inquiry = @inquiry else panic("a check comes from the inquiry")
+        inquiry.learn(@knobs, measured, check.step)
+      }
       :start => {}
     }
   }
 
-  @status = next_status(edit @search, @knobs, @targets, best)
+  @status = next_status(edit @search, edit @inquiry, @knobs, @targets, best, @history)
   @best = best
 }
 
-fn next_status(edit search: Search, knobs: [Knob], targets: [Target], best: Measurement) -> Status {
+fn next_status(
+  edit search: Search,
+  edit inquiry: Inquiry?,
+  knobs: [Knob],
+  targets: [Target],
+  best: Measurement,
+  history: [List<F64>],
+) -> Status {
   require search.reach.distances.size == knobs.size
   require best.setting.size == knobs.size, best.readings.size == targets.size
 
@@ -214,17 +234,25 @@ fn next_status(edit search: Search, knobs: [Knob], targets: [Target], best: Meas
       and (not allows_all(knobs, best.setting) or report.is_accurate(knobs, targets))
   }
 
-  attempt = search.propose(knobs, targets, best) else {
-    evidence = search.evidence(knobs, targets, best)
-    return :finished(:stuck(report_on(knobs, targets, best, evidence)))
+  if inquiry is none and search.propose(knobs, targets, best) is some(attempt) {
+    purpose: Purpose = match attempt.step {
+      :nudge(k) => :nudge(k)
+      :move => :move
+    }
+
+    return :waiting(Trial { setting: attempt.setting, purpose })
   }
 
-  purpose: Purpose = match attempt.step {
-    :nudge(k) => :nudge(k)
-    :move => :move
+  var begun = inquiry.take() else Inquiry(search.evidence(knobs, targets, best))
+  if begun.propose(knobs, targets, search, best, history) is some(next) {
+    inquiry = begun
+    purpose = Purpose.check(CheckStep { targets: next.chosen, step: next.attempt.step })
+    return :waiting(Trial { setting: next.attempt.setting, purpose })
   }
 
-  :waiting(Trial { setting: attempt.setting, purpose })
+  // A check may have become the best, so the inquiry's own evidence won't do for the limits.
+  evidence = search.evidence(knobs, targets, best)
+  :finished(:stuck(report_on(knobs, targets, best, evidence, begun.obstacles(targets))))
 }
 
 // Runs a whole calibration, and calls `measure` for the readings at each setting.

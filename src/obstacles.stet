@@ -1,4 +1,4 @@
-// Works out from the model why the targets weren't all met.
+// What can keep the targets from all being met, and what the model says of that.
 
 import ./measurement { is_within }
 import ./model { Model, dot }
@@ -10,9 +10,10 @@ import ./target { Target, error_of, excess }
 const negligible_error = 1e-6
 
 pub type Obstacle =
-  // No setting in range meets this target, even if the others are ignored.
+  // No trial met this target, even of those that ignored the others.
   | out_of_reach(Text)
-  // These targets can't be met together, but could be if any one of them were left out.
+  // No trial met these targets together, even of those that were aimed at just them. On linear
+  // equipment, they could be met if any one were left out.
   | conflict(List<Text>)
   // The targets could be met between increments, but no setting on them was found that does it.
   | coarse_increments
@@ -32,6 +33,12 @@ pub Obstacle is Shown {
   }
 }
 
+// Returns the obstacle that says that the chosen targets can't be met.
+pub fn obstacle_of(targets: [Target], chosen: [Int]) -> Obstacle {
+  names = chosen.map(t => targets[t].name)
+  if names is [name] { :out_of_reach(name) } else { :conflict(names) }
+}
+
 // `problem` is the model around the best setting, and `bounds` are the knobs' whole ranges.
 pub type Evidence { problem: Problem, bounds: List<Bounds>, spans: List<F64> }
 
@@ -39,25 +46,16 @@ pub fn Evidence.new(model: Model, misses: [F64], bounds: [Bounds], spans: [F64])
   Evidence { problem: Problem(model, misses, spans), bounds, spans }
 }
 
-// Takes the targets in order, and keeps each that can be met along with those kept so far. Each of
-// the others gets an obstacle, in which it's the last target named.
-pub fn Evidence.obstacles(self, targets: [Target]) -> List<Obstacle> {
-  claim not result.is_empty()
+// Returns the fewest targets that the model can't meet together, out of `kept` and then `target`.
+// It's none if the model can meet them all.
+pub fn Evidence.suspects(self, target: Int, kept: [Int]) -> List<Int>? {
+  if not @can_meet([target]) { return [target] }
+  if @can_meet(kept + [target]) { none } else { @rivals_of(target, kept) + [target] }
+}
 
-  var found = List<Obstacle>(), kept = List<Int>()
-  for t, target in targets {
-    together = copy kept + [t]
-    if not @can_meet([t]) {
-      found.push(:out_of_reach(target.name))
-    } else if @can_meet(together) {
-      kept = together
-    } else {
-      found.push(:conflict((@rivals_of(t, kept) + [t]).map(i => targets[i].name)))
-    }
-  }
-
-  if not found.is_empty() { return found }
-  if plan(@problem, @bounds).error > 0.0 { [:coarse_increments] } else { [:unpredictable] }
+// Returns what's in the way, if it isn't any of the targets.
+pub fn Evidence.other_obstacle(self) -> Obstacle {
+  if plan(@problem, @bounds).error > 0.0 { :coarse_increments } else { :unpredictable }
 }
 
 // Cuts `others` down to a set that still rules out the target, and has no member to spare.

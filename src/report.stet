@@ -13,7 +13,7 @@ pub data Report {
   best: Measurement,
   missed: List<Text>,  // the targets whose best readings are out of tolerance
   limits: List<Limit>,
-  obstacles: List<Obstacle>,  // estimates from the slopes near the best setting, never empty
+  obstacles: List<Obstacle>,  // never empty
 }
 
 pub Report is Shown {
@@ -34,17 +34,19 @@ internal fn report_on(
   targets: [Target],
   best: Measurement,
   evidence: Evidence,
+  obstacles: [Obstacle],
 ) -> Report {
   require best.setting.size == knobs.size, best.readings.size == targets.size
+  require not obstacles.is_empty()
 
-  claim identical(result.best, best)
+  claim identical(result.best, best) and result.obstacles == obstacles
   claim if allows_all(knobs, best.setting) { result.is_accurate(knobs, targets) }
 
   Report {
     best,
     missed: missed_targets(targets, best.readings),
     limits: limits_of(knobs, best.setting, evidence),
-    obstacles: evidence.obstacles(targets),
+    obstacles,
   }
 }
 

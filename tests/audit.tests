@@ -1,22 +1,31 @@
 // Runs a calibration, and checks every trial against the spec's rules with its own arithmetic.
 
-import calibrator { Calibrator, Knob, Obstacle, Outcome, Report, Target, Value }
+import calibrator { Calibrator, Knob, Obstacle, Outcome, Report, Step, Target, Value }
 
 // Far more than any test needs, so a calibration that gets this far isn't going to end.
 const too_many_trials = 1000
 
-pub data Run { outcome: Outcome, trial_count: Int }
+pub data Run { outcome: Outcome, trial_count: Int, check_count: Int }
+
+// The trials that were made before any check.
+pub fn Run.search_count(self) -> Int { @trial_count - @check_count }
+
+// How large a search's next move may be. `shares` has the share of its range for each knob.
+type Limits { shares: List<F64>, largest_next_move: F64 = 1.0 }
+
+// A check, with its best trial for its own targets.
+type Check { names: List<Text>, setting: List<Value>, error: F64, limits: Limits }
 
 pub fn audited(knobs: [Knob], targets: [Target], measure: fn([F64]) -> List<F64>) -> Run {
-  var calibration = Calibrator(knobs, targets), largest_next_move = 1.0
-  var limits = knobs.map(_ => 1.0)  // the share of its range that the next move may turn each knob
-  var history = List<List<F64>>()
+  unlimited = Limits { shares: knobs.map(_ => 1.0) }
+  var calibration = Calibrator(knobs, targets), limits = copy unlimited
+  var history = List<List<F64>>(), checks = List<Check>(), check_count = 0
   loop {
     trial = copy match calibration.status {
       :waiting(waiting) => waiting
       :finished(outcome) => {
-        if outcome is :stuck(report) { audit_report(calibration, report, history) }
-        return Run { outcome, trial_count: calibration.trial_count }
+        if outcome is :stuck(report) { audit_report(calibration, report, history, checks) }
+        return Run { outcome, trial_count: calibration.trial_count, check_count }
       }
     }
 
@@ -46,31 +55,64 @@ pub fn audited(knobs: [Knob], targets: [Target], measure: fn([F64]) -> List<F64>
       expect before == best
     }
 
-    if before is some(from) {
-      size = size_of(knobs, from.setting, trial.setting)
-      expect size > 0.0
-      if trial.purpose is :nudge(nudged) {
-        for k, value in trial.setting { expect k == nudged or value == from.setting[k] }
-        if not is_better {
-          least = min(limits[nudged], share_of(knobs[nudged], knobs[nudged].increment))
-          limits[nudged] = max(limits[nudged] * 0.875, least)
+    from = before else continue
+    expect checks.is_empty() or trial.purpose is :check(_)
+    match trial.purpose {
+      :start => {}
+      :nudge(k) => limits.audit(knobs, from.setting, trial.setting, :nudge(k), is_better)
+      :move => limits.audit(knobs, from.setting, trial.setting, :move, is_better)
+      :check(aim) => {
+        aimed_at = aim.targets.map(t => targets[t])
+        names = aimed_at.map(target => target.name)
+        if checks.last()?.names != names {
+          // No check is wasted on what's already known.
+          expect 0 < names.size < targets.size and checks.all(check => check.names != names)
+          expect not history[..history.size - 1].any(earlier => meets(targets, names, earlier))
+          at_start = error_of(aimed_at, aim.targets.map(t => from.readings[t]))
+          checks.push(Check { names, setting: from.setting, error: at_start, limits: unlimited })
         }
-      }
 
-      if trial.purpose is :move {
-        expect size <= largest_next_move * (1.0 + 1e-12)
-        largest_next_move = if is_better { 1.0 } else { size / 2.0 }
-        for k, edit limit in limits {
-          expect share_of(knobs[k], trial.setting[k] - from.setting[k]) <= limit * (1.0 + 1e-12)
-          earned = max(min(2.0 * size, 1.0), share_of(knobs[k], knobs[k].increment))
-          limit = if is_better { max(limit, earned) } else { min(limit, size / 2.0) }
-        }
+        own_error = error_of(aimed_at, aim.targets.map(t => readings[t]))
+        checks[checks.size - 1].audit(knobs, trial.setting, own_error, aim.step)
+        check_count += 1
       }
     }
   }
 }
 
-fn audit_report(calibration: Calibrator, report: Report, history: [List<F64>]) {
+fn Check.audit(edit self, knobs: [Knob], setting: [Value], error: F64, step: Step) {
+  expect @error > 0.0
+  @limits.audit(knobs, @setting, setting, step, error < @error)
+  if error < @error {
+    @setting = setting
+    @error = error
+  }
+}
+
+fn Limits.audit(edit self, knobs: [Knob], from: [Value], to: [Value], step: Step, is_better: Bool) {
+  size = size_of(knobs, from, to)
+  expect size > 0.0
+  match step {
+    :nudge(nudged) => {
+      for k, value in to { expect k == nudged or value == from[k] }
+      if not is_better {
+        least = min(@shares[nudged], share_of(knobs[nudged], knobs[nudged].increment))
+        @shares[nudged] = max(@shares[nudged] * 0.875, least)
+      }
+    }
+    :move => {
+      expect size <= @largest_next_move * (1.0 + 1e-12)
+      @largest_next_move = if is_better { 1.0 } else { size / 2.0 }
+      for k, edit limit in @shares {
+        expect share_of(knobs[k], to[k] - from[k]) <= limit * (1.0 + 1e-12)
+        earned = max(min(2.0 * size, 1.0), share_of(knobs[k], knobs[k].increment))
+        limit = if is_better { max(limit, earned) } else { min(limit, size / 2.0) }
+      }
+    }
+  }
+}
+
+fn audit_report(calibration: Calibrator, report: Report, history: [List<F64>], checks: [Check]) {
   expect calibration.best == report.best and not report.obstacles.is_empty()
   var missed = List<Text>(), limits = List<Text>()
   for t, target in calibration.targets {
@@ -89,6 +131,9 @@ fn audit_report(calibration: Calibrator, report: Report, history: [List<F64>]) {
   expect report.limits.map(limit => "{limit.knob} {limit.end.name}") == limits
   for names in named_by(report) {
     expect not history.any(readings => meets(calibration.targets, names, readings))
+    expect names.size == calibration.targets.size
+      or checks.any(check => check.names == names)
+      or calibration.knobs.all(knob => knob.high - knob.low < knob.increment)
   }
 }
 

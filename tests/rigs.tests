@@ -211,7 +211,7 @@ test "a hopeless rig with kinks, steps and waves is given up on in good time" {
     List.filled_by(target_count, t => shaped(shapes[t], sums[t]))
   })
 
-  expect run.trial_count <= 150
+  expect run.search_count() <= 150 and run.check_count <= 250
 }
 
 test "the rules hold for any knobs and any readings" (

@@ -1,0 +1,99 @@
+// Works out why a search gave up. The model says which targets to suspect, and they're only named
+// once real trials have failed to meet them.
+
+import ./check { Check }
+import ./knob { Knob }
+import ./measurement { Measurement }
+import ./obstacles { Evidence, Obstacle, obstacle_of }
+import ./search { Attempt, Search }
+import ./strategy { Step }
+import ./target { Target }
+
+// It takes the targets in order, and keeps each that can be met along with those kept so far. Each
+// of the others gets an obstacle, in which it's the last target named.
+pub type Inquiry {
+  evidence: Evidence,
+  findings: List<Finding> = [],       // one for each target that it has come to
+  checked: List<List<Int>> = [],      // the targets of each check that has been started
+  pub readonly check: Check? = none,  // the latest of those
+}
+
+type Finding = kept | suspected(List<Int>)
+
+pub data CheckAttempt { chosen: List<Int>, attempt: Attempt }
+
+pub fn Inquiry.new(take evidence: Evidence) -> Inquiry { Inquiry { evidence } }
+
+// Returns the next step of a check, or none once every obstacle has been tried. `history` has the
+// readings of every trial.
+pub fn Inquiry.propose(
+  edit self,
+  knobs: [Knob],
+  targets: [Target],
+  search: Search,
+  best: Measurement,
+  history: [List<F64>],
+) -> CheckAttempt? {
+  loop {
+    if edit @check is some(check) and check.propose(knobs) is some(attempt) {
+      return CheckAttempt { chosen: check.chosen, attempt }
+    }
+
+    chosen = try @next_to_check(targets, history)
+    @checked.push(chosen)
+    @check = Check(knobs, targets, chosen, search, best)
+  }
+}
+
+pub fn Inquiry.learn(edit self, knobs: [Knob], measured: Measurement, step: Step) {
+  edit check = @check else panic("a step comes from the latest check")
+  check.learn(knobs, measured, step)
+}
+
+fn Inquiry.next_to_check(edit self, targets: [Target], history: [List<F64>]) -> List<Int>? {
+  // One check can happen to meet the targets of an earlier one. Later findings rest on that one.
+  disproved = @findings.find_where(finding => {
+    finding is :suspected(chosen) and has_met(history, targets, chosen)
+  })
+
+  if disproved is some(t) { @findings.truncate(t) }
+  while @findings.size < targets.size {
+    finding = @next_finding(targets, history)
+    @findings.push(finding)
+
+    // The search itself was aimed at all the targets together.
+    if finding is :suspected(chosen) and chosen.size < targets.size and not @checked.has(chosen) {
+      return chosen
+    }
+  }
+
+  none
+}
+
+fn Inquiry.next_finding(self, targets: [Target], history: [List<F64>]) -> Finding {
+  t = @findings.size
+  kept = List.filled_by(t, i => i).filter(i => @findings[i] is :kept)
+  fewest = @evidence.suspects(t, kept) else return :kept
+  if not has_met(history, targets, fewest) { return :suspected(fewest) }
+
+  // The model has been shown wrong about these, and trying each other group in turn could take a
+  // check for every subset. So this may have a target to spare.
+  together = kept + [t]
+  if has_met(history, targets, together) { :kept } else { :suspected(together) }
+}
+
+pub fn Inquiry.obstacles(self, targets: [Target]) -> List<Obstacle> {
+  claim not result.is_empty()
+
+  var found = List<Obstacle>()
+  for finding in @findings {
+    if finding is :suspected(chosen) { found.push(obstacle_of(targets, chosen)) }
+  }
+
+  if found.is_empty() { [@evidence.other_obstacle()] } else { found }
+}
+
+// Whether any one trial met all the chosen targets.
+fn has_met(history: [List<F64>], targets: [Target], chosen: [Int]) -> Bool {
+  history.any(readings => chosen.all(t => targets[t].is_met_by(readings[t])))
+}
