@@ -77,6 +77,15 @@ pub type Calibrator {
     @best is some(best) and @search.reach.covers(best.setting, trial.setting)
   }
 
+  // Once the search has given up, every trial is a check.
+  claim if @status is :waiting(trial) { (trial.purpose is :check(_)) == (@inquiry is not none) }
+  claim if @inquiry is some(inquiry) { inquiry.fits(@knobs) }
+
+  // No report names targets that some trial met.
+  claim if @status is :finished(:stuck(report)) {
+    every obstacle in report.obstacles { obstacle.is_upheld_by(@history, @targets) }
+  }
+
   // It never carries on or gives up from a best that's on target.
   claim if @best is some(best) {
     is_on_target(@targets, best.readings) == (@status is :finished(:calibrated(_)))
@@ -139,6 +148,13 @@ pub fn Calibrator.record(edit self, readings: [F64]) fails BadReadings {
   claim if fails { identical(self, was) }
   claim if succeeds { @trial_count == was.trial_count + 1 }
   claim identical(@knobs, was.knobs) and identical(@targets, was.targets)
+
+  claim if succeeds { identical(@history, was.history + [readings]) }
+
+  // Only a check can follow a check.
+  claim if was.status is :waiting(asked) and @status is :waiting(next) {
+    asked.purpose is not :check(_) or next.purpose is :check(_)
+  }
 
   // It's a success exactly when these readings are within every tolerance.
   claim if succeeds {
@@ -221,17 +237,23 @@ fn next_status(
 ) -> Status {
   require search.reach.distances.size == knobs.size
   require best.setting.size == knobs.size, best.readings.size == targets.size
+  proved require allows_all(knobs, best.setting)
+  proved require if inquiry is some(begun) { begun.fits(knobs) }
 
   claim identical(search.reach, old search.reach)
-  claim if result is :waiting(trial) and allows_all(knobs, best.setting) {
+  claim if inquiry is some(begun) { begun.fits(knobs) }
+  claim if result is :waiting(trial) {
     allows_all(knobs, trial.setting)
       and (trial.purpose is not :move or search.reach.covers(best.setting, trial.setting))
+      and (trial.purpose is :check(_)) == (inquiry is not none)
+      and (old inquiry is none or inquiry is not none)
   }
 
   claim if result is :finished(outcome) {
     outcome is :stuck(report)
       and identical(report.best, best)
-      and (not allows_all(knobs, best.setting) or report.is_accurate(knobs, targets))
+      and report.is_accurate(knobs, targets)
+      and every obstacle in report.obstacles { obstacle.is_upheld_by(history, targets) }
   }
 
   if inquiry is none and search.propose(knobs, targets, best) is some(attempt) {
@@ -322,6 +344,10 @@ pub spec fn Calibrator.is_bettered_by(self, readings: [F64]) -> Bool {
   best = @best else return true
   readings.size == @targets.size
     and (is_on_target(@targets, readings) or error_of(misses_of(@targets, readings)) < best.error)
+}
+
+pub spec fn Calibrator.has_recorded(self, readings: [F64]) -> Bool {
+  any earlier in @history { identical(earlier, readings) }
 }
 
 pub spec fn Calibrator.reaches_no_further(self, was: Calibrator) -> Bool {

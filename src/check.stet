@@ -8,8 +8,8 @@ import ./target { Target, error_of }
 
 pub type Check {
   pub readonly chosen: List<Int>,  // the positions of its targets among all of them
-  pub readonly best: Measurement,  // which has only their readings, and their error
-  pub readonly search: Search,
+  best: Measurement,               // which has only their readings, and their error
+  search: Search,
   targets: List<Target>,
 }
 
@@ -21,6 +21,8 @@ pub fn Check.new(
   search: Search,
   from: Measurement,
 ) -> Check {
+  claim if allows_all(knobs, from.setting) { result.fits(knobs) }
+
   targets = chosen.map(t => all_targets[t])
   best = narrowed(from, chosen, targets)
   Check { chosen, best, search: search.narrowed(knobs, chosen), targets }
@@ -28,12 +30,34 @@ pub fn Check.new(
 
 // Returns none once it has met its targets or given up.
 pub fn Check.propose(edit self, knobs: [Knob]) -> Attempt? {
+  claim if (old self).fits(knobs) { @fits(knobs) }
+  claim if (old self).fits(knobs) and result is some(attempt) {
+    allows_all(knobs, attempt.setting)
+      and (attempt.step is not :move or @search.reach.covers(@best.setting, attempt.setting))
+  }
+
+  claim identical(@search.reach, old @search.reach) and identical(@best, old @best)
+
   if meets_all(@targets, @best.readings) { return none }
   @search.propose(knobs, @targets, @best)
 }
 
 // `measured` has a reading for every target, and not just the check's.
 pub fn Check.learn(edit self, knobs: [Knob], measured: Measurement, step: Step) {
+  spec was = old self
+
+  claim if was.fits(knobs) and allows_all(knobs, measured.setting) { @fits(knobs) }
+
+  // Its reach follows the search's rules, by what's better for its own targets.
+  claim @search.follows(
+    was.search,
+    knobs,
+    was.best.setting,
+    measured.setting,
+    step,
+    narrowed(measured, was.chosen, was.targets).error < was.best.error,
+  )
+
   tried = narrowed(measured, @chosen, @targets)
   @search.learn(knobs, @targets, @best, tried, step)
   if tried.is_better_than(@best) { @best = tried }
@@ -43,3 +67,7 @@ fn narrowed(measured: Measurement, chosen: [Int], targets: [Target]) -> Measurem
   readings = chosen.map(t => measured.readings[t])
   Measurement { setting: measured.setting, readings, error: error_of(misses_of(targets, readings)) }
 }
+
+// The claims are written in these terms.
+
+pub spec fn Check.fits(self, knobs: [Knob]) -> Bool { allows_all(knobs, @best.setting) }

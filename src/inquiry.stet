@@ -2,8 +2,8 @@
 // once real trials have failed to meet them.
 
 import ./check { Check }
-import ./knob { Knob }
-import ./measurement { Measurement }
+import ./knob { Knob, allows_all }
+import ./measurement { Measurement, misses_any }
 import ./obstacles { Evidence, Obstacle, obstacle_of }
 import ./search { Attempt, Search }
 import ./strategy { Step }
@@ -13,9 +13,9 @@ import ./target { Target }
 // of the others gets an obstacle, in which it's the last target named.
 pub type Inquiry {
   evidence: Evidence,
-  findings: List<Finding> = [],       // one for each target that it has come to
-  checked: List<List<Int>> = [],      // the targets of each check that has been started
-  pub readonly check: Check? = none,  // the latest of those
+  findings: List<Finding> = [],   // one for each target that it has come to
+  checked: List<List<Int>> = [],  // the targets of each check that has been started
+  check: Check? = none,           // the latest of those
 }
 
 type Finding = kept | suspected(List<Int>)
@@ -34,7 +34,17 @@ pub fn Inquiry.propose(
   best: Measurement,
   history: [List<F64>],
 ) -> CheckAttempt? {
+  spec is_sound = (old self).fits(knobs) and allows_all(knobs, best.setting)
+
+  claim if is_sound and result is some(next) {
+    @fits(knobs) and allows_all(knobs, next.attempt.setting)
+  }
+
+  claim if result is none { @is_upheld_by(history, targets) }
+
   loop {
+    invariant if is_sound { @fits(knobs) }
+
     if edit @check is some(check) and check.propose(knobs) is some(attempt) {
       return CheckAttempt { chosen: check.chosen, attempt }
     }
@@ -46,11 +56,15 @@ pub fn Inquiry.propose(
 }
 
 pub fn Inquiry.learn(edit self, knobs: [Knob], measured: Measurement, step: Step) {
+  claim if (old self).fits(knobs) and allows_all(knobs, measured.setting) { @fits(knobs) }
+
   edit check = @check else panic("a step comes from the latest check")
   check.learn(knobs, measured, step)
 }
 
 fn Inquiry.next_to_check(edit self, targets: [Target], history: [List<F64>]) -> List<Int>? {
+  claim @is_upheld_by(history, targets) and identical(@check, old @check)
+
   // One check can happen to meet the targets of an earlier one. Later findings rest on that one.
   disproved = @findings.find_where(finding => {
     finding is :suspected(chosen) and has_met(history, targets, chosen)
@@ -58,6 +72,8 @@ fn Inquiry.next_to_check(edit self, targets: [Target], history: [List<F64>]) -> 
 
   if disproved is some(t) { @findings.truncate(t) }
   while @findings.size < targets.size {
+    invariant @is_upheld_by(history, targets)
+
     finding = @next_finding(targets, history)
     @findings.push(finding)
 
@@ -71,6 +87,8 @@ fn Inquiry.next_to_check(edit self, targets: [Target], history: [List<F64>]) -> 
 }
 
 fn Inquiry.next_finding(self, targets: [Target], history: [List<F64>]) -> Finding {
+  claim result.is_upheld_by(history, targets)
+
   t = @findings.size
   kept = List.filled_by(t, i => i).filter(i => @findings[i] is :kept)
   fewest = @evidence.suspects(t, kept) else return :kept
@@ -84,6 +102,11 @@ fn Inquiry.next_finding(self, targets: [Target], history: [List<F64>]) -> Findin
 
 pub fn Inquiry.obstacles(self, targets: [Target]) -> List<Obstacle> {
   claim not result.is_empty()
+  claim every history: List<List<F64>> {
+    if @is_upheld_by(history, targets) {
+      every obstacle in result { obstacle.is_upheld_by(history, targets) }
+    }
+  }
 
   var found = List<Obstacle>()
   for finding in @findings {
@@ -95,5 +118,23 @@ pub fn Inquiry.obstacles(self, targets: [Target]) -> List<Obstacle> {
 
 // Whether any one trial met all the chosen targets.
 fn has_met(history: [List<F64>], targets: [Target], chosen: [Int]) -> Bool {
+  claim result or every readings in history { misses_any(targets, chosen, readings) }
+
   history.any(readings => chosen.all(t => targets[t].is_met_by(readings[t])))
+}
+
+// The claims are written in these terms.
+
+pub spec fn Inquiry.fits(self, knobs: [Knob]) -> Bool {
+  check = @check else return true
+  check.fits(knobs)
+}
+
+pub spec fn Inquiry.is_upheld_by(self, history: [List<F64>], targets: [Target]) -> Bool {
+  every finding in @findings { finding.is_upheld_by(history, targets) }
+}
+
+spec fn Finding.is_upheld_by(self, history: [List<F64>], targets: [Target]) -> Bool {
+  :suspected(chosen) = self else return true
+  every readings in history { misses_any(targets, chosen, readings) }
 }

@@ -33,3 +33,10 @@ pub spec fn is_within(target: Target, reading: F64) -> Bool {
 pub spec fn is_on_target(targets: [Target], readings: [F64]) -> Bool {
   readings.size == targets.size and every t, target in targets { is_within(target, readings[t]) }
 }
+
+// Whether the readings miss at least one of the targets at the chosen positions.
+pub spec fn misses_any(targets: [Target], chosen: [Int], readings: [F64]) -> Bool {
+  any t in chosen {
+    0 <= t < min(targets.size, readings.size) and not is_within(targets[t], readings[t])
+  }
+}

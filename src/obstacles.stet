@@ -1,6 +1,6 @@
 // What can keep the targets from all being met, and what the model says of that.
 
-import ./measurement { is_within }
+import ./measurement { is_within, misses_any }
 import ./model { Model, dot }
 import ./planner { plan }
 import ./solver { Bounds, Problem }
@@ -35,6 +35,10 @@ pub Obstacle is Shown {
 
 // Returns the obstacle that says that the chosen targets can't be met.
 pub fn obstacle_of(targets: [Target], chosen: [Int]) -> Obstacle {
+  claim every readings: List<F64> {
+    if misses_any(targets, chosen, readings) { not result.is_disproved_by(targets, readings) }
+  }
+
   names = chosen.map(t => targets[t].name)
   if names is [name] { :out_of_reach(name) } else { :conflict(names) }
 }
@@ -96,4 +100,8 @@ pub spec fn Obstacle.is_disproved_by(self, targets: [Target], readings: [F64]) -
     }
     :coarse_increments | :unpredictable => false
   }
+}
+
+pub spec fn Obstacle.is_upheld_by(self, history: [List<F64>], targets: [Target]) -> Bool {
+  every readings in history { not @is_disproved_by(targets, readings) }
 }
