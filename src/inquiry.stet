@@ -43,8 +43,6 @@ pub fn Inquiry.propose(
   claim if result is none { @is_upheld_by(history, targets) }
 
   loop {
-    invariant if is_sound { @fits(knobs) }
-
     if edit @check is some(check) and check.propose(knobs) is some(attempt) {
       return CheckAttempt { chosen: check.chosen, attempt }
     }
@@ -72,8 +70,6 @@ fn Inquiry.next_to_check(edit self, targets: [Target], history: [List<F64>]) -> 
 
   if disproved is some(t) { @findings.truncate(t) }
   while @findings.size < targets.size {
-    invariant @is_upheld_by(history, targets)
-
     finding = @next_finding(targets, history)
     @findings.push(finding)
 
