@@ -2,12 +2,9 @@
 
 import ./measurement { is_within, misses_any }
 import ./model { Model, dot }
-import ./planner { plan }
+import ./planner { negligible_error, plan }
 import ./solver { Bounds, Problem }
 import ./target { Target, error_of, excess }
-
-// The solver's damping leaves a trace of error even where every target can be met.
-const negligible_error = 1e-6
 
 pub type Obstacle =
   // No trial met this target, even of those that ignored the others.

@@ -21,6 +21,13 @@ const ample_work = 2.5e8
 // A branch is only searched if it might beat the best move so far by this share.
 const least_edge = 0.1
 
+// The solver's damping leaves a trace of error even where every target can be met.
+pub const negligible_error = 1e-6
+
+// Nearly all the work on targets that can't be met goes into the last bit of error. A check has no
+// use for that, so it only searches branches that might meet them.
+pub type Goal = least_error | meet_targets
+
 // `turns` are whole numbers of increments, and `misses` are what the model expects of them.
 pub data Plan { turns: List<F64>, misses: List<F64>, error: F64 }
 
@@ -29,7 +36,12 @@ type Branch { bounds: List<Bounds>, guess: List<F64> }
 
 // Returns the best move that it finds within `bounds`, which are whole numbers and include zero.
 // That may be no move at all.
-pub fn plan(problem: Problem, bounds: [Bounds], work_limit: F64 = ample_work) -> Plan {
+pub fn plan(
+  problem: Problem,
+  bounds: [Bounds],
+  work_limit: F64 = ample_work,
+  goal: Goal = :least_error,
+) -> Plan {
   var guess = bounds.map(_ => 0.0)
   stay = rounded(problem, guess)
   var best = copy stay
@@ -50,7 +62,11 @@ pub fn plan(problem: Problem, bounds: [Bounds], work_limit: F64 = ample_work) ->
     if candidate.error < best.error { best = candidate }
     if best.error == 0.0 { break }
 
-    to_beat = best.error - least_edge * min(best.error, stay.error - best.error)
+    to_beat = match goal {
+      :least_error => best.error - least_edge * min(best.error, stay.error - best.error)
+      :meet_targets => negligible_error
+    }
+
     if error_of(problem.predict(turns)) < to_beat {
       branches.append(split(problem, branch.bounds, turns))
     }

@@ -58,6 +58,22 @@ test "past its limit on work, it settles only for a move that halves the error" 
   expect settled > 100
 }
 
+test "for a check, it still meets the targets whenever it could, but doesn't polish a miss" {
+  var met = 0, rough = 0
+  for seed in 0..1000 {
+    var rng = random.new(seed)
+    model = Model { slopes: List.filled_by(2, _ => List.filled_by(3, _ => 3.0 * rng.normal())) }
+    problem = Problem(model, [15.0 * rng.normal(), 15.0 * rng.normal()], [8.0; 3])
+    bounds = [Bounds { low: -4.0, high: 4.0 }; 3]
+    least = plan(problem, bounds).error
+    found = plan(problem, bounds, goal: :meet_targets).error
+    expect (found == 0.0) == (least == 0.0)
+    if found == 0.0 { met += 1 } else if found > least { rough += 1 }
+  }
+
+  expect met > 50 and rough > 10
+}
+
 test "a small gain is progress only if it matters to some target" {
   expect is_progress([5.0, 5.0], [4.9, 5.0], 0.001)
   expect is_progress([1e4, 3.0], [1e4, 1.5], 0.001)

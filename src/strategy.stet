@@ -5,7 +5,7 @@
 import ./knob { End, Knob, Value }
 import ./model { Model }
 import ./obstacles { Evidence }
-import ./planner { is_progress, plan }
+import ./planner { Goal, is_progress, plan }
 import ./reach { Reach }
 import ./solver { Bounds, Problem }
 import ./target { error_of }
@@ -46,6 +46,7 @@ pub type Strategy {
   spans: List<F64>,  // how many increments each knob's range has
   model: Model,
   round: Round,
+  goal: Goal = :least_error,
   failures: Int = 0,  // how many moves in a row have done little or no good
 }
 
@@ -77,7 +78,8 @@ pub fn Strategy.new(knobs: [Knob], target_count: Size) -> Strategy {
 // first round, so it can move at once, but it won't give up without nudges of its own.
 pub fn Strategy.narrowed(self, chosen: [Int]) -> Strategy {
   model = @round.model.narrowed(chosen)
-  Strategy { spans: @spans, model, round: Round { to_nudge: [], model, began_at: none } }
+  round = Round { to_nudge: [], model, began_at: none }
+  Strategy { spans: @spans, model, round, goal: :meet_targets }
 }
 
 // Revises the model by a trial. `best` is from before that trial.
@@ -177,7 +179,7 @@ fn Round.is_fresh(self, best: Point) -> Bool {
 // nudge comes first. It's of a single increment, so that any surprise is drift and not slope.
 fn Strategy.fresh_move(edit self, best: Point, bounds: [Bounds]) -> Proposal? {
   if @round.drift is :measured(misses) {
-    planned = plan(Problem(@model, misses, @spans), bounds)
+    planned = plan(Problem(@model, misses, @spans), bounds, goal: @goal)
     is_move = planned.turns.any(turn => turn != 0.0)
     if is_move and is_progress(best.misses, planned.misses, least_move_gain) {
       return Proposal { step: :move, turns: planned.turns }
@@ -193,7 +195,7 @@ fn Strategy.fresh_move(edit self, best: Point, bounds: [Bounds]) -> Proposal? {
 }
 
 fn Strategy.move_by(self, model: Model, best: Point, bounds: [Bounds]) -> Proposal? {
-  planned = plan(Problem(model, best.misses, @spans), bounds)
+  planned = plan(Problem(model, best.misses, @spans), bounds, goal: @goal)
   if not is_progress(best.misses, planned.misses, least_move_gain) { return none }
   Proposal { step: :move, turns: planned.turns }
 }
