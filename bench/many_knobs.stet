@@ -1,5 +1,6 @@
 // Calibrates a smooth rig with as many targets as knobs, and prints the trials and the time that it
-// took. It exits with 1 if it's stuck, or over either limit.
+// took. Unless STRAY is 0, that target, counting from 1, is moved so far that it should end stuck.
+// It exits with 1 if it ends the wrong way, or is over either limit.
 
 import calibrator { Calibrator, Knob, Target }
 import random
@@ -11,8 +12,8 @@ fn readings_at(weights: [List<F64>], setting: [F64]) -> List<F64> {
 }
 
 fn main() -> u8 {
-  [size, seed, max_trials, max_seconds] = Env.args().filter_map(arg => arg.to_int()) else {
-    Log.line("usage: many_knobs KNOBS SEED MAX-TRIALS MAX-SECONDS")
+  [size, stray, seed, max_trials, max_seconds] = Env.args().filter_map(arg => arg.to_int()) else {
+    Log.line("usage: many_knobs KNOBS STRAY SEED MAX-TRIALS MAX-SECONDS")
     return 2
   }
 
@@ -21,19 +22,26 @@ fn main() -> u8 {
     List.filled_by(size, k => (if t == k { 0.7 } else { 0.0 }) + 0.2 + 0.2 * rng.float())
   })
 
-  wanted = readings_at(weights, List.filled_by(size, _ => F64(rng.between(0, 1000)) / 1000.0))
+  var wanted = readings_at(weights, List.filled_by(size, _ => F64(rng.between(0, 1000)) / 1000.0))
+  if stray > 0 { wanted[stray - 1] += 1.5 }
   var calibration = Calibrator(
     List.filled_by(size, k => Knob("knob {k}", 0, 1, 0.001)),
     List.filled_by(size, t => Target("target {t}", wanted[t], 0.01)),
   )
 
   began = Clock.monotonic()
-  outcome = calibration.run(setting => readings_at(weights, setting.map(value => F64(value))))
+  var checks = 0
+  while calibration.status is :waiting(trial) {
+    if trial.purpose is :check(_) { checks += 1 }
+    calibration.record(readings_at(weights, trial.setting.map(value => F64(value))))
+  }
+
   seconds = (Clock.monotonic() - began).float_seconds()
   trials = calibration.trial_count
-  ending = if outcome is :calibrated(_) { "calibrated" } else { "stuck" }
+  is_stuck = calibration.status is :finished(:stuck(_))
+  ending = if is_stuck { "stuck after {checks} checks," } else { "calibrated" }
   Console.print("{size} knobs, seed {seed}: {ending} in {trials} trials, {seconds.to_fixed(2)} s")
-  if outcome is :calibrated(_) and trials <= max_trials and seconds <= F64(max_seconds) {
+  if is_stuck == (stray > 0) and trials <= max_trials and seconds <= F64(max_seconds) {
     0
   } else {
     1

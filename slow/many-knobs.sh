@@ -1,11 +1,13 @@
 #!/bin/sh
-# Measures README.md's figures for many knobs, in about seven minutes. Run it from the project's
+# Measures README.md's figures for many knobs, in about eight minutes. Run it from the project's
 # top. The limits on time leave room for a slower machine.
 set -e
 mkdir -p tmp
 stet build bench/many_knobs.stet -o tmp/many_knobs_slow
 for seed in $(seq 16); do
-  tmp/many_knobs_slow 40 "$seed" 100 1
-  tmp/many_knobs_slow 150 "$seed" 470 15
-  tmp/many_knobs_slow 300 "$seed" 1240 150
+  tmp/many_knobs_slow 40 0 "$seed" 100 1
+  tmp/many_knobs_slow 150 0 "$seed" 470 15
+  tmp/many_knobs_slow 300 0 "$seed" 1240 150
+  tmp/many_knobs_slow 40 40 "$seed" 750 30
+  tmp/many_knobs_slow 40 1 "$seed" 8200 30
 done
