@@ -165,9 +165,9 @@ test "on a linear rig, the increments are blamed exactly when no setting on them
   expect early <= 3
 }
 
-// The slopes near the best setting don't hold across a curved range. README.md gives these rates.
+// The rest have a target to spare, or an obstacle missing. README.md gives these rates.
 test "on a curved rig with fine increments, it's right to give up, and most reports say why" {
-  (power, percent_right) = each((1.5, 78), (2.2, 68))
+  (power, percent_right) = each((1.5, 87), (2.2, 81))
   stuck = stuck_rigs(fine, stray: 0.5, power: power)
   expect stuck.all(((rig, _)) => not rig.can_meet(rig.targets.map(target => target.name)))
   expect 100 * stuck.count(((rig, report)) => rig.bears_out(report)) >= percent_right * stuck.size
