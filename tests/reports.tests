@@ -23,6 +23,11 @@ test "a target beyond a knob's range names that knob, and doesn't spoil the othe
     == "missed far; far is out of the knobs' reach; a is at its high limit, and needs more room"
 }
 
+test "a knob is taken to its limit and named, even for a lone target that's very far off" {
+  report = report_of([Knob("a", 0, 10, 0.01)], [Target("far", 1e6, 0.1)], s => [s[0]])
+  expect report.limits == [Limit { knob: "a", end: :high, is_pressing: true }]
+}
+
 test "targets that contradict each other are named, and a bystander isn't" {
   targets = [Target("sum", 8.0, 0.1), Target("gap", 1.0, 0.1), Target("double", 20.0, 0.2)]
   report = report_of(two_knobs(), targets, s => [s[0] + s[1], s[0] - s[1], 2.0 * (s[0] + s[1])])

@@ -153,6 +153,12 @@ test "it recovers from a move that sends a reading through the roof" {
   expect run.succeeded_within(60)
 }
 
+test "a target far up a steep curve is reached, though the first slopes promise little" {
+  targets = [Target("population", 10_000_000.0, 10.0)]
+  run = audited([Knob("rate", 0, 10, 0.0000001, start: 0)], targets, s => [(5.0 * s[0]).exp()])
+  expect run.succeeded_within(60)
+}
+
 test "wider nudges get out of a dead zone, on either side" {
   knobs = [Knob("drive", 0, 100, 1)]
   targets = [Target("light", 10.0, 0.1)]
