@@ -189,3 +189,32 @@ test "on a curved rig, the increments are seldom blamed when a setting on them w
   expect blamed.size > 1000
   expect 100 * blamed.count(((rig, _)) => rig.has_setting_on_target(4)) <= 4 * blamed.size
 }
+
+// With a second target to hold the knob at its start, it's a check that has to climb the curve.
+test "a target on a steep curve is never out of reach, however tight its tolerance" {
+  is_held = each(false, true)
+  for seed in 0..500 {
+    var rng = random.new(seed)
+    knob = Knob("rate", 0, 1, 0.000000001, Value(0.5) * rng.below(3))
+    growth = 80.0 * rng.float() - 40.0
+    wanted = (growth * rng.float()).exp()
+    targets = [
+      Target("rate", F64(knob.start), if is_held { 1e-9 } else { 1.0 }),
+      Target("population", wanted, wanted * F64(10).powi(-rng.between(2, 6))),
+    ]
+
+    run = audited([knob], targets, s => [s[0], (growth * s[0]).exp()])
+    :stuck(report) = run.outcome else continue
+    expect not report.obstacles.has(:out_of_reach("population"))
+  }
+}
+
+test "on a linear rig, a target that's any distance out of reach has every knob pressing" {
+  var rng = random.new(each(0..200))
+  knobs = List.filled_by(rng.between(1, 4), k => Knob("{k}", 0, 1, 0.001))
+  weights = knobs.map(_ => (1.0 + rng.float()).copysign(rng.normal()))
+  far = Target("far", F64(10).powi(rng.between(1, 9)).copysign(rng.normal()), 0.01)
+  run = audited(knobs, [far], setting => sums([weights], setting))
+  expect run.outcome is :stuck(report)
+    and report.limits.count(limit => limit.is_pressing) == knobs.size
+}
