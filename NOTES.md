@@ -45,6 +45,8 @@
 - There's no limit on trials. After fresh nudges, it gives up when no move promises to take 0.1% off
   the error, or when six better moves haven't taken 3% off. Halving how far some target is beyond
   its tolerance always counts as enough.
+- A move that turns some knob by more than a sixteenth of its range only has to promise to bring the
+  readings half a tolerance closer, however far off they are.
 - Targets are named only after a check of just those has failed, or the search has if they're all
   of them. If no knob has a second value, the first trial has tried everything, so there's no check.
 - Checks begin only when the search gives up, and only checks follow one. A check is otherwise a

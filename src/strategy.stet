@@ -5,7 +5,7 @@
 import ./knob { End, Knob, Value }
 import ./model { Model }
 import ./obstacles { Evidence }
-import ./planner { Goal, is_progress, plan }
+import ./planner { Goal, Plan, is_progress, plan }
 import ./reach { Reach }
 import ./solver { Bounds, Problem }
 import ./target { error_of }
@@ -25,7 +25,7 @@ const widening = 4.0
 // After this many bad moves in a row, the knobs are nudged again before the reach shrinks further.
 const max_failures = 2
 
-// A move has to promise to take this share off the error.
+// A move has to promise to take this share off the error, unless it's a long shot.
 const least_move_gain = 0.001
 
 // A round of nudges has to lead to this much of a gain, within this many better moves. Otherwise a
@@ -196,8 +196,20 @@ fn Strategy.fresh_move(edit self, best: Point, bounds: [Bounds]) -> Proposal? {
 
 fn Strategy.move_by(self, model: Model, best: Point, bounds: [Bounds]) -> Proposal? {
   planned = plan(Problem(model, best.misses, @spans), bounds, goal: @goal)
-  if not is_progress(best.misses, planned.misses, least_move_gain) { return none }
+  is_promising = is_progress(best.misses, planned.misses, least_move_gain)
+  if not is_promising and not @is_long_shot(planned, best) { return none }
   Proposal { step: :move, turns: planned.turns }
+}
+
+// Whether a move goes further than a first nudge, for a gain that would show on the meter. That's
+// worth a trial however far off the targets are, since the slopes may be much steeper out there.
+fn Strategy.is_long_shot(self, planned: Plan, best: Point) -> Bool {
+  if error_of(best.misses).sqrt() - planned.error.sqrt() < faint_effect { return false }
+  for k, turn in planned.turns {
+    if turn.abs() > @spans[k] / nudges_per_range { return true }
+  }
+
+  false
 }
 
 // Whether a move that's `divisor` times smaller than this one could still turn the finest knob.
