@@ -111,6 +111,13 @@ test "a target that nearby slopes don't reach, but a far setting does, isn't out
   expect report.obstacles == [:conflict(["side", "area"])]
 }
 
+test "a target that checks have read above and below isn't out of reach" {
+  targets = [Target("rate", 0.0, 1e-9), Target("population", 1e12, 1e9)]
+  knobs = [Knob("rate", 0, 1, 0.000000001, start: 0)]
+  report = report_of(knobs, targets, s => [s[0], (36.0 * s[0]).exp()])
+  expect report.missed == ["population"] and report.obstacles == [:unpredictable]
+}
+
 // Calibrates a linear rig to just the chosen targets, which are named by their rows of `weights`.
 fn linear_outcome(weights: Map<Text, List<F64>>, chosen: [Target]) -> Outcome {
   knobs = ["a", "b", "c"].map(name => Knob(name, -1, 1, 0.000001))
