@@ -86,6 +86,11 @@ pub type Calibrator {
     every obstacle in report.obstacles { obstacle.is_upheld_by(@history, @targets) }
   }
 
+  // No target is out of reach if trials have read both above and below it.
+  claim if @status is :finished(:stuck(report)) {
+    every obstacle in report.obstacles { obstacle.was_never_passed(@history, @targets) }
+  }
+
   // It never carries on or gives up from a best that's on target.
   claim if @best is some(best) {
     is_on_target(@targets, best.readings) == (@status is :finished(:calibrated(_)))

@@ -102,3 +102,17 @@ pub spec fn Obstacle.is_disproved_by(self, targets: [Target], readings: [F64]) -
 pub spec fn Obstacle.is_upheld_by(self, history: [List<F64>], targets: [Target]) -> Bool {
   every readings in history { not @is_disproved_by(targets, readings) }
 }
+
+// Whether a target that's said to be out of reach has had all its readings on one side.
+pub spec fn Obstacle.was_never_passed(self, history: [List<F64>], targets: [Target]) -> Bool {
+  :out_of_reach(name) = self else return true
+  any t, target in targets {
+    target.name == name and is_on_one_side(history, t, target.value)
+  }
+}
+
+pub spec fn is_on_one_side(history: [List<F64>], t: Int, value: F64) -> Bool {
+  has_lower = any readings in history { 0 <= t < readings.size and readings[t] < value }
+  has_higher = any readings in history { 0 <= t < readings.size and readings[t] > value }
+  not (has_lower and has_higher)
+}
