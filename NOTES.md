@@ -49,6 +49,8 @@
   readings half a tolerance closer, however far off they are.
 - Targets are named only after a check of just those has failed, or the search has if they're all
   of them. If no knob has a second value, the first trial has tried everything, so there's no check.
+- A target isn't out of reach if trials have read both above and below it. If its own check fails,
+  the report says `:unpredictable` in its place, once, and beside any other obstacles.
 - Checks begin only when the search gives up, and only checks follow one. A check is otherwise a
   trial like any other, so it can become the best or a success.
 - A check starts from the best setting, with the knobs' whole ranges as its limits. It ends when it

@@ -258,7 +258,9 @@ fn next_status(
     outcome is :stuck(report)
       and identical(report.best, best)
       and report.is_accurate(knobs, targets)
-      and every obstacle in report.obstacles { obstacle.is_upheld_by(history, targets) }
+      and every obstacle in report.obstacles {
+        obstacle.is_upheld_by(history, targets) and obstacle.was_never_passed(history, targets)
+      }
   }
 
   if inquiry is none and search.propose(knobs, targets, best) is some(attempt) {
@@ -279,7 +281,7 @@ fn next_status(
 
   // A check may have become the best, so the inquiry's own evidence won't do for the limits.
   evidence = search.evidence(knobs, targets, best)
-  :finished(:stuck(report_on(knobs, targets, best, evidence, begun.obstacles(targets))))
+  :finished(:stuck(report_on(knobs, targets, best, evidence, begun.obstacles(targets, history))))
 }
 
 // Runs a whole calibration, and calls `measure` for the readings at each setting.

@@ -96,17 +96,16 @@ fn Inquiry.next_finding(self, targets: [Target], history: [List<F64>]) -> Findin
   if has_met(history, targets, together) { :kept } else { :suspected(together) }
 }
 
-pub fn Inquiry.obstacles(self, targets: [Target]) -> List<Obstacle> {
+pub fn Inquiry.obstacles(self, targets: [Target], history: [List<F64>]) -> List<Obstacle> {
   claim not result.is_empty()
-  claim every history: List<List<F64>> {
-    if @is_upheld_by(history, targets) {
-      every obstacle in result { obstacle.is_upheld_by(history, targets) }
-    }
+  claim every obstacle in result { obstacle.was_never_passed(history, targets) }
+  claim if @is_upheld_by(history, targets) {
+    every obstacle in result { obstacle.is_upheld_by(history, targets) }
   }
 
   var found = List<Obstacle>()
   for finding in @findings {
-    if finding is :suspected(chosen) { found.push(obstacle_of(targets, chosen)) }
+    if finding is :suspected(chosen) { found.push_unique(obstacle_of(targets, chosen, history)) }
   }
 
   if found.is_empty() { [@evidence.other_obstacle()] } else { found }

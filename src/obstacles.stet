@@ -7,7 +7,7 @@ import ./solver { Bounds, Problem }
 import ./target { Target, error_of, excess }
 
 pub type Obstacle =
-  // No trial met this target, even of those that ignored the others.
+  // No trial met this target or got past it, even of those that ignored the others.
   | out_of_reach(Text)
   // No trial met these targets together, even of those that were aimed at just them. On linear
   // equipment, they could be met if any one were left out.
@@ -30,14 +30,19 @@ pub Obstacle is Shown {
   }
 }
 
-// Returns the obstacle that says that the chosen targets can't be met.
-pub fn obstacle_of(targets: [Target], chosen: [Int]) -> Obstacle {
+// Returns what to say of chosen targets that none of the readings in `history` met.
+pub fn obstacle_of(targets: [Target], chosen: [Int], history: [List<F64>]) -> Obstacle {
+  claim result.was_never_passed(history, targets)
   claim every readings: List<F64> {
     if misses_any(targets, chosen, readings) { not result.is_disproved_by(targets, readings) }
   }
 
-  names = chosen.map(t => targets[t].name)
-  if names is [name] { :out_of_reach(name) } else { :conflict(names) }
+  [t] = chosen else return :conflict(chosen.map(rival => targets[rival].name))
+  target = targets[t]
+  was_passed = history.any(readings => readings[t] < target.value)
+    and history.any(readings => readings[t] > target.value)
+
+  if was_passed { :unpredictable } else { :out_of_reach(target.name) }
 }
 
 // `problem` is the model around the best setting, and `bounds` are the knobs' whole ranges.
