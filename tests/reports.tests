@@ -76,6 +76,16 @@ test "a target between two increments blames the increments" {
   expect "{report}" == "missed level; the increments are too coarse for the tolerances"
 }
 
+test "a target that's missed by a hair blames the increments only if finer ones would meet it" {
+  // In floating point, 10 is just outside 10.3 ± 0.3, and 2 is just outside 2.1 ± 0.1.
+  past_the_end = report_of([Knob("a", 0, 10, 0.000001)], [Target("level", 10.3, 0.3)], s => [s[0]])
+  expect past_the_end.obstacles == [:unpredictable]
+  expect past_the_end.limits == [Limit { knob: "a", end: :high, is_pressing: true }]
+
+  between = report_of([Knob("a", 0, 10, 1)], [Target("level", 2.1, 0.1)], s => [s[0]])
+  expect between.obstacles == [:coarse_increments]
+}
+
 test "a setting that worse nudges have put out of a move's reach isn't blamed on the increments" {
   // Only a = 4 and b = 1 will do, and a nudge of either one alone is worse.
   knobs = [Knob("a", 0, 4, 1, start: 0), Knob("b", 0, 4, 1, start: 0)]
