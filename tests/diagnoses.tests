@@ -165,6 +165,23 @@ test "on a linear rig, the increments are blamed exactly when no setting on them
   expect early <= 3
 }
 
+test "the increments aren't blamed for a range or a conflict, however narrow the miss" {
+  var rng = random.new(each(0..200))
+  knobs = List.filled_by(rng.between(1, 4), k => Knob("{k}", 0, 1, 0.000000001))
+  weights = knobs.map(_ => 1.0 + rng.float())
+  beyond = 0.1 * (1.0 + F64(10).powi(-rng.between(1, 6)))
+  middle = weights.sum() * rng.float()
+  values: List<F64> = if each(true, false) {
+    [weights.sum() + beyond]
+  } else {
+    [middle - beyond, middle + beyond]
+  }
+
+  targets = List.filled_by(values.size, t => Target("{t}", values[t], 0.1))
+  run = audited(knobs, targets, setting => sums(targets.map(_ => weights), setting))
+  expect run.outcome is :stuck(report) and not report.obstacles.has(:coarse_increments)
+}
+
 // The rest have a target to spare, or an obstacle missing. README.md gives these rates.
 test "on a curved rig with fine increments, it's right to give up, and most reports say why" {
   (power, percent_right) = each((1.5, 87), (2.2, 81))
