@@ -63,6 +63,7 @@
   the knob's limit. A knob with only one value is never nudged, and is reported at both
   limits, as not pressing.
 - Targets that could be met but for a thousandth of a tolerance may not be named as an obstacle.
+  The report then says `:unpredictable`, unless the increments cause most of the error.
 - Tolerances are compared in floating point with no allowance, so a reading of 1.1 misses 1.0 ± 0.1.
 - A setup is refused if it has no knobs or no targets, if two knobs or two targets share a name, or
   if a knob's start isn't one of its values.

@@ -4,7 +4,7 @@ import ./measurement { is_within, misses_any }
 import ./model { Model, dot }
 import ./planner { negligible_error, plan }
 import ./solver { Bounds, Problem }
-import ./target { Target, error_of, excess }
+import ./target { Target, excess }
 
 pub type Obstacle =
   // No trial met this target or got past it, even of those that ignored the others.
@@ -59,9 +59,15 @@ pub fn Evidence.suspects(self, target: Int, kept: [Int]) -> List<Int>? {
   if @can_meet(kept + [target]) { none } else { @rivals_of(target, kept) + [target] }
 }
 
-// Returns what's in the way, if it isn't any of the targets.
+// Returns what's in the way, if it isn't any of the targets. A negligible error may be left even
+// between increments, so they're only blamed if most of the error is theirs.
 pub fn Evidence.other_obstacle(self) -> Obstacle {
-  if plan(@problem, @bounds).error > 0.0 { :coarse_increments } else { :unpredictable }
+  on_increments = plan(@problem, @bounds).error
+  if on_increments > 2.0 * @problem.least_error(@bounds) {
+    :coarse_increments
+  } else {
+    :unpredictable
+  }
 }
 
 // Cuts `others` down to a set that still rules out the target, and has no member to spare.
@@ -78,8 +84,7 @@ fn Evidence.rivals_of(self, target: Int, others: [Int]) -> List<Int> {
 // Whether the model can meet these targets together, if knobs may stop between increments.
 fn Evidence.can_meet(self, chosen: [Int]) -> Bool {
   problem = Problem(@problem.model.narrowed(chosen), chosen.map(t => @problem.misses[t]), @spans)
-  turns = problem.solve(@bounds, 1.0, @spans.map(_ => 0.0))
-  error_of(problem.predict(turns)) <= negligible_error
+  problem.least_error(@bounds) <= negligible_error
 }
 
 // Returns a number that's positive if turning a knob up should raise the error, and negative if it

@@ -5,6 +5,7 @@
 // An unknown is either free, or pinned at one of its bounds.
 
 import ./model { Model, dot }
+import ./target { error_of }
 
 // Turning a knob through its whole range costs as much as a miss of this many tolerances. That
 // picks the shortest move when several would do, and is too little to matter otherwise.
@@ -57,6 +58,11 @@ pub fn Problem.solve(self, bounds: [Bounds], slack: F64, guess: [F64]) -> List<F
   }
 
   @turns(unknowns)
+}
+
+// Returns the least error that any turns within `bounds` leave, whole or not.
+pub fn Problem.least_error(self, bounds: [Bounds]) -> F64 {
+  error_of(@predict(@solve(bounds, 1.0, bounds.map(_ => 0.0))))
 }
 
 // A knob that hasn't been turned yet starts free even at a bound, since `turn_cost` alone pulls too
