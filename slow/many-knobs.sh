@@ -1,5 +1,5 @@
 #!/bin/sh
-# Measures README.md's figures for many knobs, in about eight minutes. Run it from the project's
+# Measures README.md's figures for many knobs, in about ten minutes. Run it from the project's
 # top. The limits on time leave room for a slower machine.
 set -e
 mkdir -p tmp
@@ -10,4 +10,5 @@ for seed in $(seq 16); do
   tmp/many_knobs_slow 300 0 "$seed" 1240 150
   tmp/many_knobs_slow 40 40 "$seed" 750 30
   tmp/many_knobs_slow 40 1 "$seed" 8200 30
+  tmp/many_knobs_slow 80 80 "$seed" 1500 60
 done
