@@ -62,12 +62,9 @@ pub fn Evidence.suspects(self, target: Int, kept: [Int]) -> List<Int>? {
 // Returns what's in the way, if it isn't any of the targets. A negligible error may be left even
 // between increments, so they're only blamed if most of the error is theirs.
 pub fn Evidence.other_obstacle(self) -> Obstacle {
-  on_increments = plan(@problem, @bounds).error
-  if on_increments > 2.0 * @problem.least_error(@bounds) {
-    :coarse_increments
-  } else {
-    :unpredictable
-  }
+  planned = plan(@problem, @bounds)
+  least = @problem.least_error(@bounds, planned.turns)
+  if planned.error > 2.0 * least { :coarse_increments } else { :unpredictable }
 }
 
 // Cuts `others` down to a set that still rules out the target, and has no member to spare.
@@ -84,7 +81,7 @@ fn Evidence.rivals_of(self, target: Int, others: [Int]) -> List<Int> {
 // Whether the model can meet these targets together, if knobs may stop between increments.
 fn Evidence.can_meet(self, chosen: [Int]) -> Bool {
   problem = Problem(@problem.model.narrowed(chosen), chosen.map(t => @problem.misses[t]), @spans)
-  problem.least_error(@bounds) <= negligible_error
+  problem.least_error(@bounds, @spans.map(_ => 0.0)) <= negligible_error
 }
 
 // Returns a number that's positive if turning a knob up should raise the error, and negative if it

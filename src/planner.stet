@@ -15,8 +15,9 @@ const max_branches = 2000
 
 // A branch's work is about knobs × knobs × targets, so with hundreds of each, those branches take
 // minutes. After this much work, which is all of them for fifty of each, it settles for a move that
-// promises to halve the error.
+// promises to halve the error, or to come within `near_least` of the least that any could leave.
 const ample_work = 2.5e8
+const near_least = 0.01
 
 // A branch is only searched if it might beat the best move so far by this share.
 const least_edge = 0.1
@@ -54,8 +55,10 @@ pub fn plan(
 
   var branches: List<Branch> = [Branch { bounds, guess }]
   branch_work = F64(bounds.size).powi(2) * F64(problem.misses.size)
+  least = problem.least_error(bounds, guess)
+  good_enough = max(stay.error / 2.0, least * (1.0 + near_least))
   for searched in 0..max_branches {
-    if F64(searched) * branch_work > work_limit and best.error <= stay.error / 2.0 { break }
+    if F64(searched) * branch_work > work_limit and best.error <= good_enough { break }
     branch = branches.pop() else break
     turns = problem.solve(branch.bounds, 1.0, branch.guess)
     candidate = rounded(problem, turns)

@@ -41,7 +41,7 @@ test "it meets the targets whenever trying every move would, and otherwise comes
   expect found.error * 0.9 <= least
 }
 
-test "past its limit on work, it settles only for a move that halves the error" {
+test "past its limit on work, it settles for a move that halves the error" {
   var settled = 0
   for seed in 0..300 {
     var rng = random.new(seed)
@@ -53,6 +53,23 @@ test "past its limit on work, it settles only for a move that halves the error" 
       expect hasty.error <= error_of(problem.misses) / 2.0
       settled += 1
     }
+  }
+
+  expect settled > 100
+}
+
+test "past its limit on work, if no move can halve the error, it settles within 1% of the best" {
+  var settled = 0
+  for seed in 0..600 {
+    var rng = random.new(seed)
+    var model = Model.blank(3, 4)
+    for t in 0..2 { model.slopes[t] = List.filled_by(4, _ => 9.0 * rng.normal()) }
+    problem = Problem(model, [20.0 * rng.float(), 20.0 * rng.float(), 40.0], [8.0; 4])
+    bounds = [Bounds { low: -4.0, high: 4.0 }; 4]
+    hasty = plan(problem, bounds, work_limit: 0.0)
+    thorough = plan(problem, bounds)
+    expect hasty.error <= 1.01 * thorough.error
+    if hasty != thorough { settled += 1 }
   }
 
   expect settled > 100

@@ -61,8 +61,8 @@ pub fn Problem.solve(self, bounds: [Bounds], slack: F64, guess: [F64]) -> List<F
 }
 
 // Returns the least error that any turns within `bounds` leave, whole or not.
-pub fn Problem.least_error(self, bounds: [Bounds]) -> F64 {
-  error_of(@predict(@solve(bounds, 1.0, bounds.map(_ => 0.0))))
+pub fn Problem.least_error(self, bounds: [Bounds], guess: [F64]) -> F64 {
+  error_of(@predict(@solve(bounds, 1.0, guess)))
 }
 
 // A knob that hasn't been turned yet starts free even at a bound, since `turn_cost` alone pulls too
