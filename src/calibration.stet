@@ -71,6 +71,9 @@ pub type Calibrator {
       and every k, knob in @knobs { trial.setting[k] == knob.start }
   }
 
+  // No later trial passes for the first, which would free it from the limits on moves.
+  claim if @status is :waiting(trial) and trial.purpose is :start { @best is none }
+
   // A move stays within reach of the best setting.
   claim @search.reach.distances.size == @knobs.size
   claim if @status is :waiting(trial) and trial.purpose is :move {
@@ -249,6 +252,7 @@ fn next_status(
   claim if inquiry is some(begun) { begun.fits(knobs) }
   claim if result is :waiting(trial) {
     allows_all(knobs, trial.setting)
+      and trial.purpose is not :start
       and (trial.purpose is not :move or search.reach.covers(best.setting, trial.setting))
       and (trial.purpose is :check(_)) == (inquiry is not none)
       and (old inquiry is none or inquiry is not none)
