@@ -5,6 +5,21 @@
   "shrinks the next". A check nudges as well as moves, so that's read as it is for the search: a
   worse move halves the check's next move, and a worse nudge takes an eighth off that knob's limit.
   Checks that only moved left 20 false obstacles in 1,000 runs of the lamp, and these leave none.
+- **Should a reading exactly at the edge of a tolerance count?** Today 38.1 misses 38.0 ± 0.1, by
+  floating point. With a meter of one decimal and tolerances of 0.1, 24 of 1,000 runs of three knobs
+  ended stuck on readings that a person would accept. Allowing for rounding would end that, but it
+  loosens the proved rule for success by as much.
+- **May checks go on from a new best?** If a check becomes the best far from where the search gave
+  up, `is_pressing` still uses the old slopes. On rigs whose readings rise and then fall, that was
+  184 of 3,141 limits, and 107 of those were wrong. A last check aimed at all the targets would
+  measure new slopes, at a round of nudges or more. It would also move unbound by the shrunken
+  limit.
+- **Should the targets that are left be checked too?** With the lamp's targets declared as lux, x,
+  y, giving up what the report said left 49 of 583 runs still stuck. Today only suspects are
+  checked. Checking the rest would add a check to most reports.
+- **Should checks have a budget?** Today they have none. Eight knobs fitted to 50 points of a
+  spectrum took 18 trials to give up, and 658 checks to report. A caller can stop at the first
+  check, but then gets no report. With a budget, a report would leave out the unchecked obstacles.
 
 ## Rules that must always hold
 1. I'm never asked for a setting that's outside a knob's range or between its increments.
