@@ -26,8 +26,11 @@ internal fn meets_all(targets: [Target], readings: [F64]) -> Bool {
 
 // The claims are written in these terms.
 
+// A reading may be beyond its tolerance by the allowance for rounding that README.md gives.
 pub spec fn is_within(target: Target, reading: F64) -> Bool {
-  (reading - target.value).abs() <= target.tolerance
+  beyond = (reading - target.value).abs() - target.tolerance
+  beyond <= 1e-15 * target.value.abs() + 1e-15 * target.tolerance
+    and beyond <= target.tolerance / 1000.0
 }
 
 pub spec fn is_on_target(targets: [Target], readings: [F64]) -> Bool {

@@ -116,9 +116,7 @@ fn audit_report(calibration: Calibrator, report: Report, history: [List<F64>], c
   expect calibration.best == report.best and not report.obstacles.is_empty()
   var missed = List<Text>(), limits = List<Text>()
   for t, target in calibration.targets {
-    if (report.best.readings[t] - target.value).abs() > target.tolerance {
-      missed.push(target.name)
-    }
+    if not is_met(target, report.best.readings[t]) { missed.push(target.name) }
   }
 
   for k, knob in calibration.knobs {
@@ -150,19 +148,22 @@ fn names_in(obstacle: Obstacle) -> List<Text>? {
 
 fn meets(targets: [Target], names: [Text], readings: [F64]) -> Bool {
   for t, target in targets {
-    if names.has(target.name) and (readings[t] - target.value).abs() > target.tolerance {
-      return false
-    }
+    if names.has(target.name) and not is_met(target, readings[t]) { return false }
   }
 
   true
+}
+
+fn is_met(target: Target, reading: F64) -> Bool {
+  allowance = min(1e-15 * (target.value.abs() + target.tolerance), target.tolerance / 1000.0)
+  (reading - target.value).abs() - target.tolerance <= allowance
 }
 
 pub fn error_of(targets: [Target], readings: [F64]) -> F64 {
   var error = 0.0
   for t, target in targets {
     tolerances = (readings[t] - target.value).abs() / target.tolerance
-    if tolerances > 1.0 { error += (tolerances - 1.0) * (tolerances - 1.0) }
+    if not is_met(target, readings[t]) { error += (tolerances - 1.0) * (tolerances - 1.0) }
   }
 
   error

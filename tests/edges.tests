@@ -1,7 +1,8 @@
 // Readings at the very edge of a tolerance, where rounding could decide whether they meet it.
 
 import calibrator { Calibrator, Knob, Target }
-import ./audit { audited }
+import random
+import ./audit { audited, named_by }
 
 fn to_one_decimal(reading: F64) -> F64 { (reading * 10.0).round() / 10.0 }
 
@@ -47,4 +48,58 @@ test "a target is calibrated if only the end of a range, or one increment, reach
 
   coarse = audited([Knob("a", 0, 10, 1)], [Target("level", 2.1, 0.1)], s => [s[0]])
   expect coarse.outcome is :calibrated(nearest) and nearest.setting == [2]
+}
+
+fn written(digits: Int, exponent: Int) -> F64 {
+  "{digits}e{exponent}".to_float() else panic("it's a number in range")
+}
+
+test "at any scale, an edge that's written in decimal is met, and the next digit isn't" {
+  var rng = random.new(each(0..20))
+  for _ in 0..500 {
+    most = Int(10).pow(rng.between(0, 12))
+    value = rng.between(-most, most)
+    tolerance = rng.between(1, Int(10).pow(rng.between(0, 12)))
+    exponent = rng.between(-290, 290)
+    for offset in [-tolerance - 1, -tolerance, tolerance, tolerance + 1] {
+      reading = written(value + offset, exponent)
+      expect is_success_at_once(written(value, exponent), written(tolerance, exponent), reading)
+        == (offset.abs() == tolerance)
+    }
+  }
+}
+
+// What each trial met is worked out in whole tenths, so no rounding comes into it.
+test "with a meter of one decimal, successes and reports go by the readings as they're written" {
+  var stuck = 0
+  for seed in 0..1000 {
+    var rng = random.new(seed)
+    knobs = List.filled_by(3, k => Knob("{k}", 0, 10, 0.1))
+    weights = knobs.map(_ => knobs.map(_ => rng.normal()))
+    wanted = weights.map(row => tenths_at(row, [5.0; 3]) + rng.between(-40, 40))
+    targets = List.filled_by(3, t => Target("{t}", written(wanted[t], -1), 0.1))
+    var met = List<List<Text>>()
+    run = audited(knobs, targets, setting => {
+      expect met.all(names => names.size < 3)
+      tenths = weights.map(row => tenths_at(row, setting))
+      met.push([0, 1, 2].filter(t => (tenths[t] - wanted[t]).abs() <= 1).map(t => "{t}"))
+      tenths.map(digits => written(digits, -1))
+    })
+
+    expect (run.outcome is :calibrated(_)) == met.any(names => names.size == 3)
+    :stuck(report) = run.outcome else continue
+    stuck += 1
+    expect not named_by(report).any(named => met.any(names => named.all(name => names.has(name))))
+    for t, row in weights {
+      at_best = tenths_at(row, report.best.setting.map(value => F64(value)))
+      expect report.missed.has("{t}") == ((at_best - wanted[t]).abs() > 1)
+    }
+  }
+
+  expect 200 < stuck < 800
+}
+
+fn tenths_at(weights: [F64], setting: [F64]) -> Int {
+  reading = List.filled_by(weights.size, k => weights[k] * setting[k]).sum()
+  (10.0 * reading).round().to_int() else panic("the rig's readings are small")
 }
