@@ -5,10 +5,6 @@
   "shrinks the next". A check nudges as well as moves, so that's read as it is for the search: a
   worse move halves the check's next move, and a worse nudge takes an eighth off that knob's limit.
   Checks that only moved left 20 false obstacles in 1,000 runs of the lamp, and these leave none.
-- **Should a reading exactly at the edge of a tolerance count?** Today 38.1 misses 38.0 ± 0.1, by
-  floating point. With a meter of one decimal and tolerances of 0.1, 24 of 1,000 runs of three knobs
-  ended stuck on readings that a person would accept. Allowing for rounding would end that, but it
-  loosens the proved rule for success by as much.
 - **May checks go on from a new best?** If a check becomes the best far from where the search gave
   up, `is_pressing` still uses the old slopes. On rigs whose readings rise and then fall, that was
   184 of 3,141 limits, and 107 of those were wrong. A last check aimed at all the targets would
@@ -25,10 +21,10 @@
 1. I'm never asked for a setting that's outside a knob's range or between its increments.
 2. A trial that makes things worse never replaces my best setting.
 3. A trial that makes things worse always shrinks the next move.
-4. I'm told of success only when readings that I took at that setting are within every tolerance,
-   and I'm told as soon as they are.
+4. I'm told of success as soon as readings that I took at that setting are within every tolerance,
+   edges included, and never when one is beyond it by more than the allowance for rounding.
 5. When it gives up, the targets that it says I missed and the knobs that it says are at their
-   limits are exactly those.
+   limits are exactly those. It never says that I missed a target that my best readings met.
 6. Readings that are refused change nothing, so I can take them again.
 7. The first setting that I'm asked for has each knob at the start that I gave it.
 8. I'm never told that a target is out of reach, or that some targets conflict, if one of my trials
@@ -79,6 +75,5 @@
   limits, as not pressing.
 - Targets that could be met but for a thousandth of a tolerance may not be named as an obstacle.
   The report then says `:unpredictable`, unless the increments cause most of the error.
-- Tolerances are compared in floating point with no allowance, so a reading of 1.1 misses 1.0 ± 0.1.
 - A setup is refused if it has no knobs or no targets, if two knobs or two targets share a name, or
   if a knob's start isn't one of its values.

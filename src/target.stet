@@ -7,6 +7,14 @@
 // Misses get squared and multiplied, so one that's much larger than this would overflow an F64.
 const max_miss = 1e100
 
+// As F64s, 38.1 is a little more than 0.1 from 38.0. Rounding can put a reading beyond the edge by
+// less than this share of the numbers' size, and that's forgiven.
+const rounding_share = 1e-15
+
+// A tolerance may be nearly as fine as the F64s themselves, so no more than one of this many parts
+// of it is forgiven.
+const tolerance_parts = 1000.0
+
 pub type Target { pub readonly name: Text, pub readonly value: F64, pub readonly tolerance: F64 }
 
 pub data BadTarget { name: Text, reason: TargetFault }
@@ -20,7 +28,8 @@ pub BadTarget is Shown {
   fn text(self) -> Text { "the target {@name} {@reason.message}" }
 }
 
-// A reading meets the target if it's no further than `tolerance` from `value`, on either side.
+// A reading meets the target if it's no further than `tolerance` from `value`, on either side,
+// allowing for rounding.
 pub fn Target.new(name: Str, value: F64, tolerance: F64) -> Target fails BadTarget {
   claim succeeds == (value.is_finite() and tolerance.is_finite() and tolerance > 0.0)
   claim if succeeds {
@@ -37,9 +46,20 @@ pub fn Target.new(name: Str, value: F64, tolerance: F64) -> Target fails BadTarg
   Target { name, value, tolerance }
 }
 
-pub fn Target.is_met_by(self, reading: F64) -> Bool { (reading - @value).abs() <= @tolerance }
+pub fn Target.is_met_by(self, reading: F64) -> Bool {
+  (reading - @value).abs() - @tolerance <= @allowance()
+}
 
-internal fn Target.miss(self, reading: F64) -> F64 { (reading - @value) / @tolerance }
+// The value and the tolerance are scaled before they're added, since their sum could overflow.
+fn Target.allowance(self) -> F64 {
+  min(rounding_share * @value.abs() + rounding_share * @tolerance, @tolerance / tolerance_parts)
+}
+
+// A reading that's only met by the allowance counts as right on the edge, so it has no excess.
+internal fn Target.miss(self, reading: F64) -> F64 {
+  tolerances = (reading - @value) / @tolerance
+  if @is_met_by(reading) { tolerances.clamp(-1.0, 1.0) } else { tolerances }
+}
 
 // This is false for a NaN or an infinity too.
 internal fn Target.can_use(self, reading: F64) -> Bool { @miss(reading).abs() <= max_miss }

@@ -1,7 +1,25 @@
-test "a target is met up to its tolerance on either side, and no further" {
+test "a target is met up to its tolerance on either side" {
   target = Target("lux", 100.0, tolerance: 2.0)
   expect target.is_met_by(each(98.0, 100.0, 102.0))
-  expect not target.is_met_by(each(97.999, F64(102).nextafter(200.0), F64.nan(), F64.infinity()))
+  expect not target.is_met_by(each(97.999, 102.001, F64.nan(), F64.infinity()))
+}
+
+test "the allowance is 1e-15 of the value and the tolerance, up to a thousandth of the tolerance" {
+  side = each(-1.0, 1.0)
+  (value, tolerance, last_met) =
+    each((100.0, 2.0, 102.0 + 1e-13), (0.0, 1.0, 1.0 + 9e-16), (1e15, 200.0, 1e15 + 200.125))
+
+  target = Target("a", side * value, tolerance)
+  expect target.is_met_by(side * last_met) and target.miss(side * last_met) == side
+
+  next = side * last_met.nextafter(F64.infinity())
+  expect not target.is_met_by(next) and target.miss(next) == (next - side * value) / tolerance
+}
+
+test "the allowance doesn't overflow for the largest targets" {
+  target = Target("a", 1.5e308, 1e308)
+  expect target.is_met_by(0.5e308) and not target.is_met_by(0.499999e308)
+  expect not Target("a", 0.0, F64.max_value()).is_met_by(F64.infinity())
 }
 
 test "the error counts only what's beyond each tolerance" {

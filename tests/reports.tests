@@ -77,12 +77,13 @@ test "a target between two increments blames the increments" {
 }
 
 test "a target that's missed by a hair blames the increments only if finer ones would meet it" {
-  // In floating point, 10 is just outside 10.3 ± 0.3, and 2 is just outside 2.1 ± 0.1.
-  past_the_end = report_of([Knob("a", 0, 10, 0.000001)], [Target("level", 10.3, 0.3)], s => [s[0]])
+  (too_high, off_increment) = each((10.3001, 2.1001), (10.3000000000001, 2.1000000000001))
+  fine = Knob("a", 0, 10, 0.000001)
+  past_the_end = report_of([fine], [Target("level", too_high, 0.3)], s => [s[0]])
   expect past_the_end.obstacles == [:unpredictable]
   expect past_the_end.limits == [Limit { knob: "a", end: :high, is_pressing: true }]
 
-  between = report_of([Knob("a", 0, 10, 1)], [Target("level", 2.1, 0.1)], s => [s[0]])
+  between = report_of([Knob("a", 0, 10, 1)], [Target("level", off_increment, 0.1)], s => [s[0]])
   expect between.obstacles == [:coarse_increments]
 }
 
