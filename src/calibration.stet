@@ -99,6 +99,9 @@ pub type Calibrator {
     is_on_target(@targets, best.readings) == (@status is :finished(:calibrated(_)))
   }
 
+  // A success has no error, even at the edge of a tolerance.
+  claim if @status is :finished(:calibrated(found)) { found.error == 0.0 }
+
   // An outcome is about the best measurement, a success is within every tolerance, and a report
   // names just the targets that were missed and the knobs that are at their limits.
   claim match @status {

@@ -16,6 +16,7 @@ const rounding_share = 1e-15
 const tolerance_parts = 1000.0
 
 pub type Target { pub readonly name: Text, pub readonly value: F64, pub readonly tolerance: F64 }
+  claim @value.is_finite() and @tolerance.is_finite() and @tolerance > 0.0
 
 pub data BadTarget { name: Text, reason: TargetFault }
 
@@ -57,6 +58,8 @@ fn Target.allowance(self) -> F64 {
 
 // A reading that's only met by the allowance counts as right on the edge, so it has no excess.
 internal fn Target.miss(self, reading: F64) -> F64 {
+  claim if @is_met_by(reading) { excess(result) == 0.0 }
+
   tolerances = (reading - @value) / @tolerance
   if @is_met_by(reading) { tolerances.clamp(-1.0, 1.0) } else { tolerances }
 }
@@ -70,6 +73,8 @@ internal fn excess(miss: F64) -> F64 { max(miss.abs() - 1.0, 0.0) }
 // since the plain sum of squared misses can be least at a setting that fails a target, even though
 // another setting meets them all.
 internal fn error_of(misses: [F64]) -> F64 {
+  claim if misses.all(miss => excess(miss) == 0.0) { result == 0.0 }
+
   var error = 0.0
   for miss in misses { error += excess(miss) * excess(miss) }
   error
