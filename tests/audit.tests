@@ -5,7 +5,7 @@ import calibrator { Calibrator, Knob, Obstacle, Outcome, Report, Step, Target, V
 // Far more than any test needs, so a calibration that gets this far isn't going to end.
 const too_many_trials = 1000
 
-pub data Run { outcome: Outcome, trial_count: Int, check_count: Int }
+pub data Run { outcome: Outcome, trial_count: Int, check_count: Int, is_best_a_check: Bool }
 
 // The trials that were made before any check.
 pub fn Run.search_count(self) -> Int { @trial_count - @check_count }
@@ -20,12 +20,20 @@ pub fn audited(knobs: [Knob], targets: [Target], measure: fn([F64]) -> List<F64>
   unlimited = Limits { shares: knobs.map(_ => 1.0) }
   var calibration = Calibrator(knobs, targets), limits = copy unlimited
   var history = List<List<F64>>(), checks = List<Check>(), check_count = 0
+  var gave_up_at = List<Value>(), is_best_a_check = false, nudged_inward = List<Int>()
   loop {
     trial = copy match calibration.status {
       :waiting(waiting) => waiting
       :finished(outcome) => {
-        if outcome is :stuck(report) { audit_report(calibration, report, history, checks) }
-        return Run { outcome, trial_count: calibration.trial_count, check_count }
+        if outcome is :stuck(report) {
+          audit_report(calibration, report, history, checks)
+
+          // No limit goes by slopes that a check has left behind.
+          expect report.best.setting == gave_up_at
+            or at_one_end(knobs, report.best.setting).all(k => nudged_inward.has(k))
+        }
+
+        return Run { outcome, trial_count: calibration.trial_count, check_count, is_best_a_check }
       }
     }
 
@@ -55,13 +63,23 @@ pub fn audited(knobs: [Knob], targets: [Target], measure: fn([F64]) -> List<F64>
       expect before == best
     }
 
+    if is_better { is_best_a_check = trial.purpose is :check(_) }
+    if trial.purpose is :check(_) { check_count += 1 } else { gave_up_at = best.setting }
     from = before else continue
     expect checks.is_empty() or trial.purpose is :check(_)
     match trial.purpose {
       :start => {}
       :nudge(k) => limits.audit(knobs, from.setting, trial.setting, :nudge(k), is_better)
       :move => limits.audit(knobs, from.setting, trial.setting, :move, is_better)
+      :check(aim) if aim.targets == List.filled_by(targets.size, t => t) => {
+        :nudge(k) = aim.step else panic("no check moves toward all the targets")
+        expect from.setting != gave_up_at
+        expect at_one_end(knobs, from.setting).has(k) and not nudged_inward.has(k)
+        limits.audit(knobs, from.setting, trial.setting, aim.step, is_better)
+        nudged_inward.push(k)
+      }
       :check(aim) => {
+        expect nudged_inward.is_empty()
         aimed_at = aim.targets.map(t => targets[t])
         names = aimed_at.map(target => target.name)
         if checks.last()?.names != names {
@@ -74,7 +92,6 @@ pub fn audited(knobs: [Knob], targets: [Target], measure: fn([F64]) -> List<F64>
 
         own_error = error_of(aimed_at, aim.targets.map(t => readings[t]))
         checks[checks.size - 1].audit(knobs, trial.setting, own_error, aim.step)
-        check_count += 1
       }
     }
   }
@@ -133,6 +150,13 @@ fn audit_report(calibration: Calibrator, report: Report, history: [List<F64>], c
       or checks.any(check => check.names == names)
       or calibration.knobs.all(knob => knob.high - knob.low < knob.increment)
   }
+}
+
+// Returns the positions of the knobs that are at a limit and can be turned away from it.
+fn at_one_end(knobs: [Knob], setting: [Value]) -> List<Int> {
+  List.filled_by(knobs.size, k => k).filter(k => {
+    (setting[k] == knobs[k].low) != (knobs[k].high - setting[k] < knobs[k].increment)
+  })
 }
 
 // Returns each group of targets that a report says can't be met.

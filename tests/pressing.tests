@@ -1,7 +1,8 @@
 // Which knobs need more room, when a check has become the best far from where the search gave up.
 
-import calibrator { Knob, Limit, Target }
-import ./audit { audited }
+import calibrator { Knob, Limit, Report, Target, Value }
+import random
+import ./audit { audited, error_of }
 
 test "a knob is pressing by the slopes at its limit, though they were the other way in the search" {
   targets = [Target("line", -20.0, 1.0), Target("curve", 30.0, 1.0)]
@@ -25,4 +26,61 @@ test "a knob that a check left at a limit isn't pressing if turning it back woul
   expect has_tried_corner
   expect report.limits.filter(limit => limit.is_pressing)
     == [Limit { knob: "a", end: :high, is_pressing: true }]
+}
+
+// Each reading is a sum of parabolas, one for each knob, which turn somewhere in its range.
+data Rig { knobs: List<Knob>, targets: List<Target>, curves: List<List<Parabola>> }
+
+data Parabola { weight: F64, turns_at: F64 }
+
+fn readings_at(curves: [List<Parabola>], setting: [F64]) -> List<F64> {
+  curves.map(row => {
+    List.filled_by(row.size, k => row[k].weight * (setting[k] - row[k].turns_at).powi(2)).sum()
+  })
+}
+
+fn drawn_rig(seed: Int, increment: Value, tolerance: F64) -> Rig {
+  var rng = random.new(seed)
+  knobs = List.filled_by(rng.between(1, 4), k => Knob("{k}", 0, 10, increment))
+  curves = List.filled_by(rng.between(2, 4), _ => {
+    knobs.map(_ => Parabola { weight: rng.normal(), turns_at: 10.0 * rng.float() })
+  })
+
+  near = readings_at(curves, knobs.map(_ => 10.0 * rng.float()))
+  targets = List.filled_by(near.size, t => Target("{t}", near[t] + 50.0 * rng.normal(), tolerance))
+  Rig { knobs, targets, curves }
+}
+
+// Whether going a little past a limit would lower the error.
+fn Rig.gains_past(self, limit: Limit, report: Report) -> Bool {
+  k = @knobs.find_where(knob => knob.name == limit.knob) else panic("a limit names a knob")
+  var setting = report.best.setting.map(value => F64(value))
+  at_limit = error_of(@targets, readings_at(@curves, setting))
+  setting[k] += if limit.end is :high { 1e-6 } else { -1e-6 }
+  error_of(@targets, readings_at(@curves, setting)) < at_limit
+}
+
+// README.md gives these rates. The noise is counted in tolerances.
+test "where readings rise and fall, is_pressing is seldom wrong, whichever trial was the best" {
+  set_time_limit(120s)
+  (increment, tolerance, noise, percent_wrong) =
+    each((Value(0.001), 0.1, 0.0, 1), (Value(0.1), 1.0, 0.0, 3), (Value(0.1), 1.0, 0.3, 8))
+  var by_search = List<Bool>(), by_check = List<Bool>(), rng = random.new(0)
+  for seed in 0..4000 {
+    rig = drawn_rig(seed, increment, tolerance)
+    run = audited(rig.knobs, rig.targets, setting => {
+      readings_at(rig.curves, setting).map(reading => reading + noise * tolerance * rng.normal())
+    })
+
+    :stuck(report) = run.outcome else continue
+    edit verdicts = if run.is_best_a_check { by_check } else { by_search }
+    for limit in report.limits {
+      verdicts.push(limit.is_pressing == rig.gains_past(limit, report))
+    }
+  }
+
+  for verdicts in [by_search, by_check] {
+    expect verdicts.size > 200
+    expect 100 * verdicts.count(is_right => not is_right) <= percent_wrong * verdicts.size
+  }
 }
