@@ -5,11 +5,9 @@
   "shrinks the next". A check nudges as well as moves, so that's read as it is for the search: a
   worse move halves the check's next move, and a worse nudge takes an eighth off that knob's limit.
   Checks that only moved left 20 false obstacles in 1,000 runs of the lamp, and these leave none.
-- **May checks go on from a new best?** If a check becomes the best far from where the search gave
-  up, `is_pressing` still uses the old slopes. On rigs whose readings rise and then fall, that was
-  184 of 3,141 limits, and 107 of those were wrong. A last check aimed at all the targets would
-  measure new slopes, at a round of nudges or more. It would also move unbound by the shrunken
-  limit.
+- **May a check follow a nudge inward that rules out an obstacle?** "No move follows from these
+  nudges" is read strictly, so none does. If the targets that are then suspected were never checked
+  together, the report says `:unpredictable` in their place. A check could name them, with moves.
 - **Should the targets that are left be checked too?** With the lamp's targets declared as lux, x,
   y, giving up what the report said left 49 of 583 runs still stuck. Today only suspects are
   checked. Checking the rest would add a check to most reports.
@@ -68,8 +66,16 @@
   meets its targets, or as the search would give up. No group of targets is checked twice.
 - If a trial meets the targets that the slopes pointed to, the last of them is tried together with
   every earlier target that isn't to be given up. That conflict may have a target to spare.
-- `is_pressing` goes by the best readings, and by the slopes where the search gave up. If a check
-  has become the best far from there, those may be wrong, and no trial is spent on new ones.
+- `is_pressing` goes by the best readings, and by the slopes from that knob's nudge inward, or else
+  from the search's last nudges. "Near the best setting" means that the error has fallen by under 3%
+  since those began, so a long move of little gain can leave them behind.
+- The nudges inward come after every other check, in the knobs' order, each from the best setting at
+  the time. There are none if a check only read better at the setting where the search gave up.
+- A nudge inward is a 64th of the range, made narrower or wider so that the search's slopes would
+  have it move the readings by two to eight tolerances. It's at most a quarter of the range, is
+  rounded up to whole increments, and is never repeated.
+- No other check follows a nudge inward. If one rules out an obstacle, suspects that would need a
+  new check aren't named, and the report says `:unpredictable`.
 - A high end that's between increments is never proposed, and the last increment below it counts as
   the knob's limit. A knob with only one value is never nudged, and is reported at both
   limits, as not pressing.

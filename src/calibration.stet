@@ -13,6 +13,7 @@ pub data Trial { setting: List<Value>, purpose: Purpose }
 
 // Why a trial is asked for. A nudge turns only the knob at that position, to learn its effects.
 // Checks come after the search has given up, and try some targets before a report names them.
+// Any that are aimed at all the targets come last, and nudge a knob inward from its limit.
 pub type Purpose = start | nudge(Int) | move | check(CheckStep)
 
 // A nudge or a move that's aimed at just the targets at these positions.
@@ -228,7 +229,7 @@ pub fn Calibrator.record(edit self, readings: [F64]) fails BadReadings {
       :nudge(k) => @search.learn(@knobs, @targets, before, measured, :nudge(k))
       :check(check) => {
         edit inquiry = @inquiry else panic("a check comes from the inquiry")
-        inquiry.learn(@knobs, measured, check.step)
+        inquiry.learn(@knobs, @targets, before, measured, check.step)
       }
       :start => {}
     }
@@ -279,16 +280,15 @@ fn next_status(
     return :waiting(Trial { setting: attempt.setting, purpose })
   }
 
-  var begun = inquiry.take() else Inquiry(search.evidence(knobs, targets, best))
+  var begun = inquiry.take() else Inquiry(search.evidence(knobs, targets, best), best.setting)
   if begun.propose(knobs, targets, search, best, history) is some(next) {
     inquiry = begun
     purpose = Purpose.check(CheckStep { targets: next.chosen, step: next.attempt.step })
     return :waiting(Trial { setting: next.attempt.setting, purpose })
   }
 
-  // A check may have become the best, so the inquiry's own evidence won't do for the limits.
-  evidence = search.evidence(knobs, targets, best)
-  :finished(:stuck(report_on(knobs, targets, best, evidence, begun.obstacles(targets, history))))
+  obstacles = begun.obstacles(targets, history)
+  :finished(:stuck(report_on(knobs, targets, best, begun.survey.model, obstacles)))
 }
 
 // Runs a whole calibration, and calls `measure` for the readings at each setting.

@@ -2,11 +2,12 @@
 // once real trials have failed to meet them.
 
 import ./check { Check }
-import ./knob { Knob, allows_all }
+import ./knob { Knob, Value, allows_all }
 import ./measurement { Measurement, misses_any }
 import ./obstacles { Evidence, Obstacle, obstacle_of }
 import ./search { Attempt, Search }
 import ./strategy { Step }
+import ./survey { Survey }
 import ./target { Target }
 
 // It takes the targets in order, and keeps each that can be met along with those kept so far. Each
@@ -15,17 +16,20 @@ pub type Inquiry {
   evidence: Evidence,
   findings: List<Finding> = [],   // one for each target that it has come to
   checked: List<List<Int>> = [],  // the targets of each check that has been started
-  check: Check? = none,           // the latest of those
+  check: Check? = none,           // the latest of those, until it ends
+  pub readonly survey: Survey,    // which comes after them all
 }
 
 type Finding = kept | suspected(List<Int>)
 
 pub data CheckAttempt { chosen: List<Int>, attempt: Attempt }
 
-pub fn Inquiry.new(take evidence: Evidence) -> Inquiry { Inquiry { evidence } }
+pub fn Inquiry.new(take evidence: Evidence, gave_up_at: [Value]) -> Inquiry {
+  Inquiry { survey: Survey(evidence.model(), gave_up_at), evidence }
+}
 
-// Returns the next step of a check, or none once every obstacle has been tried. `history` has the
-// readings of every trial.
+// Returns the next step of a check, or none once every obstacle has been tried and the survey is
+// done. `history` has the readings of every trial.
 pub fn Inquiry.propose(
   edit self,
   knobs: [Knob],
@@ -47,17 +51,36 @@ pub fn Inquiry.propose(
       return CheckAttempt { chosen: check.chosen, attempt }
     }
 
-    chosen = try @next_to_check(targets, history)
+    @check = none
+    chosen = @next_to_check(targets, history) else break
+
+    // No move may follow from the survey's nudges, so suspects that they turn up go unchecked.
+    if @survey.has_begun() { continue }
     @checked.push(chosen)
     @check = Check(knobs, targets, chosen, search, best)
   }
+
+  nudge = try @survey.propose(knobs, best.setting)
+  CheckAttempt { chosen: List.filled_by(targets.size, t => t), attempt: nudge }
 }
 
-pub fn Inquiry.learn(edit self, knobs: [Knob], measured: Measurement, step: Step) {
+// `best` is from before the trial that was `measured`.
+pub fn Inquiry.learn(
+  edit self,
+  knobs: [Knob],
+  targets: [Target],
+  best: Measurement,
+  measured: Measurement,
+  step: Step,
+) {
   claim if (old self).fits(knobs) and allows_all(knobs, measured.setting) { @fits(knobs) }
 
-  edit check = @check else panic("a step comes from the latest check")
-  check.learn(knobs, measured, step)
+  if edit @check is some(check) {
+    check.learn(knobs, measured, step)
+  } else {
+    :nudge(k) = step else panic("the survey only nudges")
+    @survey.learn(knobs, targets, best, measured, k)
+  }
 }
 
 fn Inquiry.next_to_check(edit self, targets: [Target], history: [List<F64>]) -> List<Int>? {
@@ -72,14 +95,15 @@ fn Inquiry.next_to_check(edit self, targets: [Target], history: [List<F64>]) -> 
   while @findings.size < targets.size {
     finding = @next_finding(targets, history)
     @findings.push(finding)
-
-    // The search itself was aimed at all the targets together.
-    if finding is :suspected(chosen) and chosen.size < targets.size and not @checked.has(chosen) {
-      return chosen
-    }
+    if finding is :suspected(chosen) and not @has_aimed_at(chosen, targets) { return chosen }
   }
 
   none
+}
+
+// The search itself was aimed at all the targets together.
+fn Inquiry.has_aimed_at(self, chosen: [Int], targets: [Target]) -> Bool {
+  chosen.size == targets.size or @checked.has(chosen)
 }
 
 fn Inquiry.next_finding(self, targets: [Target], history: [List<F64>]) -> Finding {
@@ -105,7 +129,11 @@ pub fn Inquiry.obstacles(self, targets: [Target], history: [List<F64>]) -> List<
 
   var found = List<Obstacle>()
   for finding in @findings {
-    if finding is :suspected(chosen) { found.push_unique(obstacle_of(targets, chosen, history)) }
+    :suspected(chosen) = finding else continue
+    was_tried = @has_aimed_at(chosen, targets)
+    found.push_unique(
+      if was_tried { obstacle_of(targets, chosen, history) } else { :unpredictable }
+    )
   }
 
   if found.is_empty() { [@evidence.other_obstacle()] } else { found }

@@ -1,5 +1,7 @@
 // What has been learned of how each knob moves each reading.
 
+import ./target { excess }
+
 // `slopes[t][k]` is how far target t's miss moves when knob k goes up one increment.
 pub data Model { slopes: List<List<F64>> }
 
@@ -23,6 +25,12 @@ pub fn Model.strength(self, knob: Int) -> F64 {
   var length = 0.0
   for row in @slopes { length = length.hypot(row[knob]) }
   length
+}
+
+// Returns a number that's positive if turning a knob up from `misses` should raise the error, and
+// negative if it should lower it.
+pub fn Model.error_slope(self, misses: [F64], knob: Int) -> F64 {
+  dot(@slopes.map(row => row[knob]), misses.map(miss => excess(miss).copysign(miss)))
 }
 
 // Broyden's update: makes the least change to the slopes that explains how `turns` took the misses

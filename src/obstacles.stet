@@ -1,10 +1,10 @@
 // What can keep the targets from all being met, and what the model says of that.
 
 import ./measurement { is_within, misses_any }
-import ./model { Model, dot }
+import ./model { Model }
 import ./planner { negligible_error, plan }
 import ./solver { Bounds, Problem }
-import ./target { Target, excess }
+import ./target { Target }
 
 pub type Obstacle =
   // No trial met this target or got past it, even of those that ignored the others.
@@ -52,6 +52,8 @@ pub fn Evidence.new(model: Model, misses: [F64], bounds: [Bounds], spans: [F64])
   Evidence { problem: Problem(model, misses, spans), bounds, spans }
 }
 
+pub fn Evidence.model(self) -> Model { @problem.model }
+
 // Returns the fewest targets that the model can't meet together, out of `kept` and then `target`.
 // It's none if the model can meet them all.
 pub fn Evidence.suspects(self, target: Int, kept: [Int]) -> List<Int>? {
@@ -82,13 +84,6 @@ fn Evidence.rivals_of(self, target: Int, others: [Int]) -> List<Int> {
 fn Evidence.can_meet(self, chosen: [Int]) -> Bool {
   problem = Problem(@problem.model.narrowed(chosen), chosen.map(t => @problem.misses[t]), @spans)
   problem.least_error(@bounds, @spans.map(_ => 0.0)) <= negligible_error
-}
-
-// Returns a number that's positive if turning a knob up should raise the error, and negative if it
-// should lower it.
-pub fn Evidence.error_slope(self, knob: Int) -> F64 {
-  excesses = @problem.misses.map(miss => excess(miss).copysign(miss))
-  dot(@problem.model.slopes.map(row => row[knob]), excesses)
 }
 
 // The claims are written in these terms.

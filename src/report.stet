@@ -1,8 +1,9 @@
 // What a calibration has to say when it can't meet every target.
 
 import ./knob { End, Knob, Value, allows_all }
-import ./obstacles { Evidence, Obstacle }
-import ./measurement { Measurement, is_within }
+import ./measurement { Measurement, is_within, misses_of }
+import ./model { Model }
+import ./obstacles { Obstacle }
 import ./target { Target }
 
 // A knob that the best setting has at an end of its range. `is_pressing` estimates whether going
@@ -33,7 +34,7 @@ internal fn report_on(
   knobs: [Knob],
   targets: [Target],
   best: Measurement,
-  evidence: Evidence,
+  model: Model,
   obstacles: [Obstacle],
 ) -> Report {
   require best.setting.size == knobs.size, best.readings.size == targets.size
@@ -45,7 +46,7 @@ internal fn report_on(
   Report {
     best,
     missed: missed_targets(targets, best.readings),
-    limits: limits_of(knobs, best.setting, evidence),
+    limits: limits_of(knobs, best.setting, model, misses_of(targets, best.readings)),
     obstacles,
   }
 }
@@ -62,12 +63,12 @@ fn missed_targets(targets: [Target], readings: [F64]) -> List<Text> {
 }
 
 // A knob that has only one value is at both ends.
-fn limits_of(knobs: [Knob], setting: [Value], evidence: Evidence) -> List<Limit> {
+fn limits_of(knobs: [Knob], setting: [Value], model: Model, misses: [F64]) -> List<Limit> {
   claim if allows_all(knobs, setting) { names_the_limits(result, knobs, setting) }
 
   var limits = List<Limit>()
   for k, knob in knobs {
-    slope = evidence.error_slope(k)
+    slope = model.error_slope(misses, k)
     if knob.room(setting[k], :low) == 0 {
       limits.push(Limit { knob: knob.name, end: :low, is_pressing: slope > 0.0 })
     }

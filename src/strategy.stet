@@ -15,7 +15,7 @@ const nudges_per_range = 16
 
 // Later nudges are only large enough to move the readings by this many tolerances. That stands
 // clear of noise, and is small enough to measure the slope nearby.
-const clear_effect = 8.0
+pub const clear_effect = 8.0
 
 // A nudge that moves no reading by this many tolerances may have shown only noise, or be lost in a
 // dead zone or between a meter's digits. So it's repeated, `widening` times as wide.
@@ -68,7 +68,7 @@ type Drift = unknown | being_measured | measured(List<F64>)
 type Nudge { knob: Int, size: F64, toward: End? = none }
 
 pub fn Strategy.new(knobs: [Knob], target_count: Size) -> Strategy {
-  spans = knobs.map(knob => F64(knob.increments_in(knob.width())))
+  spans = spans_of(knobs)
   model = Model.blank(target_count, knobs.size)
   round = Round { to_nudge: nudges_for(model, spans), model, began_at: none }
   Strategy { spans, model, round }
@@ -95,10 +95,7 @@ pub fn Strategy.learn(edit self, knobs: [Knob], best: Point, tried: Point, step:
     if @round.is_fresh(best) { @model = @round.model }
   }
 
-  turns = List.filled_by(knobs.size, k => {
-    F64(knobs[k].increments_in(tried.setting[k] - best.setting[k]))
-  })
-
+  turns = turns_between(knobs, best.setting, tried.setting)
   drift = replace(edit @round.drift, :unknown)
   if drift is :being_measured {
     is_best = error_of(tried.misses) < error_of(best.misses)
@@ -253,6 +250,14 @@ fn nudges_for(model: Model, spans: [F64]) -> List<Nudge> {
   }
 
   nudges
+}
+
+pub fn spans_of(knobs: [Knob]) -> List<F64> {
+  knobs.map(knob => F64(knob.increments_in(knob.width())))
+}
+
+pub fn turns_between(knobs: [Knob], from: [Value], to: [Value]) -> List<F64> {
+  List.filled_by(knobs.size, k => F64(knobs[k].increments_in(to[k] - from[k])))
 }
 
 fn bounds_of(reach: Reach, knobs: [Knob], from: [Value]) -> List<Bounds> {

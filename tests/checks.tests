@@ -32,10 +32,10 @@ test "a check that's within every tolerance is a success" {
 }
 
 test "a check that's better over all the targets becomes the best, and the report is about it" {
+  // The area's check ends at 100, and the nudge inward from there is better still.
   :stuck(report) = two_dips(area: 10_000.0).outcome else panic("no setting meets both")
-  expect report.best.setting == [100] and report.missed == ["offset"]
-  expect report.obstacles == [:conflict(["offset", "area"])]
-  expect report.limits is [limit] and limit.end == :high
+  expect report.best.setting == [99] and report.missed == ["offset", "area"]
+  expect report.obstacles == [:conflict(["offset", "area"])] and report.limits.is_empty()
 }
 
 test "an obstacle is withdrawn if a later check happens to meet its targets" {

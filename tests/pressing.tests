@@ -2,7 +2,7 @@
 
 import calibrator { Knob, Limit, Report, Target, Value }
 import random
-import ./audit { audited, error_of }
+import ./audit { Run, audited, error_of }
 
 test "a knob is pressing by the slopes at its limit, though they were the other way in the search" {
   targets = [Target("line", -20.0, 1.0), Target("curve", 30.0, 1.0)]
@@ -26,6 +26,40 @@ test "a knob that a check left at a limit isn't pressing if turning it back woul
   expect has_tried_corner
   expect report.limits.filter(limit => limit.is_pressing)
     == [Limit { knob: "a", end: :high, is_pressing: true }]
+}
+
+// The first test's rig, with a third target that's always met. A check becomes the best at 0, and
+// the nudge inward from there reads `at_nudge`.
+fn run_with(at_nudge: [F64]) -> Run {
+  targets = [Target("line", -20.0, 1.0), Target("curve", 30.0, 1.0), Target("steady", 0.0, 1.0)]
+  audited([Knob("a", 0, 10, 0.1)], targets, s => {
+    if 0.0 < s[0] < 0.5 { copy at_nudge } else { [4.0 * s[0], s[0] * s[0] - 4.0 * s[0], 0.0] }
+  })
+}
+
+test "a nudge inward that's within every tolerance is a success" {
+  run = run_with(at_nudge: [-20.0, 30.0, 0.0])
+  expect run.outcome is :calibrated(_)
+  expect run.trial_count == run_with(at_nudge: [1.0, -1.0, 0.0]).trial_count
+}
+
+test "a nudge inward can rule out an obstacle, and no trial follows from that" {
+  usual = run_with(at_nudge: [1.0, -1.0, 0.0])
+  expect usual.outcome is :stuck(before) and before.obstacles == [:out_of_reach("line")]
+
+  // The line is kept now, and it was never checked together with just the curve.
+  run = run_with(at_nudge: [-20.0, -100.0, 0.0])
+  expect run.outcome is :stuck(after) and after.obstacles == [:unpredictable]
+  expect run.trial_count == usual.trial_count
+}
+
+test "a weak knob's nudge inward is wide enough to show on a meter that rounds" {
+  knobs = [Knob("a", 0, 10, 0.1), Knob("weak", 0, 10, 0.1, start: 10), Knob("locked", 3, 3, 1)]
+  targets = [Target("line", -20.0, 1.0), Target("curve", 30.0, 1.0), Target("trim", 12.0, 1.0)]
+  run = audited(knobs, targets, s => [4.0 * s[0], s[0] * s[0] - 4.0 * s[0], (0.6 * s[1]).round()])
+  :stuck(report) = run.outcome else panic("the line never goes below zero")
+  expect run.is_best_a_check
+  expect report.limits.has(Limit { knob: "weak", end: :high, is_pressing: true })
 }
 
 // Each reading is a sum of parabolas, one for each knob, which turn somewhere in its range.
