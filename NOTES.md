@@ -1,19 +1,9 @@
 # Notes
 
 ## Open questions
-- **What does a check's nudge shrink?** Among a check's own steps, one that's worse for its targets
-  "shrinks the next". A check nudges as well as moves, so that's read as it is for the search: a
-  worse move halves the check's next move, and a worse nudge takes an eighth off that knob's limit.
-  Checks that only moved left 20 false obstacles in 1,000 runs of the lamp, and these leave none.
 - **May a check follow a nudge inward that rules out an obstacle?** "No move follows from these
   nudges" is read strictly, so none does. If the targets that are then suspected were never checked
   together, the report says `:unpredictable` in their place. A check could name them, with moves.
-- **Should the targets that are left be checked too?** With the lamp's targets declared as lux, x,
-  y, giving up what the report said left 49 of 583 runs still stuck. Today only suspects are
-  checked. Checking the rest would add a check to most reports.
-- **Should checks have a budget?** Today they have none. Eight knobs fitted to 50 points of a
-  spectrum took 18 trials to give up, and 658 checks to report. A caller can stop at the first
-  check, but then gets no report. With a budget, a report would leave out the unchecked obstacles.
 
 ## Rules that must always hold
 1. I'm never asked for a setting that's outside a knob's range or between its increments.
@@ -64,6 +54,8 @@
   trial like any other, so it can become the best or a success.
 - A check starts from the best setting, with the knobs' whole ranges as its limits. It ends when it
   meets its targets, or as the search would give up. No group of targets is checked twice.
+- A check's steps shrink as the search's do, by what's worse for its own targets. A worse move
+  halves its next move, and a worse nudge takes an eighth off that knob's limit.
 - If a trial meets the targets that the slopes pointed to, the last of them is tried together with
   every earlier target that isn't to be given up. That conflict may have a target to spare.
 - `is_pressing` goes by the best readings, and by the slopes from that knob's nudge inward, or else
