@@ -4,6 +4,9 @@
 - **May a check follow a nudge inward that rules out an obstacle?** "No move follows from these
   nudges" is read strictly, so none does. If the targets that are then suspected were never checked
   together, the report says `:unpredictable` in their place. A check could name them, with moves.
+- **Should a long last move of the search earn nudges inward too?** The search takes its slopes to
+  be near the best if the error has hardly fallen since, so a long move of little gain can leave
+  them behind. Such a run may take no extra trial, so `is_pressing` still goes by them.
 
 ## Rules that must always hold
 1. I'm never asked for a setting that's outside a knob's range or between its increments.
@@ -59,8 +62,7 @@
 - If a trial meets the targets that the slopes pointed to, the last of them is tried together with
   every earlier target that isn't to be given up. That conflict may have a target to spare.
 - `is_pressing` goes by the best readings, and by the slopes from that knob's nudge inward, or else
-  from the search's last nudges. "Near the best setting" means that the error has fallen by under 3%
-  since those began, so a long move of little gain can leave them behind.
+  from the search's last nudges.
 - The nudges inward come after every other check, in the knobs' order, each from the best setting at
   the time. There are none if a check only read better at the setting where the search gave up.
 - A nudge inward is a 64th of the range, made narrower or wider so that the search's slopes would
