@@ -1,12 +1,7 @@
 # Notes
 
 ## Open questions
-- **May a check follow a nudge inward that rules out an obstacle?** "No move follows from these
-  nudges" is read strictly, so none does. If the targets that are then suspected were never checked
-  together, the report says `:unpredictable` in their place. A check could name them, with moves.
-- **Should a long last move of the search earn nudges inward too?** The search takes its slopes to
-  be near the best if the error has hardly fallen since, so a long move of little gain can leave
-  them behind. Such a run may take no extra trial, so `is_pressing` still goes by them.
+None.
 
 ## Rules that must always hold
 1. I'm never asked for a setting that's outside a knob's range or between its increments.
@@ -21,6 +16,10 @@
 8. I'm never told that a target is out of reach, or that some targets conflict, if one of my trials
    met them all.
 9. A check that's worse over all my targets never replaces my best setting.
+10. If any one of my trials met every target down to some rank, so does the compromise.
+11. The compromise is a setting that I measured, with the readings that I gave, and only a trial
+    that's ahead replaces it.
+12. After a seeking move that isn't ahead, the next seeking move is at most half its size.
 
 ## Other rules
 - "Worse" goes by the sum of the squares of how far each reading is beyond its tolerance, counted in
@@ -53,8 +52,20 @@
   of them. If no knob has a second value, the first trial has tried everything, so there's no check.
 - A target isn't out of reach if trials have read both above and below it. If its own check fails,
   the report says `:unpredictable` in its place, once, and beside any other obstacles.
-- Checks begin only when the search gives up, and only checks follow one. A check is otherwise a
-  trial like any other, so it can become the best or a success.
+- A rank is a whole number from 1, which matters most and is the default. One trial is ahead of
+  another if its error is lower over the targets of the first rank where their errors differ.
+- The compromise is the trial, of any purpose, that's ahead of all the others, or the earliest of
+  those that tie. A report's text mentions it only if ranks differ.
+- Ranks change no trial until the search gives up. Then, if they differ, seeking trials look for a
+  better compromise. Each starts from the compromise, and can become the best or a success.
+- Seeking has one limit for all the ranks, which begins as the knobs' whole ranges. It shrinks as a
+  check's does, and a trial that isn't ahead counts as worse.
+- Seeking brings a rank that can't be met as close as earlier ranks allow, and still works on later
+  ranks where that costs it nothing.
+- Obstacles take the targets by rank, and then as declared. Readings, positions and missed targets
+  keep the declared order.
+- Checks begin only when the search and any seeking have ended, and only checks follow one. A check
+  is otherwise a trial like any other, so it can become the best, the compromise or a success.
 - A check starts from the best setting, with the knobs' whole ranges as its limits. It ends when it
   meets its targets, or as the search would give up. No group of targets is checked twice.
 - A check's steps shrink as the search's do, by what's worse for its own targets. A worse move
@@ -62,9 +73,10 @@
 - If a trial meets the targets that the slopes pointed to, the last of them is tried together with
   every earlier target that isn't to be given up. That conflict may have a target to spare.
 - `is_pressing` goes by the best readings, and by the slopes from that knob's nudge inward, or else
-  from the search's last nudges.
+  from the search's last nudges. A long last move of the search earns no nudges inward.
 - The nudges inward come after every other check, in the knobs' order, each from the best setting at
-  the time. There are none if a check only read better at the setting where the search gave up.
+  the time. They're made if a check or a seeking trial has moved the best, and not if it only read
+  better at the setting where the search gave up.
 - A nudge inward is a 64th of the range, made narrower or wider so that the search's slopes would
   have it move the readings by two to eight tolerances. It's at most a quarter of the range, is
   rounded up to whole increments, and is never repeated.
