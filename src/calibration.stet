@@ -280,7 +280,8 @@ fn next_status(
     return :waiting(Trial { setting: attempt.setting, purpose })
   }
 
-  var begun = inquiry.take() else Inquiry(search.evidence(knobs, targets, best), best.setting)
+  var begun =
+    inquiry.take() else Inquiry(search.evidence(knobs, targets, best), targets, best.setting)
   if begun.propose(knobs, targets, search, best, history) is some(next) {
     inquiry = begun
     purpose = Purpose.check(CheckStep { targets: next.chosen, step: next.attempt.step })

@@ -10,11 +10,12 @@ import ./strategy { Step }
 import ./survey { Survey }
 import ./target { Target }
 
-// It takes the targets in order, and keeps each that can be met along with those kept so far. Each
+// It takes the targets by rank, and keeps each that can be met along with those kept so far. Each
 // of the others gets an obstacle, in which it's the last target named.
 pub type Inquiry {
   evidence: Evidence,
-  findings: List<Finding> = [],   // one for each target that it has come to
+  order: List<Int>,               // the targets' positions, by rank and then as declared
+  findings: List<Finding> = [],   // one for each of those that it has come to
   checked: List<List<Int>> = [],  // the targets of each check that has been started
   check: Check? = none,           // the latest of those, until it ends
   pub readonly survey: Survey,    // which comes after them all
@@ -24,8 +25,9 @@ type Finding = kept | suspected(List<Int>)
 
 pub data CheckAttempt { chosen: List<Int>, attempt: Attempt }
 
-pub fn Inquiry.new(take evidence: Evidence, gave_up_at: [Value]) -> Inquiry {
-  Inquiry { survey: Survey(evidence.model(), gave_up_at), evidence }
+pub fn Inquiry.new(take evidence: Evidence, targets: [Target], gave_up_at: [Value]) -> Inquiry {
+  order = List.filled_by(targets.size, t => t).sorted_by(t => targets[t].rank)
+  Inquiry { survey: Survey(evidence.model(), gave_up_at), evidence, order }
 }
 
 // Returns the next step of a check, or none once every obstacle has been tried and the survey is
@@ -57,7 +59,7 @@ pub fn Inquiry.propose(
     // No move may follow from the survey's nudges, so suspects that they turn up go unchecked.
     if @survey.has_begun() { continue }
     @checked.push(chosen)
-    @check = Check(knobs, targets, chosen, search, best)
+    @check = Check(knobs, targets, chosen.sorted(), search, best)
   }
 
   nudge = try @survey.propose(knobs, best.setting)
@@ -109,8 +111,9 @@ fn Inquiry.has_aimed_at(self, chosen: [Int], targets: [Target]) -> Bool {
 fn Inquiry.next_finding(self, targets: [Target], history: [List<F64>]) -> Finding {
   claim result.is_upheld_by(history, targets)
 
-  t = @findings.size
-  kept = List.filled_by(t, i => i).filter(i => @findings[i] is :kept)
+  t = @order[@findings.size]
+  kept =
+    List.filled_by(@findings.size, i => i).filter(i => @findings[i] is :kept).map(i => @order[i])
   fewest = @evidence.suspects(t, kept) else return :kept
   if not has_met(history, targets, fewest) { return :suspected(fewest) }
 

@@ -15,14 +15,20 @@ const rounding_share = 1e-15
 // of it is forgiven.
 const tolerance_parts = 1000.0
 
-pub type Target { pub readonly name: Text, pub readonly value: F64, pub readonly tolerance: F64 }
-  claim @value.is_finite() and @tolerance.is_finite() and @tolerance > 0.0
+pub type Target {
+  pub readonly name: Text,
+  pub readonly value: F64,
+  pub readonly tolerance: F64,
+  pub readonly rank: Int,
+}
+  claim @value.is_finite() and @tolerance.is_finite() and @tolerance > 0.0 and @rank >= 1
 
 pub data BadTarget { name: Text, reason: TargetFault }
 
 pub table TargetFault | message: Str {
   bad_value           | "needs a finite value"
   bad_tolerance       | "needs a finite tolerance above zero"
+  bad_rank            | "needs a rank of 1 or more"
 }
 
 pub BadTarget is Shown {
@@ -30,13 +36,14 @@ pub BadTarget is Shown {
 }
 
 // A reading meets the target if it's no further than `tolerance` from `value`, on either side,
-// allowing for rounding.
-pub fn Target.new(name: Str, value: F64, tolerance: F64) -> Target fails BadTarget {
-  claim succeeds == (value.is_finite() and tolerance.is_finite() and tolerance > 0.0)
+// allowing for rounding. If the targets can't all be met, those of rank 1 matter most.
+pub fn Target.new(name: Str, value: F64, tolerance: F64, rank: Int = 1) -> Target fails BadTarget {
+  claim succeeds == (value.is_finite() and tolerance.is_finite() and tolerance > 0.0 and rank >= 1)
   claim if succeeds {
     result.name == name
       and identical(result.value, value)
       and identical(result.tolerance, tolerance)
+      and result.rank == rank
   }
 
   if not value.is_finite() { fail BadTarget { name, reason: :bad_value } }
@@ -44,7 +51,9 @@ pub fn Target.new(name: Str, value: F64, tolerance: F64) -> Target fails BadTarg
     fail BadTarget { name, reason: :bad_tolerance }
   }
 
-  Target { name, value, tolerance }
+  if rank < 1 { fail BadTarget { name, reason: :bad_rank } }
+
+  Target { name, value, tolerance, rank }
 }
 
 pub fn Target.is_met_by(self, reading: F64) -> Bool {

@@ -45,6 +45,17 @@ test "a target that makes no sense is refused" {
   }
 }
 
+test "a rank is 1 unless it's given, and one below 1 is refused by the target's name" {
+  expect Target("a", 0.0, 1.0).rank == 1 and Target("a", 0.0, 1.0, rank: 7).rank == 7
+  refusal = BadTarget { name: "lux", reason: :bad_rank }
+  expect Target("lux", 0.0, 1.0, rank: each(0, -1)) fails BadTarget {
+    name: "lux",
+    reason: :bad_rank,
+  }
+
+  expect "{refusal}" == "the target lux needs a rank of 1 or more"
+}
+
 test "a reading can't be used if its error would overflow" {
   target = Target("a", 0.0, 1.0)
   expect target.can_use(-1e100)

@@ -80,8 +80,9 @@ pub fn audited(knobs: [Knob], targets: [Target], measure: fn([F64]) -> List<F64>
       }
       :check(aim) => {
         expect nudged_inward.is_empty()
+        expect aim.targets.is_sorted()
         aimed_at = aim.targets.map(t => targets[t])
-        names = aimed_at.map(target => target.name)
+        names = names_by_rank(aimed_at)
         if checks.last()?.names != names {
           // No check is wasted on what's already known.
           expect 0 < names.size < targets.size and checks.all(check => check.names != names)
@@ -146,10 +147,15 @@ fn audit_report(calibration: Calibrator, report: Report, history: [List<F64>], c
   expect report.limits.map(limit => "{limit.knob} {limit.end.name}") == limits
   for names in named_by(report) {
     expect not history.any(readings => meets(calibration.targets, names, readings))
+    expect names == names_by_rank(calibration.targets.filter(target => names.has(target.name)))
     expect names.size == calibration.targets.size
       or checks.any(check => check.names == names)
       or calibration.knobs.all(knob => knob.high - knob.low < knob.increment)
   }
+}
+
+fn names_by_rank(targets: [Target]) -> List<Text> {
+  targets.sorted_by(target => target.rank).map(target => target.name)
 }
 
 // Returns the positions of the knobs that are at a limit and can be turned away from it.
