@@ -3,6 +3,7 @@
 import ./inquiry { Inquiry }
 import ./knob { Knob, Value, allows_all }
 import ./measurement { Measurement, is_on_target, meets_all, misses_of }
+import ./ranks { is_ahead, meets_down_to }
 import ./report { Report, report_on }
 import ./search { Search }
 import ./strategy { Step }
@@ -53,6 +54,7 @@ pub type Calibrator {
   pub readonly targets: List<Target>,
   pub readonly status: Status,
   pub readonly best: Measurement? = none,
+  pub readonly compromise: Measurement? = none,  // the trial that's ahead of the others by rank
   pub readonly trial_count: Int = 0,
   history: List<List<F64>> = [],  // the readings of every trial
   search: Search,
@@ -62,6 +64,23 @@ pub type Calibrator {
   claim if @status is :waiting(trial) { allows_all(@knobs, trial.setting) }
   claim if @best is some(best) {
     allows_all(@knobs, best.setting) and best.readings.size == @targets.size
+  }
+
+  // There's a compromise once there are readings. If any one trial met every target down to some
+  // rank, so does the compromise.
+  claim (@compromise is none) == (@best is none) and (@best is none) == @history.is_empty()
+  claim if @compromise is some(compromise) {
+    allows_all(@knobs, compromise.setting) and compromise.readings.size == @targets.size
+  }
+
+  claim if @compromise is some(compromise) {
+    every readings in @history {
+      every rank: Int {
+        if meets_down_to(@targets, readings, rank) {
+          meets_down_to(@targets, compromise.readings, rank)
+        }
+      }
+    }
   }
 
   // The first trial has each knob at its start, and waits until readings are accepted for it.
@@ -193,6 +212,18 @@ pub fn Calibrator.record(edit self, readings: [F64]) fails BadReadings {
         or @status is :finished(:calibrated(_)))
   }
 
+  // The compromise is this very trial if it's ahead, and otherwise stays as it was.
+  claim if succeeds and was.status is :waiting(asked) {
+    if was.is_overtaken_by(readings) {
+      @compromise is some(kept)
+        and kept.setting == asked.setting
+        and identical(kept.readings, readings)
+        and identical(kept.error, error_of(misses_of(@targets, readings)))
+    } else {
+      identical(@compromise, was.compromise)
+    }
+  }
+
   // A trial that's no better shrinks the reach, and only a better move ever widens it.
   claim if succeeds and was.status is :waiting(asked) and was.best is some(kept) {
     is_better = was.is_bettered_by(readings)
@@ -215,8 +246,14 @@ pub fn Calibrator.record(edit self, readings: [F64]) fails BadReadings {
   measured = Measurement { setting: trial.setting, readings, error: error_of(misses) }
   @trial_count += 1
   @history.push(readings)
+  var compromise = copy measured
+  if @compromise is some(before) and not is_ahead(@targets, readings, before.readings) {
+    compromise = before
+  }
+
   if meets_all(@targets, readings) {
     @best = measured
+    @compromise = compromise
     @status = :finished(:calibrated(measured))
     return
   }
@@ -237,6 +274,7 @@ pub fn Calibrator.record(edit self, readings: [F64]) fails BadReadings {
 
   @status = next_status(edit @search, edit @inquiry, @knobs, @targets, best, @history)
   @best = best
+  @compromise = compromise
 }
 
 fn next_status(
@@ -359,6 +397,11 @@ pub spec fn Calibrator.is_bettered_by(self, readings: [F64]) -> Bool {
   best = @best else return true
   readings.size == @targets.size
     and (is_on_target(@targets, readings) or error_of(misses_of(@targets, readings)) < best.error)
+}
+
+pub spec fn Calibrator.is_overtaken_by(self, readings: [F64]) -> Bool {
+  compromise = @compromise else return true
+  readings.size == @targets.size and is_ahead(@targets, readings, compromise.readings)
 }
 
 pub spec fn Calibrator.has_recorded(self, readings: [F64]) -> Bool {

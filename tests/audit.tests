@@ -1,6 +1,6 @@
 // Runs a calibration, and checks every trial against the spec's rules with its own arithmetic.
 
-import calibrator { Calibrator, Knob, Obstacle, Outcome, Report, Step, Target, Value }
+import calibrator { Calibrator, Knob, Measurement, Obstacle, Outcome, Report, Step, Target, Value }
 
 // Far more than any test needs, so a calibration that gets this far isn't going to end.
 const too_many_trials = 1000
@@ -44,6 +44,7 @@ pub fn audited(knobs: [Knob], targets: [Target], measure: fn([F64]) -> List<F64>
     }
 
     before = copy calibration.best
+    compromise_before = copy calibration.compromise
     expect (trial.purpose is :start) == (before is none)
     expect before is not none or trial.setting == knobs.map(knob => knob.start)
     readings = measure(trial.setting.map(value => F64(value)))
@@ -62,6 +63,12 @@ pub fn audited(knobs: [Knob], targets: [Target], measure: fn([F64]) -> List<F64>
     } else {
       expect before == best
     }
+
+    measured = Measurement { setting: trial.setting, readings, error }
+    is_new_compromise = compromise_before is none
+      or (compromise_before is some(c) and is_ahead(targets, readings, c.readings))
+    expect calibration.compromise
+      == if is_new_compromise { some(measured) } else { compromise_before }
 
     if is_better { is_best_a_check = trial.purpose is :check(_) }
     if trial.purpose is :check(_) { check_count += 1 } else { gave_up_at = best.setting }
@@ -197,6 +204,21 @@ pub fn error_of(targets: [Target], readings: [F64]) -> F64 {
   }
 
   error
+}
+
+pub fn is_ahead(targets: [Target], readings: [F64], other: [F64]) -> Bool {
+  for rank in targets.map(target => target.rank).sorted() {
+    own = error_at(rank, targets, readings)
+    others = error_at(rank, targets, other)
+    if own != others { return own < others }
+  }
+
+  false
+}
+
+pub fn error_at(rank: Int, targets: [Target], readings: [F64]) -> F64 {
+  chosen = List.filled_by(targets.size, t => t).filter(t => targets[t].rank == rank)
+  error_of(chosen.map(t => targets[t]), chosen.map(t => readings[t]))
 }
 
 fn is_any_closer(targets: [Target], readings: [F64], earlier: [F64]) -> Bool {

@@ -1,6 +1,6 @@
 // Ranked targets, and the compromise that keeps the important ones.
 
-import calibrator { Knob, Report, Target }
+import calibrator { Calibrator, Knob, Report, Target, Value }
 import ./audit { audited }
 
 // Each knob goes from 0 to 10 by 1.
@@ -33,4 +33,23 @@ test "obstacles come by rank and then as declared, and missed targets just as de
   expect report.obstacles
     == [:conflict(["high", "low"]), :out_of_reach("further"), :out_of_reach("far")]
   expect report.missed == ["far", "low", "high", "further"]
+}
+
+test "the compromise is the earliest trial that's ahead of the others, and can be read at any time" {
+  knobs = ["a", "b", "c"].map(name => Knob(name, 0, 100, 1))
+  var calibration =
+    Calibrator(knobs, [Target("p", 0.0, 1.0, rank: 1), Target("q", 0.0, 1.0, rank: 2)])
+  expect calibration.compromise is none
+
+  answers = [[3.0, 0.0], [1.0, 50.0], [0.0, 50.0], [-1.0, 49.0]]
+  var settings = List<List<Value>>()
+  for n, ahead in [0, 1, 1, 3] {
+    :waiting(trial) = calibration.status else panic("it should want another trial")
+    settings.push(trial.setting)
+    calibration.record(answers[n])
+    expect calibration.compromise is some(compromise)
+      and compromise.setting == settings[ahead]
+      and compromise.readings == answers[ahead]
+    expect calibration.best is some(best) and best.setting == settings[0]
+  }
 }

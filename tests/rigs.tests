@@ -220,16 +220,24 @@ test "a hopeless rig with kinks, steps and waves is given up on in good time" {
   expect run.search_count() <= 150 and run.check_count <= 250
 }
 
+fn drawn_rank(edit rng: random.Rng, is_ranked: Bool) -> Int {
+  if is_ranked { [1, 2, 5, Int.max_value()][rng.below(4)] } else { 1 }
+}
+
 test "the rules hold for any knobs and any readings" (
   ranges: List<(Value, Value, Value)>,
   seed: u16,
+  is_ranked: Bool,
 ) {
   var knobs: List<Knob> = [Knob("plain", 0, 100, 1)], rng = random.new(seed)
   for k, (a, b, increment) in ranges.first_items(4) {
     knobs.push(Knob("knob {k}", min(a, b), max(a, b), increment) catch _ { continue })
   }
 
-  targets = List.filled_by(rng.between(1, 4), t => Target("target {t}", 0.0, 1.0))
+  targets = List.filled_by(
+    rng.between(1, 4),
+    t => Target("target {t}", 0.0, 1.0, drawn_rank(edit rng, is_ranked)),
+  )
   scales = [0.0, 1e-300, 3.0, 3.0, 100.0, 1e9, 1e99]
   _ = audited(knobs, targets, _ => {
     targets.map(_ => 2.0 + scales[rng.below(scales.size)] * (rng.float() - 0.5))
@@ -237,7 +245,7 @@ test "the rules hold for any knobs and any readings" (
 }
 
 // Readings that tend to improve put many better moves among the worse ones.
-test "the rules hold from any start, as wild readings die down" (seed: u32) {
+test "the rules hold from any start, as wild readings die down" (seed: u32, is_ranked: Bool) {
   var rng = random.new(seed)
   for _ in 0..10 {
     knobs = List.filled_by(rng.between(1, 4), k => {
@@ -249,7 +257,10 @@ test "the rules hold from any start, as wild readings die down" (seed: u32) {
     })
 
     tolerance = [1e-200, 1.0, 1e200][rng.below(3)]
-    targets = List.filled_by(rng.between(1, 4), t => Target("target {t}", 0.0, tolerance))
+    targets = List.filled_by(
+      rng.between(1, 4),
+      t => Target("target {t}", 0.0, tolerance, drawn_rank(edit rng, is_ranked)),
+    )
     var scale = [30.0, 1e9, 1e99][rng.below(3)]
     _ = audited(knobs, targets, _ => {
       scale *= rng.float()
