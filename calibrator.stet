@@ -33,4 +33,6 @@ pub type BadReadings = calibration.BadReadings
 pub type Report = report.Report
 pub type Obstacle = obstacles.Obstacle
 pub type Limit = report.Limit
+pub type Compromise = report.Compromise
+pub type KnobAtEnd = report.KnobAtEnd
 pub type End = knob.End

@@ -132,6 +132,11 @@ pub type Calibrator {
       identical(@best, some(report.best)) and report.is_accurate(@knobs, @targets)
   }
 
+  // A report gives the compromise as it was measured.
+  claim if @status is :finished(:stuck(report)) {
+    @compromise is some(compromise) and report.compromise.is_of(compromise)
+  }
+
 // Starts a calibration, whose first trial has each knob at its start.
 pub fn Calibrator.new(knobs: [Knob], targets: [Target]) -> Calibrator fails BadSetup {
   claim succeeds
@@ -272,7 +277,7 @@ pub fn Calibrator.record(edit self, readings: [F64]) fails BadReadings {
     }
   }
 
-  @status = next_status(edit @search, edit @inquiry, @knobs, @targets, best, @history)
+  @status = next_status(edit @search, edit @inquiry, @knobs, @targets, best, compromise, @history)
   @best = best
   @compromise = compromise
 }
@@ -283,11 +288,13 @@ fn next_status(
   knobs: [Knob],
   targets: [Target],
   best: Measurement,
+  compromise: Measurement,
   history: [List<F64>],
 ) -> Status {
   require search.reach.distances.size == knobs.size
   require best.setting.size == knobs.size, best.readings.size == targets.size
-  proved require allows_all(knobs, best.setting)
+  require compromise.setting.size == knobs.size, compromise.readings.size == targets.size
+  proved require allows_all(knobs, best.setting) and allows_all(knobs, compromise.setting)
   proved require if inquiry is some(begun) { begun.fits(knobs) }
 
   claim identical(search.reach, old search.reach)
@@ -303,6 +310,7 @@ fn next_status(
   claim if result is :finished(outcome) {
     outcome is :stuck(report)
       and identical(report.best, best)
+      and report.compromise.is_of(compromise)
       and report.is_accurate(knobs, targets)
       and every obstacle in report.obstacles {
         obstacle.is_upheld_by(history, targets) and obstacle.was_never_passed(history, targets)
@@ -327,7 +335,7 @@ fn next_status(
   }
 
   obstacles = begun.obstacles(targets, history)
-  :finished(:stuck(report_on(knobs, targets, best, begun.survey.model, obstacles)))
+  :finished(:stuck(report_on(knobs, targets, best, compromise, begun.survey.model, obstacles)))
 }
 
 // Runs a whole calibration, and calls `measure` for the readings at each setting.

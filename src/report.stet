@@ -4,17 +4,31 @@ import ./knob { End, Knob, Value, allows_all }
 import ./measurement { Measurement, is_within, misses_of }
 import ./model { Model }
 import ./obstacles { Obstacle }
+import ./ranks { ranks_of }
 import ./target { Target }
 
 // A knob that the best setting has at an end of its range. `is_pressing` estimates whether going
 // further would help.
 pub data Limit { knob: Text, end: End, is_pressing: Bool }
 
+// A knob that the compromise has at an end of its range.
+pub data KnobAtEnd { knob: Text, end: End }
+
+// The trial that's ahead of all the others by rank.
+pub data Compromise {
+  setting: List<Value>,
+  readings: List<F64>,
+  missed: List<Text>,
+  limits: List<KnobAtEnd>,
+}
+
 pub data Report {
   best: Measurement,
   missed: List<Text>,  // the targets whose best readings are out of tolerance
   limits: List<Limit>,
   obstacles: List<Obstacle>,  // never empty
+  compromise: Compromise,
+  ranks_differ: Bool,  // if they don't, the compromise is the best, and the text leaves it out
 }
 
 pub Report is Shown {
@@ -26,6 +40,13 @@ pub Report is Shown {
       parts.push("{limit.knob} is at its {limit.end.name} limit{note}")
     }
 
+    if @ranks_differ {
+      parts.push("the compromise misses {@compromise.missed.join(", ")}")
+      for limit in @compromise.limits {
+        parts.push("the compromise has {limit.knob} at its {limit.end.name} limit")
+      }
+    }
+
     parts.join("; ")
   }
 }
@@ -34,20 +55,32 @@ internal fn report_on(
   knobs: [Knob],
   targets: [Target],
   best: Measurement,
+  compromise: Measurement,
   model: Model,
   obstacles: [Obstacle],
 ) -> Report {
   require best.setting.size == knobs.size, best.readings.size == targets.size
+  require compromise.setting.size == knobs.size, compromise.readings.size == targets.size
   require not obstacles.is_empty()
 
   claim identical(result.best, best) and result.obstacles == obstacles
-  claim if allows_all(knobs, best.setting) { result.is_accurate(knobs, targets) }
+  claim result.compromise.is_of(compromise)
+  claim if allows_all(knobs, best.setting) and allows_all(knobs, compromise.setting) {
+    result.is_accurate(knobs, targets)
+  }
 
   Report {
     best,
     missed: missed_targets(targets, best.readings),
     limits: limits_of(knobs, best.setting, model, misses_of(targets, best.readings)),
     obstacles,
+    compromise: Compromise {
+      setting: compromise.setting,
+      readings: compromise.readings,
+      missed: missed_targets(targets, compromise.readings),
+      limits: knobs_at_ends(knobs, compromise.setting),
+    },
+    ranks_differ: ranks_of(targets).size > 1,
   }
 }
 
@@ -64,7 +97,9 @@ fn missed_targets(targets: [Target], readings: [F64]) -> List<Text> {
 
 // A knob that has only one value is at both ends.
 fn limits_of(knobs: [Knob], setting: [Value], model: Model, misses: [F64]) -> List<Limit> {
-  claim if allows_all(knobs, setting) { names_the_limits(result, knobs, setting) }
+  claim if allows_all(knobs, setting) {
+    names_the_limits(without_estimates(result), knobs, setting)
+  }
 
   var limits = List<Limit>()
   for k, knob in knobs {
@@ -81,12 +116,34 @@ fn limits_of(knobs: [Knob], setting: [Value], model: Model, misses: [F64]) -> Li
   limits
 }
 
+fn knobs_at_ends(knobs: [Knob], setting: [Value]) -> List<KnobAtEnd> {
+  claim if allows_all(knobs, setting) { names_the_limits(result, knobs, setting) }
+
+  var ends = List<KnobAtEnd>()
+  for k, knob in knobs {
+    if knob.room(setting[k], :low) == 0 { ends.push(KnobAtEnd { knob: knob.name, end: :low }) }
+    if knob.room(setting[k], :high) == 0 { ends.push(KnobAtEnd { knob: knob.name, end: :high }) }
+  }
+
+  ends
+}
+
 // The claims are written in these terms.
 
 pub spec fn Report.is_accurate(self, knobs: [Knob], targets: [Target]) -> Bool {
   names_the_missed(@missed, targets, @best.readings)
-    and names_the_limits(@limits, knobs, @best.setting)
+    and names_the_limits(without_estimates(@limits), knobs, @best.setting)
     and @obstacles.size > 0
+    and names_the_missed(@compromise.missed, targets, @compromise.readings)
+    and names_the_limits(@compromise.limits, knobs, @compromise.setting)
+}
+
+pub spec fn Compromise.is_of(self, measured: Measurement) -> Bool {
+  @setting == measured.setting and identical(@readings, measured.readings)
+}
+
+spec fn without_estimates(limits: [Limit]) -> [KnobAtEnd] {
+  limits.map(limit => KnobAtEnd { knob: limit.knob, end: limit.end })
 }
 
 spec fn names_the_missed(names: [Text], targets: [Target], readings: [F64]) -> Bool {
@@ -97,7 +154,7 @@ spec fn names_the_missed(names: [Text], targets: [Target], readings: [F64]) -> B
   }
 }
 
-spec fn names_the_limits(limits: [Limit], knobs: [Knob], setting: [Value]) -> Bool {
+spec fn names_the_limits(limits: [KnobAtEnd], knobs: [Knob], setting: [Value]) -> Bool {
   if setting.size != knobs.size { return false }
   has_all = every k, knob in knobs {
     is_listed_if_at(:low, limits, knob, setting[k])
@@ -111,7 +168,7 @@ spec fn names_the_limits(limits: [Limit], knobs: [Knob], setting: [Value]) -> Bo
   }
 }
 
-spec fn is_listed_if_at(end: End, limits: [Limit], knob: Knob, value: Value) -> Bool {
+spec fn is_listed_if_at(end: End, limits: [KnobAtEnd], knob: Knob, value: Value) -> Bool {
   not is_at(end, knob, value)
     or any limit in limits { limit.knob == knob.name and limit.end == end }
 }

@@ -139,19 +139,21 @@ fn Limits.audit(edit self, knobs: [Knob], from: [Value], to: [Value], step: Step
 
 fn audit_report(calibration: Calibrator, report: Report, history: [List<F64>], checks: [Check]) {
   expect calibration.best == report.best and not report.obstacles.is_empty()
-  var missed = List<Text>(), limits = List<Text>()
-  for t, target in calibration.targets {
-    if not is_met(target, report.best.readings[t]) { missed.push(target.name) }
-  }
+  (knobs, targets) = (calibration.knobs, calibration.targets)
+  expect report.missed == missed_by(targets, report.best.readings) and not report.missed.is_empty()
+  expect report.limits.map(limit => "{limit.knob} {limit.end.name}")
+    == limits_at(knobs, report.best.setting)
 
-  for k, knob in calibration.knobs {
-    value = report.best.setting[k]
-    if value == knob.low { limits.push("{knob.name} low") }
-    if knob.high - value < knob.increment { limits.push("{knob.name} high") }
-  }
+  compromise = report.compromise
+  expect calibration.compromise is some(kept)
+    and compromise.setting == kept.setting
+    and compromise.readings == kept.readings
+  expect compromise.missed == missed_by(targets, compromise.readings)
+  expect compromise.limits.map(limit => "{limit.knob} {limit.end.name}")
+    == limits_at(knobs, compromise.setting)
+  expect report.ranks_differ == targets.any(target => target.rank != targets[0].rank)
+  expect report.ranks_differ or calibration.compromise == calibration.best
 
-  expect report.missed == missed and not missed.is_empty()
-  expect report.limits.map(limit => "{limit.knob} {limit.end.name}") == limits
   for names in named_by(report) {
     expect not history.any(readings => meets(calibration.targets, names, readings))
     expect names == names_by_rank(calibration.targets.filter(target => names.has(target.name)))
@@ -159,6 +161,25 @@ fn audit_report(calibration: Calibrator, report: Report, history: [List<F64>], c
       or checks.any(check => check.names == names)
       or calibration.knobs.all(knob => knob.high - knob.low < knob.increment)
   }
+}
+
+fn missed_by(targets: [Target], readings: [F64]) -> List<Text> {
+  var missed = List<Text>()
+  for t, target in targets {
+    if not is_met(target, readings[t]) { missed.push(target.name) }
+  }
+
+  missed
+}
+
+fn limits_at(knobs: [Knob], setting: [Value]) -> List<Text> {
+  var limits = List<Text>()
+  for k, knob in knobs {
+    if setting[k] == knob.low { limits.push("{knob.name} low") }
+    if knob.high - setting[k] < knob.increment { limits.push("{knob.name} high") }
+  }
+
+  limits
 }
 
 fn names_by_rank(targets: [Target]) -> List<Text> {

@@ -1,6 +1,6 @@
 // Ranked targets, and the compromise that keeps the important ones.
 
-import calibrator { Calibrator, Knob, Report, Target, Value }
+import calibrator { Calibrator, Knob, Report, Target, Trial, Value }
 import ./audit { audited }
 
 // Each knob goes from 0 to 10 by 1.
@@ -52,4 +52,37 @@ test "the compromise is the earliest trial that's ahead of the others, and can b
       and compromise.readings == answers[ahead]
     expect calibration.best is some(best) and best.setting == settings[0]
   }
+}
+
+test "a report's text adds the compromise's misses and limits, but only if ranks differ" {
+  (rank, ending) =
+    each((1, ""), (2, "; the compromise misses far; the compromise has a at its high limit"))
+
+  targets = [Target("far", 20.0, 0.5), Target("near", 3.0, 0.5, rank)]
+  report = report_of(["a", "b"], targets, s => [s[0], s[1]])
+  expect report.compromise.setting == [10, 3] and report.compromise.readings == [10.0, 3.0]
+  expect "{report}"
+    == "missed far; far is out of the knobs' reach; a is at its high limit, and needs more room"
+      + ending
+}
+
+// Returns the trials that a knob is given for the rivals, and the finished calibration.
+fn trials_for_rivals(p_rank: Int, q_rank: Int) -> (List<Trial>, Calibrator) {
+  var calibration = Calibrator([Knob("a", 0, 10, 1)], rivals(p_rank, q_rank))
+  var trials = List<Trial>()
+  while calibration.status is :waiting(trial) {
+    trials.push(trial)
+    calibration.record(List.filled(2, F64(trial.setting[0])))
+  }
+
+  (trials, calibration)
+}
+
+test "equal ranks give the same trials and text as no ranks, and the compromise is the best" {
+  (trials, calibration) = trials_for_rivals(3, 3)
+  expect trials == trials_for_rivals(1, 1).0
+  expect trials.map(trial => trial.setting[0]) == [5, 6, 6]
+  expect calibration.compromise == calibration.best
+  expect calibration.status is :finished(:stuck(report))
+    and "{report}" == "missed p, q; these targets conflict: p, q"
 }
