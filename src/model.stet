@@ -27,6 +27,11 @@ pub fn Model.strength(self, knob: Int) -> F64 {
   length
 }
 
+// Returns how many tolerances a target's reading can be moved through by the knobs' whole ranges.
+pub fn Model.sweep(self, target: Int, spans: [F64]) -> F64 {
+  dot(@slopes[target].map(slope => slope.abs()), spans)
+}
+
 // Returns a number that's positive if turning a knob up from `misses` should raise the error, and
 // negative if it should lower it.
 pub fn Model.error_slope(self, misses: [F64], knob: Int) -> F64 {

@@ -11,16 +11,16 @@ import ./target { error_of, excess }
 const slacks: [F64; 5] = [0.0, 0.5, 0.8, 0.95, 0.999]
 
 // The search is exponential at worst, so after this many branches it settles for the best so far.
-const max_branches = 2000
+pub const max_branches = 2000
 
 // A branch's work is about knobs × knobs × targets, so with hundreds of each, those branches take
 // minutes. After this much work, which is all of them for fifty of each, it settles for a move that
 // promises to halve the error, or to come within `near_least` of the least that any could leave.
-const ample_work = 2.5e8
+pub const ample_work = 2.5e8
 const near_least = 0.01
 
 // A branch is only searched if it might beat the best move so far by this share.
-const least_edge = 0.1
+pub const least_edge = 0.1
 
 // The solver's damping leaves a trace of error even where every target can be met.
 pub const negligible_error = 1e-6
@@ -33,7 +33,7 @@ pub type Goal = least_error | meet_targets
 pub data Plan { turns: List<F64>, misses: List<F64>, error: F64 }
 
 // `guess` is the answer for the bounds that this branch was split from.
-type Branch { bounds: List<Bounds>, guess: List<F64> }
+pub data Branch { bounds: List<Bounds>, guess: List<F64> }
 
 // Returns the best move that it finds within `bounds`, which are whole numbers and include zero.
 // That may be no move at all.
@@ -78,7 +78,7 @@ pub fn plan(
   best
 }
 
-fn rounded(problem: Problem, turns: [F64]) -> Plan {
+pub fn rounded(problem: Problem, turns: [F64]) -> Plan {
   whole = turns.map(turn => turn.round())
   misses = problem.predict(whole)
   error = error_of(misses)
@@ -87,7 +87,7 @@ fn rounded(problem: Problem, turns: [F64]) -> Plan {
 
 // Splits the bounds at the strongest knob that's between increments, so that the weaker ones can
 // make up for it. The nearer side comes last, to be searched first.
-fn split(problem: Problem, bounds: [Bounds], turns: [F64]) -> List<Branch> {
+pub fn split(problem: Problem, bounds: [Bounds], turns: [F64]) -> List<Branch> {
   var between = List<Int>()
   for k, turn in turns {
     if turn != turn.round() { between.push(k) }

@@ -43,9 +43,14 @@ pub fn Problem.predict(self, turns: [F64]) -> List<F64> { @model.predict(@misses
 // Returns the turns, within `bounds`, that leave the least sum of squares once each miss has been
 // forgiven up to `slack` tolerances. The search is quicker if `guess` is near the answer.
 pub fn Problem.solve(self, bounds: [Bounds], slack: F64, guess: [F64]) -> List<F64> {
+  @solve_each(bounds, @misses.map(_ => slack), guess)
+}
+
+// The same, with a slack for each target.
+pub fn Problem.solve_each(self, bounds: [Bounds], slacks: [F64], guess: [F64]) -> List<F64> {
   var unknowns = List.filled_by(bounds.size, k => Unknown.near(guess[k], bounds[k]))
-  for miss in @predict(@turns(unknowns)) {
-    unknowns.push(Unknown.near(miss, Bounds { low: -slack, high: slack }))
+  for t, miss in @predict(@turns(unknowns)) {
+    unknowns.push(Unknown.near(miss, Bounds { low: -slacks[t], high: slacks[t] }))
   }
 
   @descend(edit unknowns)
