@@ -71,7 +71,7 @@ spec fn limit_after(was: Calibrator, readings: [F64], k: Size, limit: Int) -> In
     :move if is_better => max(limit, max(min(2 * size, width_of(knob)), knob.increment.units))
     :move => min(limit, size / 2)
     :nudge(nudged) if nudged == k and not is_better => trimmed(limit, knob)
-    :nudge(_) | :start | :check(_) => limit
+    :nudge(_) | :start | :seek(_) | :check(_) => limit
   }
 }
 

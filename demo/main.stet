@@ -31,6 +31,7 @@ fn calibrate_to(lux: F64) {
           :start => "start"
           :nudge(k) => "nudge {knobs[k].name}"
           :move => "move"
+          :seek(_) => "seek"
           :check(_) => "check"
         }
 

@@ -1,4 +1,4 @@
-import calibrator { Obstacle, Outcome }
+import calibrator { Obstacle, Outcome, Trial }
 import random
 import system { FakeLog, FakeStdout }
 import /tests/audit { audited, named_by }
@@ -138,4 +138,38 @@ test "at drawn colors and brightnesses, the targets that are named can't be met"
   }
 
   expect named > 500 and false_ones == 0
+}
+
+fn color_first(x: F64, y: F64, lux: F64) -> List<Target> {
+  [Target("x", x, 0.002), Target("y", y, 0.002), Target("lux", lux, 5.0, rank: 2)]
+}
+
+test "with color ranked first, the compromise has the color and nearly all the light there is" {
+  (x, y, lux, least) = each((0.3127, 0.329, 950.0, 822.0), (0.59, 0.295, 820.0, 263.0))
+  run = audited(lamp_knobs(), color_first(x, y, lux), read_lamp)
+  :stuck(report) = run.outcome else panic("no setting meets these targets")
+  expect report.compromise.missed == ["lux"] and report.compromise.readings[2] >= least
+}
+
+// Returns the trials that come before any seeking or check.
+fn search_trials(targets: [Target]) -> List<Trial> {
+  var calibration = Calibrator(lamp_knobs(), targets), trials = List<Trial>()
+  while calibration.status is :waiting(trial) and trial.purpose is not :seek(_) | :check(_) {
+    trials.push(trial)
+    calibration.record(measure(trial.setting))
+  }
+
+  trials
+}
+
+test "ranks change no trial of the search" {
+  lux = each(500.0, 950.0, 1100.0)
+  expect search_trials(color_first(0.3127, 0.329, lux))
+    == search_trials(lamp_targets(0.3127, 0.329, lux))
+}
+
+test "a success is the compromise too" {
+  run = audited(lamp_knobs(), color_first(0.3127, 0.329, 500.0), read_lamp)
+  expect run.outcome is :calibrated(found) and found == run.compromise
+  expect run.compromise.setting == [200, 183, 175] and run.trial_count == 7
 }

@@ -3,7 +3,7 @@
 import ./inquiry { Inquiry }
 import ./knob { Knob, Value, allows_all }
 import ./measurement { Measurement, is_on_target, meets_all, misses_of }
-import ./ranks { is_ahead, meets_down_to }
+import ./ranks { is_ahead, meets_down_to, ranks_of }
 import ./report { Report, report_on }
 import ./search { Search }
 import ./strategy { Step }
@@ -13,9 +13,10 @@ import ./target { Target, error_of }
 pub data Trial { setting: List<Value>, purpose: Purpose }
 
 // Why a trial is asked for. A nudge turns only the knob at that position, to learn its effects.
-// Checks come after the search has given up, and try some targets before a report names them.
+// If the search gives up and ranks differ, it goes on to seek a better compromise.
+// Checks come after that, and try some targets before a report names them.
 // Any that are aimed at all the targets come last, and nudge a knob inward from its limit.
-pub type Purpose = start | nudge(Int) | move | check(CheckStep)
+pub type Purpose = start | nudge(Int) | move | seek(Step) | check(CheckStep)
 
 // A nudge or a move that's aimed at just the targets at these positions.
 pub data CheckStep { targets: List<Int>, step: Step }
@@ -58,7 +59,9 @@ pub type Calibrator {
   pub readonly trial_count: Int = 0,
   history: List<List<F64>> = [],  // the readings of every trial
   search: Search,
-  inquiry: Inquiry? = none,  // begins when the search gives up
+  // begins when the search gives up, if ranks differ, and is none once it ends
+  seeking: Search? = none,
+  inquiry: Inquiry? = none,  // is opened when the search gives up, and waits for any seeking to end
 }
   // Every setting is within each knob's range and on its increments.
   claim if @status is :waiting(trial) { allows_all(@knobs, trial.setting) }
@@ -100,8 +103,16 @@ pub type Calibrator {
     @best is some(best) and @search.reach.covers(best.setting, trial.setting)
   }
 
-  // Once the search has given up, every trial is a check.
-  claim if @status is :waiting(trial) { (trial.purpose is :check(_)) == (@inquiry is not none) }
+  // A seeking move stays within reach of the compromise.
+  claim if @seeking is some(seeking) { seeking.reach.distances.size == @knobs.size }
+  claim if @status is :waiting(trial) and trial.purpose is :seek(:move) {
+    @compromise is some(compromise)
+      and @seeking is some(seeking)
+      and seeking.reach.covers(compromise.setting, trial.setting)
+  }
+
+  // Once the search has given up, every trial seeks, and once that has ended, every one is a check.
+  claim if @status is :waiting(trial) { trial.purpose.fits(@seeking, @inquiry) }
   claim if @inquiry is some(inquiry) { inquiry.fits(@knobs) }
 
   // No report names targets that some trial met.
@@ -192,6 +203,11 @@ pub fn Calibrator.record(edit self, readings: [F64]) fails BadReadings {
     asked.purpose is not :check(_) or next.purpose is :check(_)
   }
 
+  // Only a check or more seeking can follow seeking.
+  claim if was.status is :waiting(asked) and @status is :waiting(next) {
+    asked.purpose is not :seek(_) or next.purpose is :seek(_) | :check(_)
+  }
+
   // It's a success exactly when these readings are within every tolerance.
   claim if succeeds {
     (@status is :finished(:calibrated(_))) == is_on_target(@targets, readings)
@@ -237,8 +253,25 @@ pub fn Calibrator.record(edit self, readings: [F64]) fails BadReadings {
       :move => @search.follows(was.search, @knobs, kept.setting, asked.setting, :move, is_better)
       :nudge(k) =>
         @search.follows(was.search, @knobs, kept.setting, asked.setting, :nudge(k), is_better)
-      :start | :check(_) => @reaches_no_further(was)
+      :start | :seek(_) | :check(_) => @reaches_no_further(was)
     }
+  }
+
+  // Seeking's own reach follows the same rules, by whether the trial is ahead of the compromise.
+  claim if succeeds and was.status is :waiting(asked) and asked.purpose is :seek(step) {
+    was.compromise is some(kept)
+      and was.seeking is some(earlier)
+      and if @seeking is some(seeking) {
+        is_on_target(@targets, readings)
+          or seeking.follows(
+            earlier,
+            @knobs,
+            kept.setting,
+            asked.setting,
+            step,
+            was.is_overtaken_by(readings),
+          )
+      }
   }
 
   :waiting(trial) = copy @status else fail :already_finished
@@ -252,8 +285,13 @@ pub fn Calibrator.record(edit self, readings: [F64]) fails BadReadings {
   @trial_count += 1
   @history.push(readings)
   var compromise = copy measured
-  if @compromise is some(before) and not is_ahead(@targets, readings, before.readings) {
-    compromise = before
+  if @compromise is some(before) {
+    has_overtaken = is_ahead(@targets, readings, before.readings)
+    if not has_overtaken { compromise = before }
+    if trial.purpose is :seek(step) {
+      edit seeking = @seeking else panic("a seeking trial comes from the seeking")
+      seeking.learn(@knobs, @targets, before, measured, step, has_overtaken)
+    }
   }
 
   if meets_all(@targets, readings) {
@@ -265,25 +303,36 @@ pub fn Calibrator.record(edit self, readings: [F64]) fails BadReadings {
 
   var best = copy measured
   if @best is some(before) {
-    if not measured.is_better_than(before) { best = before }
+    is_better = measured.is_better_than(before)
+    if not is_better { best = before }
     match trial.purpose {
-      :move => @search.learn(@knobs, @targets, before, measured, :move)
-      :nudge(k) => @search.learn(@knobs, @targets, before, measured, :nudge(k))
+      :move => @search.learn(@knobs, @targets, before, measured, :move, is_better)
+      :nudge(k) => @search.learn(@knobs, @targets, before, measured, :nudge(k), is_better)
       :check(check) => {
         edit inquiry = @inquiry else panic("a check comes from the inquiry")
         inquiry.learn(@knobs, @targets, before, measured, check.step)
       }
-      :start => {}
+      :start | :seek(_) => {}
     }
   }
 
-  @status = next_status(edit @search, edit @inquiry, @knobs, @targets, best, compromise, @history)
+  @status = next_status(
+    edit @search,
+    edit @seeking,
+    edit @inquiry,
+    @knobs,
+    @targets,
+    best,
+    compromise,
+    @history,
+  )
   @best = best
   @compromise = compromise
 }
 
 fn next_status(
   edit search: Search,
+  edit seeking: Search?,
   edit inquiry: Inquiry?,
   knobs: [Knob],
   targets: [Target],
@@ -296,14 +345,24 @@ fn next_status(
   require compromise.setting.size == knobs.size, compromise.readings.size == targets.size
   proved require allows_all(knobs, best.setting) and allows_all(knobs, compromise.setting)
   proved require if inquiry is some(begun) { begun.fits(knobs) }
+  proved require if seeking is some(begun) {
+    begun.reach.distances.size == knobs.size and inquiry is not none
+  }
 
   claim identical(search.reach, old search.reach)
   claim if inquiry is some(begun) { begun.fits(knobs) }
+  claim if seeking is some(begun) {
+    begun.reach.distances.size == knobs.size
+      and (old inquiry is none or (old seeking is some(was) and identical(begun.reach, was.reach)))
+  }
+
   claim if result is :waiting(trial) {
     allows_all(knobs, trial.setting)
       and trial.purpose is not :start
       and (trial.purpose is not :move or search.reach.covers(best.setting, trial.setting))
-      and (trial.purpose is :check(_)) == (inquiry is not none)
+      and (trial.purpose is not :seek(:move)
+        or (seeking is some(begun) and begun.reach.covers(compromise.setting, trial.setting)))
+      and trial.purpose.fits(seeking, inquiry)
       and (old inquiry is none or inquiry is not none)
   }
 
@@ -326,8 +385,15 @@ fn next_status(
     return :waiting(Trial { setting: attempt.setting, purpose })
   }
 
+  if inquiry is none and ranks_of(targets).size > 1 { seeking = search.ranked(knobs, targets) }
   var begun =
     inquiry.take() else Inquiry(search.evidence(knobs, targets, best), targets, best.setting)
+  if edit seeking is some(seeker) and seeker.propose(knobs, targets, compromise) is some(attempt) {
+    inquiry = begun
+    return :waiting(Trial { setting: attempt.setting, purpose: :seek(attempt.step) })
+  }
+
+  seeking = none
   if begun.propose(knobs, targets, search, best, history) is some(next) {
     inquiry = begun
     purpose = Purpose.check(CheckStep { targets: next.chosen, step: next.attempt.step })
@@ -400,6 +466,14 @@ fn repeated(names: [Text]) -> Text? {
 }
 
 // The claims above are written in these terms.
+
+spec fn Purpose.fits(self, seeking: Search?, inquiry: Inquiry?) -> Bool {
+  match self {
+    :start | :nudge(_) | :move => seeking is none and inquiry is none
+    :seek(_) => seeking is not none and inquiry is not none
+    :check(_) => seeking is none and inquiry is not none
+  }
+}
 
 pub spec fn Calibrator.is_bettered_by(self, readings: [F64]) -> Bool {
   best = @best else return true

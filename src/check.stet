@@ -59,8 +59,9 @@ pub fn Check.learn(edit self, knobs: [Knob], measured: Measurement, step: Step) 
   )
 
   tried = narrowed(measured, @chosen, @targets)
-  @search.learn(knobs, @targets, @best, tried, step)
-  if tried.is_better_than(@best) { @best = tried }
+  is_better = tried.is_better_than(@best)
+  @search.learn(knobs, @targets, @best, tried, step, is_better)
+  if is_better { @best = tried }
 }
 
 fn narrowed(measured: Measurement, chosen: [Int], targets: [Target]) -> Measurement {

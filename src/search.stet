@@ -4,6 +4,7 @@
 import ./knob { Knob, Value, allows_all }
 import ./measurement { Measurement, misses_of }
 import ./obstacles { Evidence }
+import ./ranked_planner { Ranking }
 import ./reach { Reach, is_half_or_less, trimmed }
 import ./strategy { Point, Step, Strategy }
 import ./target { Target }
@@ -20,6 +21,11 @@ pub fn Search.new(knobs: [Knob], target_count: Size) -> Search {
 // reach.
 pub fn Search.narrowed(self, knobs: [Knob], chosen: [Int]) -> Search {
   Search { reach: Reach.whole(knobs), strategy: @strategy.narrowed(chosen) }
+}
+
+// Returns a new search for a better compromise. It too keeps the slopes, and not the reach.
+pub fn Search.ranked(self, knobs: [Knob], targets: [Target]) -> Search {
+  Search { reach: Reach.whole(knobs), strategy: @strategy.ranked(Ranking(targets)) }
 }
 
 // Returns none when it gives up.
@@ -40,7 +46,8 @@ pub fn Search.propose(edit self, knobs: [Knob], targets: [Target], best: Measure
   Attempt { setting: limit.apply(knobs, best.setting, proposal.turns), step: proposal.step }
 }
 
-// Revises the model and the reach by a trial. `best` is from before that trial.
+// Revises the model and the reach by a trial. `best` is from before that trial, and `is_better`
+// says whether the trial replaces it.
 pub fn Search.learn(
   edit self,
   knobs: [Knob],
@@ -48,16 +55,16 @@ pub fn Search.learn(
   best: Measurement,
   tried: Measurement,
   step: Step,
+  is_better: Bool,
 ) {
   require @reach.distances.size == knobs.size
   require best.setting.size == knobs.size, tried.setting.size == knobs.size
 
-  claim @follows(old self, knobs, best.setting, tried.setting, step, tried.error < best.error)
+  claim @follows(old self, knobs, best.setting, tried.setting, step, is_better)
 
   from = Point { setting: best.setting, misses: misses_of(targets, best.readings) }
   to = Point { setting: tried.setting, misses: misses_of(targets, tried.readings) }
-  @strategy.learn(knobs, from, to, step)
-  is_better = tried.is_better_than(best)
+  @strategy.learn(knobs, from, to, step, is_better)
   match step {
     :move if is_better => @reach.grow(knobs, best.setting, tried.setting)
     :move => @reach.halve(knobs, best.setting, tried.setting)

@@ -6,6 +6,7 @@ import ./knob { End, Knob, Value }
 import ./model { Model }
 import ./obstacles { Evidence }
 import ./planner { Goal, Plan, is_progress, plan }
+import ./ranked_planner { Ranking }
 import ./reach { Reach }
 import ./solver { Bounds, Problem }
 import ./target { error_of }
@@ -47,7 +48,8 @@ pub type Strategy {
   model: Model,
   round: Round,
   goal: Goal = :least_error,
-  failures: Int = 0,  // how many moves in a row have done little or no good
+  ranking: Ranking? = none,  // takes the place of the goal when a compromise is being sought
+  failures: Int = 0,         // how many moves in a row have done little or no good
 }
 
 // A round of nudges, which measures each knob's effects in turn.
@@ -82,24 +84,36 @@ pub fn Strategy.narrowed(self, chosen: [Int]) -> Strategy {
   Strategy { spans: @spans, model, round, goal: :meet_targets }
 }
 
+// Returns a strategy whose best is the compromise. It begins as a narrowed one does.
+pub fn Strategy.ranked(self, take ranking: Ranking) -> Strategy {
+  round = Round { to_nudge: [], model: @round.model, began_at: none }
+  Strategy { spans: @spans, model: @round.model, round, ranking }
+}
+
 // Revises the model by a trial. `best` is from before that trial.
-pub fn Strategy.learn(edit self, knobs: [Knob], best: Point, tried: Point, step: Step) {
+pub fn Strategy.learn(
+  edit self,
+  knobs: [Knob],
+  best: Point,
+  tried: Point,
+  step: Step,
+  is_better: Bool,
+) {
   if step is :move {
     @round.has_moved = true
-    has_helped = is_progress(best.misses, tried.misses, least_round_gain)
+    has_helped = @is_progress(best.misses, tried.misses, least_round_gain)
     @failures = if has_helped { 0 } else { @failures + 1 }
-    if error_of(tried.misses) < error_of(best.misses) { @round.better_moves += 1 }
+    if is_better { @round.better_moves += 1 }
 
     // Moves that overshot say little about the slopes nearby, so they mustn't pile up on nudges
     // that measured those. Only the latest one counts.
-    if @round.is_fresh(best) { @model = @round.model }
+    if @is_fresh(best) { @model = @round.model }
   }
 
   turns = turns_between(knobs, best.setting, tried.setting)
   drift = replace(edit @round.drift, :unknown)
   if drift is :being_measured {
-    is_best = error_of(tried.misses) < error_of(best.misses)
-    turned_back = turns.map(turn => if is_best { 0.0 } else { -turn })
+    turned_back = turns.map(turn => if is_better { 0.0 } else { -turn })
     @round.drift = :measured(@model.predict(tried.misses, turned_back))
     return
   }
@@ -142,7 +156,7 @@ fn Strategy.widened(self, nudge: Nudge, turn: F64, knob: Knob, best: Point) -> N
 pub fn Strategy.propose(edit self, knobs: [Knob], best: Point, reach: Reach) -> Proposal? {
   if @round.to_nudge.is_empty() {
     bounds = bounds_of(reach, knobs, best.setting)
-    if @round.is_fresh(best) {
+    if @is_fresh(best) {
       if @round.better_moves >= max_small_gains { return none }
       return @fresh_move(best, bounds)
     }
@@ -167,8 +181,19 @@ pub fn Strategy.evidence(self, knobs: [Knob], best: Point) -> Evidence {
 }
 
 // Whether the round measured the slopes near `best`. The first one's nudges are too wide for that.
-fn Round.is_fresh(self, best: Point) -> Bool {
-  @began_at is some(misses) and not is_progress(misses, best.misses, least_round_gain)
+fn Strategy.is_fresh(self, best: Point) -> Bool {
+  @round.began_at is some(misses) and not @is_progress(misses, best.misses, least_round_gain)
+}
+
+fn Strategy.is_progress(self, before: [F64], after: [F64], least_gain: F64) -> Bool {
+  ranking = @ranking else return is_progress(before, after, least_gain)
+  ranking.is_progress(before, after, least_gain)
+}
+
+fn Strategy.plan(self, model: Model, misses: [F64], bounds: [Bounds]) -> Plan {
+  problem = Problem(model, misses, @spans)
+  ranking = @ranking else return plan(problem, bounds, goal: @goal)
+  ranking.plan(problem, bounds, @spans)
 }
 
 // Proposes a move on slopes that were measured nearby. That took a round of trials, so the best
@@ -176,9 +201,9 @@ fn Round.is_fresh(self, best: Point) -> Bool {
 // nudge comes first. It's of a single increment, so that any surprise is drift and not slope.
 fn Strategy.fresh_move(edit self, best: Point, bounds: [Bounds]) -> Proposal? {
   if @round.drift is :measured(misses) {
-    planned = plan(Problem(@model, misses, @spans), bounds, goal: @goal)
+    planned = @plan(@model, misses, bounds)
     is_move = planned.turns.any(turn => turn != 0.0)
-    if is_move and is_progress(best.misses, planned.misses, least_move_gain) {
+    if is_move and @is_progress(best.misses, planned.misses, least_move_gain) {
       return Proposal { step: :move, turns: planned.turns }
     }
   }
@@ -192,10 +217,16 @@ fn Strategy.fresh_move(edit self, best: Point, bounds: [Bounds]) -> Proposal? {
 }
 
 fn Strategy.move_by(self, model: Model, best: Point, bounds: [Bounds]) -> Proposal? {
-  planned = plan(Problem(model, best.misses, @spans), bounds, goal: @goal)
-  is_promising = is_progress(best.misses, planned.misses, least_move_gain)
-  if not is_promising and not @is_long_shot(planned, best) { return none }
+  planned = @plan(model, best.misses, bounds)
+  if not @is_promising(planned, best) { return none }
   Proposal { step: :move, turns: planned.turns }
+}
+
+// For a compromise any gain will do, since a move that gains little on one rank may also be the
+// only way to work on later ones.
+fn Strategy.is_promising(self, planned: Plan, best: Point) -> Bool {
+  if @ranking is some(ranking) { return ranking.is_gain(best.misses, planned.misses) }
+  is_progress(best.misses, planned.misses, least_move_gain) or @is_long_shot(planned, best)
 }
 
 // Whether a move goes further than a first nudge, for a gain that would show on the meter. That's
@@ -231,10 +262,15 @@ fn Strategy.turns_of(self, nudge: Nudge, knobs: [Knob], best: Point) -> List<F64
   } else if min(above, below) < nudge.size {
     above >= below
   } else {
-    error_of(@model.predict(best.misses, up)) <= error_of(@model.predict(best.misses, down))
+    @is_no_worse(@model.predict(best.misses, up), @model.predict(best.misses, down))
   }
 
   if goes_up { up } else { down }
+}
+
+fn Strategy.is_no_worse(self, misses: [F64], other: [F64]) -> Bool {
+  ranking = @ranking else return error_of(misses) <= error_of(other)
+  not ranking.is_gain(misses, other)
 }
 
 fn Strategy.turning(self, k: Int, turn: F64) -> List<F64> {

@@ -1,5 +1,6 @@
-// The slopes that a report's limits go by. If checks have taken the best setting away from where
-// the search measured those, each knob that's at a limit gets one nudge inward to measure its own.
+// The slopes that a report's limits go by. If later trials have taken the best setting away from
+// where the search measured those, each knob that's at a limit gets one nudge inward to measure its
+// own.
 
 import ./knob { Knob, Value, allows_all }
 import ./measurement { Measurement, misses_of }

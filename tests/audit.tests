@@ -5,10 +5,17 @@ import calibrator { Calibrator, Knob, Measurement, Obstacle, Outcome, Report, St
 // Far more than any test needs, so a calibration that gets this far isn't going to end.
 const too_many_trials = 1000
 
-pub data Run { outcome: Outcome, trial_count: Int, check_count: Int, is_best_a_check: Bool }
+pub data Run {
+  outcome: Outcome,
+  compromise: Measurement,
+  trial_count: Int,
+  seek_count: Int,
+  check_count: Int,
+  is_best_a_check: Bool,
+}
 
-// The trials that were made before any check.
-pub fn Run.search_count(self) -> Int { @trial_count - @check_count }
+// The trials that were made before the search gave up.
+pub fn Run.search_count(self) -> Int { @trial_count - @seek_count - @check_count }
 
 // How large a search's next move may be. `shares` has the share of its range for each knob.
 type Limits { shares: List<F64>, largest_next_move: F64 = 1.0 }
@@ -20,6 +27,7 @@ pub fn audited(knobs: [Knob], targets: [Target], measure: fn([F64]) -> List<F64>
   unlimited = Limits { shares: knobs.map(_ => 1.0) }
   var calibration = Calibrator(knobs, targets), limits = copy unlimited
   var history = List<List<F64>>(), checks = List<Check>(), check_count = 0
+  var seeking = copy unlimited, seek_count = 0
   var gave_up_at = List<Value>(), is_best_a_check = false, nudged_inward = List<Int>()
   loop {
     trial = copy match calibration.status {
@@ -28,12 +36,14 @@ pub fn audited(knobs: [Knob], targets: [Target], measure: fn([F64]) -> List<F64>
         if outcome is :stuck(report) {
           audit_report(calibration, report, history, checks)
 
-          // No limit goes by slopes that a check has left behind.
+          // No limit goes by slopes that seeking or a check has left behind.
           expect report.best.setting == gave_up_at
             or at_one_end(knobs, report.best.setting).all(k => nudged_inward.has(k))
         }
 
-        return Run { outcome, trial_count: calibration.trial_count, check_count, is_best_a_check }
+        compromise = calibration.compromise else panic("a trial has been recorded")
+        trial_count = calibration.trial_count
+        return Run { outcome, compromise, trial_count, seek_count, check_count, is_best_a_check }
       }
     }
 
@@ -71,13 +81,26 @@ pub fn audited(knobs: [Knob], targets: [Target], measure: fn([F64]) -> List<F64>
       == if is_new_compromise { some(measured) } else { compromise_before }
 
     if is_better { is_best_a_check = trial.purpose is :check(_) }
-    if trial.purpose is :check(_) { check_count += 1 } else { gave_up_at = best.setting }
+    match trial.purpose {
+      :check(_) => check_count += 1
+      :seek(_) => seek_count += 1
+      :start | :nudge(_) | :move => {
+        expect seek_count == 0 and check_count == 0
+        gave_up_at = best.setting
+      }
+    }
+
     from = before else continue
     expect checks.is_empty() or trial.purpose is :check(_)
     match trial.purpose {
       :start => {}
       :nudge(k) => limits.audit(knobs, from.setting, trial.setting, :nudge(k), is_better)
       :move => limits.audit(knobs, from.setting, trial.setting, :move, is_better)
+      :seek(step) => {
+        expect check_count == 0 and targets.any(target => target.rank != targets[0].rank)
+        compromise = compromise_before else panic("a trial has been recorded")
+        seeking.audit(knobs, compromise.setting, trial.setting, step, is_new_compromise)
+      }
       :check(aim) if aim.targets == List.filled_by(targets.size, t => t) => {
         :nudge(k) = aim.step else panic("no check moves toward all the targets")
         expect from.setting != gave_up_at

@@ -1,6 +1,6 @@
 // Ranked targets, and the compromise that keeps the important ones.
 
-import calibrator { Calibrator, Knob, Report, Target, Trial, Value }
+import calibrator { Calibrator, Knob, KnobAtEnd, Report, Target, Trial, Value }
 import ./audit { audited }
 
 // Each knob goes from 0 to 10 by 1.
@@ -85,4 +85,43 @@ test "equal ranks give the same trials and text as no ranks, and the compromise 
   expect calibration.compromise == calibration.best
   expect calibration.status is :finished(:stuck(report))
     and "{report}" == "missed p, q; these targets conflict: p, q"
+}
+
+test "the compromise meets whichever rival ranks first" {
+  (p_rank, q_rank, value, missed) = each((1, 2, Value(2), "q"), (2, 1, Value(8), "p"))
+  compromise = report_of(["a"], rivals(p_rank, q_rank), s => [s[0], s[0]]).compromise
+  expect compromise.setting == [value] and compromise.missed == [missed]
+}
+
+test "rivals that share a rank are balanced, whatever a later rank wants" {
+  targets = rivals(1, 1) + [Target("r", 9.0, 0.5, rank: 2)]
+  report = report_of(["a"], targets, s => [s[0], s[0], s[0]])
+  expect report.compromise.setting == [5] and report.compromise.missed == ["p", "q", "r"]
+  expect report.best.setting == [6] and report.best.error == 83.0
+}
+
+test "a rank that can't be met is brought as close as earlier ranks allow" {
+  targets = [Target("p", 12.0, 0.5, 1), Target("q", 10.0, 0.5, 2), Target("r", 9.0, 0.5, 5)]
+  report = report_of(["a", "b"], targets, s => [s[0] + s[1], s[0] - s[1], s[1]])
+  expect report.compromise.setting == [10, 2] and report.compromise.missed == ["q", "r"]
+  expect report.compromise.limits == [KnobAtEnd { knob: "a", end: :high }]
+  expect report.best.setting == [10, 4]
+}
+
+test "later ranks are still worked on behind one that's out of reach" {
+  targets = [Target("p", 20.0, 1.0, 1), Target("q", 13.0, 0.5, 2), Target("r", 9.0, 0.5, 3)]
+  report = report_of(["a", "b"], targets, s => [s[0], s[0] + s[1], s[1]])
+  expect report.obstacles.has(:out_of_reach("p"))
+  expect report.compromise.setting == [10, 3] and report.compromise.missed == ["p", "r"]
+}
+
+test "the taps give the right temperature, with nearly all the flow that it allows" {
+  knobs = [Knob("hot", 0, 10, 0.1), Knob("cold", 0, 10, 0.1, start: 2)]
+  targets = [Target("flow", 19.5, 0.2, rank: 2), Target("temperature", 45.0, 0.5, rank: 1)]
+  run = audited(knobs, targets, s => {
+    [s[0] + s[1], (60.0 * s[0] + 10.0 * s[1]) / max(s[0] + s[1], 0.1)]
+  })
+
+  :stuck(report) = run.outcome else panic("that much flow is too cold")
+  expect report.compromise.missed == ["flow"] and report.compromise.readings[0] >= 14.0
 }
