@@ -1,6 +1,7 @@
 // Calibrates a smooth rig with as many targets as knobs, and prints the trials and the time that it
 // took. Unless STRAY is 0, that target, counting from 1, is moved so far that it should end stuck.
-// It exits with 1 if it ends the wrong way, or is over either limit.
+// The targets are dealt in turn among RANKS ranks. It exits with 1 if it ends the wrong way, or is
+// over either limit.
 
 import calibrator { Calibrator, Knob, Target }
 import random
@@ -12,8 +13,9 @@ fn readings_at(weights: [List<F64>], setting: [F64]) -> List<F64> {
 }
 
 fn main() -> u8 {
-  [size, stray, seed, max_trials, max_seconds] = Env.args().filter_map(arg => arg.to_int()) else {
-    Log.line("usage: many_knobs KNOBS STRAY SEED MAX-TRIALS MAX-SECONDS")
+  [size, stray, ranks, seed, max_trials, max_seconds] = Env.args()
+      .filter_map(arg => arg.to_int()) else {
+    Log.line("usage: many_knobs KNOBS STRAY RANKS SEED MAX-TRIALS MAX-SECONDS")
     return 2
   }
 
@@ -26,12 +28,13 @@ fn main() -> u8 {
   if stray > 0 { wanted[stray - 1] += 1.5 }
   var calibration = Calibrator(
     List.filled_by(size, k => Knob("knob {k}", 0, 1, 0.001)),
-    List.filled_by(size, t => Target("target {t}", wanted[t], 0.01)),
+    List.filled_by(size, t => Target("target {t}", wanted[t], 0.01, rank: 1 + t % ranks)),
   )
 
   began = Clock.monotonic()
-  var checks = 0
+  var seeks = 0, checks = 0
   while calibration.status is :waiting(trial) {
+    if trial.purpose is :seek(_) { seeks += 1 }
     if trial.purpose is :check(_) { checks += 1 }
     calibration.record(readings_at(weights, trial.setting.map(value => F64(value))))
   }
@@ -39,7 +42,7 @@ fn main() -> u8 {
   seconds = (Clock.monotonic() - began).float_seconds()
   trials = calibration.trial_count
   is_stuck = calibration.status is :finished(:stuck(_))
-  ending = if is_stuck { "stuck after {checks} checks," } else { "calibrated" }
+  ending = if is_stuck { "stuck after {seeks} seeking and {checks} checks," } else { "calibrated" }
   Console.print("{size} knobs, seed {seed}: {ending} in {trials} trials, {seconds.to_fixed(2)} s")
   if is_stuck == (stray > 0) and trials <= max_trials and seconds <= F64(max_seconds) {
     0

@@ -5,10 +5,10 @@ set -e
 mkdir -p tmp
 stet build bench/many_knobs.stet -o tmp/many_knobs_slow
 for seed in $(seq 16); do
-  tmp/many_knobs_slow 40 0 "$seed" 100 1
-  tmp/many_knobs_slow 150 0 "$seed" 470 15
-  tmp/many_knobs_slow 300 0 "$seed" 1240 150
-  tmp/many_knobs_slow 40 40 "$seed" 750 30
-  tmp/many_knobs_slow 40 1 "$seed" 8200 30
-  tmp/many_knobs_slow 80 80 "$seed" 1500 60
+  tmp/many_knobs_slow 40 0 1 "$seed" 100 1
+  tmp/many_knobs_slow 150 0 1 "$seed" 470 15
+  tmp/many_knobs_slow 300 0 1 "$seed" 1240 150
+  tmp/many_knobs_slow 40 40 1 "$seed" 750 30
+  tmp/many_knobs_slow 40 1 1 "$seed" 8200 30
+  tmp/many_knobs_slow 80 80 1 "$seed" 1500 60
 done

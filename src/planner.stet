@@ -16,7 +16,7 @@ pub const max_branches = 2000
 // A branch's work is about knobs × knobs × targets, so with hundreds of each, those branches take
 // minutes. After this much work, which is all of them for fifty of each, it settles for a move that
 // promises to halve the error, or to come within `near_least` of the least that any could leave.
-pub const ample_work = 2.5e8
+const ample_work = 2.5e8
 const near_least = 0.01
 
 // A branch is only searched if it might beat the best move so far by this share.

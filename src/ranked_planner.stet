@@ -4,34 +4,43 @@
 // reached. As in the planner, branch and bound then settles the knobs on their increments.
 
 import ./model { Model }
-import ./planner { Branch, Plan, ample_work, is_progress, least_edge, max_branches, rounded, split }
+import ./planner { Branch, Plan, is_progress, least_edge, max_branches, rounded, split }
 import ./ranks { ranks_of }
 import ./solver { Bounds, Problem }
 import ./target { Target, error_of, excess }
 
 // Later ranks pull the earlier ones to the edges of their tolerances, where the model's least
 // mistake loses them. So a move keeps to the smallest of these shares of those tolerances that
-// still gives `fair_gain` of what the whole would.
-const margins: [F64; 3] = [0.5, 0.8, 0.95]
+// still gives `fair_gain` of what the whole would, if knobs could stop between increments.
+const margins: [F64; 4] = [0.5, 0.8, 0.95, 1.0]
 const fair_gain = 0.5
 
-// A target that can be met is aimed within this share of its tolerance, since holding it isn't
-// exact. For the same reason, a rank that can't be is held this many tolerances closer than it got.
-const inside_edge = 0.999
-const pressure = 1e-5
-
-// A target is held by giving it this many times the weight that the later rank pulls with. The
-// limit keeps the solver's products from overflowing.
-const hold_strength = 1e3
+// A target is held by a weight that makes it this many times as strong as the rank that pulls on
+// it. Much more, and the solver's damping, which grows with it, would drown that rank's weaker
+// targets. The limit on weights keeps the solver's products from overflowing.
+const hold_strength = 1e5
 const max_weight = 1e12
+
+// A hold still gives way, by less than `leak` tolerances. So a target that can be met is aimed
+// within this share of its tolerance.
+const leak = 1e-5
+const inside_edge = 0.999
 
 // Distances that differ by less than this many tolerances, and this share of themselves, may differ
 // only by rounding in the slopes.
 const least_difference = 1e-9
 const least_share = 1e-12
 
+// A branch's work is the planner's for each rank, and a move is searched for at every margin. So
+// this is far less than the planner's limit. With many knobs, the margins make up for plain
+// rounding.
+const ample_work = 1e7
+
 // Each group has the positions of one rank's targets, and the first matters most.
 pub type Ranking { groups: List<List<Int>> }
+
+// An earlier rank's target, and how many tolerances later ranks may leave it from its value.
+data Hold { target: Int, width: F64 }
 
 pub fn Ranking.new(targets: [Target]) -> Ranking {
   positions = List.filled_by(targets.size, t => t)
@@ -71,46 +80,53 @@ pub fn Ranking.is_progress(self, before: [F64], after: [F64], least_gain: F64) -
   false
 }
 
-// Returns the best move that it finds within `bounds`, which may be no move at all.
+// Returns a move within `bounds` that should be ahead, or no move at all if it finds none.
 pub fn Ranking.plan(self, problem: Problem, bounds: [Bounds], spans: [F64]) -> Plan {
-  bold = rounded(problem, @best_turns(problem, bounds, spans))
-  (at_rest, at_best) = (@distances(problem.misses), @distances(bold.misses))
-  gaining = first_gain(at_rest, at_best) else return bold
+  stay = rounded(problem, bounds.map(_ => 0.0))
+  at_rest = @distances(stay.misses)
+  ideal = @distances(problem.predict(@solve(problem, Branch { bounds, guess: stay.turns }, spans)))
   var met = List<Int>()
   for r, group in @groups {
-    if not is_further(at_best[r], 0.0) { met.extend(group) }
+    if ideal[r] == 0.0 { met.extend(group) }
   }
 
-  fair = at_rest[gaining] - fair_gain * (at_rest[gaining] - at_best[gaining])
+  positions = List.filled_by(stay.misses.size, t => t)
+  var best = copy stay
   for margin in margins {
-    if met.all(t => bold.misses[t].abs() <= margin) { break }
-    weights = List.filled_by(bold.misses.size, t => if met.has(t) { 1.0 / margin } else { 1.0 })
-    narrowed = weighted(problem, List.filled_by(weights.size, t => t), weights, spans)
-    careful = rounded(problem, @best_turns(narrowed, bounds, spans))
-    distances = @distances(careful.misses)
-    if first_gain(at_rest, distances) == gaining and distances[gaining] <= fair { return careful }
+    weights = positions.map(t => if met.has(t) { 1.0 / margin } else { 1.0 })
+    found = @best_move(problem, weighted(problem, positions, weights, spans), bounds, spans)
+    if is_fair(@distances(found.misses), ideal, at_rest) { return found }
+    if @is_gain(best.misses, found.misses) { best = found }
   }
 
-  bold
+  best
 }
 
-fn Ranking.best_turns(self, problem: Problem, bounds: [Bounds], spans: [F64]) -> List<F64> {
-  at_rest = @distances(problem.misses)
-  var best = bounds.map(_ => 0.0), at_best = copy at_rest
-  var branches: List<Branch> = [Branch { bounds, guess: best }]
+// Whether a move gains its fair share at the first rank where the ideal one gains.
+fn is_fair(found: [F64], ideal: [F64], at_rest: [F64]) -> Bool {
+  r = first_gain(at_rest, ideal) else return false
+  first_gain(at_rest, found) == r and at_rest[r] - found[r] >= fair_gain * (at_rest[r] - ideal[r])
+}
+
+// Branches are solved for the problem that's `aimed` at, and judged by the real one.
+fn Ranking.best_move(
+  self,
+  problem: Problem,
+  aimed: Problem,
+  bounds: [Bounds],
+  spans: [F64],
+) -> Plan {
+  var best = rounded(problem, bounds.map(_ => 0.0))
+  at_rest = @distances(best.misses)
+  var branches: List<Branch> = [Branch { bounds, guess: best.turns }]
   branch_work = F64(bounds.size).powi(2) * F64(problem.misses.size) * F64(@groups.size)
   for searched in 0..max_branches {
     if F64(searched) * branch_work > ample_work { break }
     branch = branches.pop() else break
-    turns = @solve(problem, branch, spans)
+    turns = @solve(aimed, branch, spans)
     candidate = rounded(problem, turns)
-    distances = @distances(candidate.misses)
-    if first_gain(at_best, distances) is not none {
-      best = candidate.turns
-      at_best = distances
-    }
-
-    if may_beat(@distances(problem.predict(turns)), at_best, at_rest) {
+    if @is_gain(best.misses, candidate.misses) { best = candidate }
+    if may_beat(@distances(problem.predict(turns)), @distances(best.misses), at_rest) {
       branches.append(split(problem, branch.bounds, turns))
     }
   }
@@ -124,7 +140,7 @@ fn may_beat(least: [F64], at_best: [F64], at_rest: [F64]) -> Bool {
   for r, best in at_best {
     edge = least_edge * min(best, (at_rest[r] - best).abs() + 0.01)
     if is_further(best - edge, least[r]) { return true }
-    if is_further(least[r], best + pressure) { return false }
+    if is_further(least[r], best + leak) { return false }
   }
 
   false
@@ -133,40 +149,42 @@ fn may_beat(least: [F64], at_best: [F64], at_rest: [F64]) -> Bool {
 // Returns the best turns in a branch, as if knobs could stop between their increments.
 fn Ranking.solve(self, problem: Problem, branch: Branch, spans: [F64]) -> List<F64> {
   var turns = List.filled_by(spans.size, k => branch.bounds[k].nearest(branch.guess[k]))
-  var misses = problem.predict(turns)
-  var held = List<Int>(), widths = List<F64>()  // each held target, and how far it may miss by
+  var misses = problem.predict(turns), holds = List<Hold>()
   for group in @groups {
-    if group.any(t => misses[t].abs() > inside_edge + pressure) {
-      weight = holding_weight(problem, group, spans)
-      weights = held.map(_ => weight) + group.map(_ => 1.0)
-      stage = weighted(problem, copy held + group, weights, spans)
-      for slack in [inside_edge, 1.0] {
-        slacks = widths.map(width => weight * width) + group.map(_ => slack)
-        turns = stage.solve_each(branch.bounds, slacks, turns)
+    if group.any(t => misses[t].abs() > inside_edge + leak) {
+      weights = holding_weights(problem, holds, group, spans)
+      chosen = holds.map(hold => hold.target) + group
+      stage = weighted(problem, chosen, copy weights + group.map(_ => 1.0), spans)
+      held = List.filled_by(holds.size, i => weights[i] * holds[i].width)
+      turns = stage.solve_each(branch.bounds, copy held + group.map(_ => inside_edge), turns)
+      misses = problem.predict(turns)
+
+      // Targets that stay missed are balanced by their real errors, which begin at the very edge.
+      if group.any(t => excess(misses[t]) > 0.0) {
+        slacks = group.map(t => if excess(misses[t]) > 0.0 { 1.0 } else { inside_edge })
+        turns = stage.solve_each(branch.bounds, held + slacks, turns)
         misses = problem.predict(turns)
-        if group.all(t => excess(misses[t]) == 0.0) { break }
       }
     }
 
-    // The pressure is shared in proportion to the excesses, so that it leaves their balance alone.
-    distance = max(error_of(group.map(t => misses[t])).sqrt(), pressure)
-    held.extend(group)
     for t in group {
-      widths.push(max(misses[t].abs() - pressure * excess(misses[t]) / distance, inside_edge))
+      holds.push(Hold { target: t, width: max(misses[t].abs(), inside_edge) })
     }
   }
 
   turns
 }
 
-// Returns a weight for the held targets that the targets in `group` can't noticeably pull against.
-fn holding_weight(problem: Problem, group: [Int], spans: [F64]) -> F64 {
+// Returns a weight for each hold that the targets in `group` can't noticeably pull against.
+fn holding_weights(problem: Problem, holds: [Hold], group: [Int], spans: [F64]) -> List<F64> {
   var pull = 1.0
   for t in group {
     pull = max(pull, problem.misses[t].abs() + problem.model.sweep(t, spans))
   }
 
-  min(hold_strength * pull, max_weight)
+  holds.map(hold => {
+    min(hold_strength * pull / max(problem.model.sweep(hold.target, spans), 1.0), max_weight)
+  })
 }
 
 // Returns the problem of just the chosen targets, with each one's misses multiplied by its weight.

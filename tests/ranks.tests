@@ -125,3 +125,12 @@ test "the taps give the right temperature, with nearly all the flow that it allo
   :stuck(report) = run.outcome else panic("that much flow is too cold")
   expect report.compromise.missed == ["flow"] and report.compromise.readings[0] >= 14.0
 }
+
+test "a target that can be met isn't lost by a hair because another of its rank can't be" {
+  knobs = ["a", "b"].map(name => Knob(name, 0, 10, 0.000000001))
+  targets = [Target("p", 2.0, 0.5, 1), Target("far", 20.0, 0.5, 1), Target("q", 8.0, 0.5, 2)]
+  :stuck(report) =
+    audited(knobs, targets, s => [s[0], s[1], s[0]]).outcome else panic("p and q conflict")
+  expect report.compromise.missed == ["far", "q"]
+  expect report.compromise.setting[0] >= 2.499 and report.compromise.setting[1] == 10
+}
