@@ -173,3 +173,46 @@ test "a success is the compromise too" {
   expect run.outcome is :calibrated(found) and found == run.compromise
   expect run.compromise.setting == [200, 183, 175] and run.trial_count == 7
 }
+
+// The most light is found as if knobs could stop between increments, so it's never too little.
+test "at drawn colors, 98% of compromises have the color and 95% of the light, in few trials" {
+  set_time_limit(120s)
+  var stuck = 0, good = 0, seek_count = 0
+  for seed in 0..1000 {
+    var rng = random.new(seed)
+    color = measure(List.filled_by(3, _ => Value(rng.between(0, 255))))
+    run = audited(
+      lamp_knobs(),
+      color_first(color[0], color[1], 300.0 + 650.0 * rng.float()),
+      read_lamp,
+    )
+    :stuck(report) = run.outcome else continue
+    stuck += 1
+    seek_count += run.seek_count
+
+    // This is any light from a twentieth more than the compromise has, upward.
+    too_much =
+      lamp_targets(color[0], color[1], report.compromise.readings[2] / 0.95 + 1000.0, 1000.0)
+    if report.compromise.missed == ["lux"] and not lamp_can_meet(too_much, ["x", "y", "lux"]) {
+      good += 1
+    }
+  }
+
+  expect stuck > 500 and 100 * good >= 98 * stuck and seek_count <= 25 * stuck
+}
+
+test "through a noisy meter, seeking still ends soon, and nearly always with the color" {
+  var rng = random.new(0), colored = 0
+  for _ in 0..200 {
+    targets = color_first(0.3127, 0.329, 950.0)
+    run = audited(lamp_knobs(), targets, setting => {
+      readings = read_lamp(setting)
+      List.filled_by(3, t => readings[t] + 0.3 * targets[t].tolerance * rng.normal())
+    })
+
+    expect run.seek_count <= 40
+    if run.outcome is :stuck(report) and report.compromise.missed == ["lux"] { colored += 1 }
+  }
+
+  expect colored >= 190
+}

@@ -1,8 +1,8 @@
 // Sets what reports estimate beside the truth, on drawn rigs of many shapes.
 
-import calibrator { Knob, Limit, Outcome, Report, Target, Value }
+import calibrator { Knob, Limit, Report, Target, Value }
 import random
-import ./audit { audited, error_of, named_by }
+import ./audit { Run, audited, error_of, named_by }
 import ./bands { Band, can_all_hold }
 
 // Targets that can be brought within this many tolerances may count as no obstacle (NOTES.md).
@@ -49,8 +49,8 @@ fn Rig.levels(self, setting: [F64]) -> List<F64> {
   })
 }
 
-fn Rig.outcome(self) -> Outcome {
-  audited(@knobs, @targets, setting => sums(@weights, @levels(setting))).outcome
+fn Rig.run(self) -> Run {
+  audited(@knobs, @targets, setting => sums(@weights, @levels(setting)))
 }
 
 // Whether some setting in range meets the named targets, if knobs may stop between increments.
@@ -121,7 +121,7 @@ fn stuck_rigs(span: Int, stray: F64, power: F64 = 1.0) -> List<(Rig, Report)> {
   var stuck = List<(Rig, Report)>()
   for seed in 0..2000 {
     rig = drawn_rig(seed, span, stray, power)
-    if rig.outcome() is :stuck(report) { stuck.push((rig, report)) }
+    if rig.run().outcome is :stuck(report) { stuck.push((rig, report)) }
   }
 
   expect 1000 < stuck.size < 1900
@@ -234,4 +234,68 @@ test "on a linear rig, a target that's any distance out of reach has every knob 
   run = audited(knobs, [far], setting => sums([weights], setting))
   expect run.outcome is :stuck(report)
     and report.limits.count(limit => limit.is_pressing) == knobs.size
+}
+
+// Returns the drawn rigs whose ranks differ and that end stuck, out of 2,000, with their runs.
+fn ranked_rigs(span: Int, power: F64) -> List<(Rig, Run)> {
+  var stuck = List<(Rig, Run)>(), rng = random.new(1)
+  for seed in 0..2000 {
+    var rig = drawn_rig(seed, span, stray: 0.5, power: power)
+    rig.targets = rig.targets.map(t => Target(t.name, t.value, t.tolerance, rng.between(1, 4)))
+    run = rig.run()
+    if run.outcome is :stuck(report) and report.ranks_differ { stuck.push((rig, run)) }
+  }
+
+  expect stuck.size > 1000
+  stuck
+}
+
+// Returns the targets down to the last rank that can be met with half of each tolerance to spare.
+fn Rig.easy_targets(self) -> List<Text> {
+  var easy = List<Text>()
+  for rank in 1..=4 {
+    names = @targets.filter(target => target.rank <= rank).map(target => target.name)
+    if @can_meet(names, stretch: 0.5) { easy = names }
+  }
+
+  easy
+}
+
+// Whether some setting brings each missed target of a rank `gain` tolerances closer, and takes no
+// other target of that rank or an earlier one further out than it's allowed or already is. Seeking
+// may leave the last thousandth of a tolerance unused.
+fn Rig.can_improve_on(self, readings: [F64], rank: Int, gain: F64) -> Bool {
+  var eased = copy self, has_missed = false
+  for t, edit target in eased.targets {
+    distance = (readings[t] - target.value).abs()
+    is_to_gain = target.rank == rank and distance > (1.0 + gain) * target.tolerance
+    allowed = if is_to_gain { distance - gain * target.tolerance } else { distance }
+    target = Target(target.name, target.value, max(allowed, 0.999 * target.tolerance), target.rank)
+    if is_to_gain { has_missed = true }
+  }
+
+  has_missed
+    and eased.can_meet(@targets.filter(target => target.rank <= rank).map(target => target.name))
+}
+
+// README.md gives these rates. The ticket asks for 99% of the first count, on linear rigs.
+test "a compromise meets the first ranks that can be met, and leaves little to gain on any other" {
+  set_time_limit(120s)
+  (power, percent_loose) = each((1.0, 0), (2.2, 1))
+  rigs = ranked_rigs(fine, power)
+  var easy = 0, kept = 0, loose = 0
+  for (rig, run) in rigs {
+    :stuck(report) = run.outcome else panic("these are the stuck ones")
+    names = rig.easy_targets()
+    if not names.is_empty() {
+      easy += 1
+      if not names.any(name => report.compromise.missed.has(name)) { kept += 1 }
+    }
+
+    readings = report.compromise.readings
+    if [1, 2, 3, 4].any(rank => rig.can_improve_on(readings, rank, gain: 0.1)) { loose += 1 }
+  }
+
+  expect easy > 500 and 100 * kept >= 99 * easy
+  expect 100 * loose <= percent_loose * rigs.size
 }

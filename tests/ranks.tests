@@ -1,6 +1,6 @@
 // Ranked targets, and the compromise that keeps the important ones.
 
-import calibrator { Calibrator, Knob, KnobAtEnd, Report, Target, Trial, Value }
+import calibrator { Calibrator, Knob, KnobAtEnd, Limit, Report, Target, Trial, Value }
 import ./audit { audited }
 
 // Each knob goes from 0 to 10 by 1.
@@ -133,4 +133,50 @@ test "a target that can be met isn't lost by a hair because another of its rank 
     audited(knobs, targets, s => [s[0], s[1], s[0]]).outcome else panic("p and q conflict")
   expect report.compromise.missed == ["far", "q"]
   expect report.compromise.setting[0] >= 2.499 and report.compromise.setting[1] == 10
+}
+
+test "the first seeking move may go anywhere in range, and can be a success" {
+  // Only a = 4 and b = 1 will do, and the search's worse nudges have ruled out a move that large.
+  knobs = [Knob("a", 0, 4, 1, start: 0), Knob("b", 0, 4, 1, start: 0)]
+  targets = [Target("gap", 0.0, 0.001), Target("level", 4.0, 0.5, rank: 2)]
+  run = audited(knobs, targets, s => [s[0] - 4.0 * s[1], s[0]])
+  expect run.outcome is :calibrated(found) and found.setting == [4, 1] and run.seek_count == 1
+}
+
+test "a seeking move that isn't ahead halves the next, even if it's the best" {
+  var calibration =
+    Calibrator([Knob("a", 0, 100, 1)], [Target("p", 10.0, 0.5, 1), Target("q", 90.0, 0.5, 2)])
+  while calibration.status is :waiting(trial) and trial.purpose is not :seek(_) {
+    calibration.record(List.filled(2, F64(trial.setting[0])))
+  }
+
+  before = calibration.compromise else panic("there have been readings")
+  expect calibration.status == :waiting(Trial { setting: [10], purpose: :seek(:move) })
+  calibration.record([60.0, 90.0])
+  expect calibration.compromise == before
+    and calibration.best is some(best)
+    and best.setting == [10]
+
+  while calibration.status is :waiting(trial) and trial.purpose is :seek(:nudge(_)) {
+    calibration.record([60.0, 0.0])
+  }
+
+  :waiting(next) = calibration.status else panic("it should want another trial")
+  expect next.purpose == :seek(:move)
+  expect 2 * (next.setting[0] - before.setting[0]).abs() <= (before.setting[0] - 10).abs()
+}
+
+test "a seeking trial that becomes the best earns a nudge inward, which says what's pressing" {
+  targets = [Target("line", -20.0, 1.0, rank: 1), Target("curve", 30.0, 1.0, rank: 2)]
+  run = audited([Knob("a", 0, 10, 0.1)], targets, s => [4.0 * s[0], s[0] * s[0] - 4.0 * s[0]])
+  :stuck(report) = run.outcome else panic("the line never goes below zero")
+  expect report.best.setting == [0] and not run.is_best_a_check
+  expect report.limits == [Limit { knob: "a", end: :low, is_pressing: true }]
+}
+
+test "a seeking trial can rule out an obstacle" {
+  // The flash only shows at 2, where seeking goes for p.
+  targets = rivals(1, 2) + [Target("flash", 1.0, 0.1, rank: 3)]
+  report = report_of(["a"], targets, s => [s[0], s[0], if s[0] == 2.0 { 1.0 } else { 0.0 }])
+  expect report.obstacles == [:conflict(["p", "q"])] and report.compromise.missed == ["q"]
 }

@@ -201,6 +201,7 @@ fn shaped(shape: Int, x: F64) -> F64 {
 // The last two seeds once crept along for thousands of trials, each a tiny bit better.
 test "a hopeless rig with kinks, steps and waves is given up on in good time" {
   var rng = random.new(each(List.filled_by(60, seed => seed) + [13439, 16743]))
+  is_ranked = each(false, true)
   knob_count = rng.between(1, 5)
   target_count = rng.between(1, 5)
   increments: List<Value> = [0.000000001, 0.0001, 0.01, 0.25, 1]
@@ -209,7 +210,12 @@ test "a hopeless rig with kinks, steps and waves is given up on in good time" {
   rig = Rig { weights, powers: knobs.map(_ => 1.0) }
   shapes = weights.map(_ => rng.below(6))
   targets = List.filled_by(target_count, t => {
-    Target("target {t}", rng.normal(), F64(10).powi(-rng.between(1, 9)))
+    Target(
+      "target {t}",
+      rng.normal(),
+      F64(10).powi(-rng.between(1, 9)),
+      if is_ranked { 1 + t } else { 1 },
+    )
   })
 
   run = audited(knobs, targets, setting => {
@@ -217,7 +223,7 @@ test "a hopeless rig with kinks, steps and waves is given up on in good time" {
     List.filled_by(target_count, t => shaped(shapes[t], sums[t]))
   })
 
-  expect run.search_count() <= 150 and run.check_count <= 250
+  expect run.search_count() <= 150 and run.seek_count <= 250 and run.check_count <= 250
 }
 
 fn drawn_rank(edit rng: random.Rng, is_ranked: Bool) -> Int {
