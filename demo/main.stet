@@ -1,4 +1,5 @@
-// Calibrates a simulated lamp to daylight white, and then asks for more light than it has.
+// Calibrates a simulated lamp to daylight white, and then asks for more light than it has. The
+// color matters most, so the compromise keeps that and gives as much light as there is.
 
 import calibrator { Calibrator, Knob, Target, Value }
 
@@ -19,7 +20,7 @@ fn calibrate_to(lux: F64) {
   targets = [
     Target("x", 0.3127, tolerance: 0.002),
     Target("y", 0.3290, tolerance: 0.002),
-    Target("lux", lux, tolerance: 5.0),
+    Target("lux", lux, tolerance: 5.0, rank: 2),
   ]
 
   var calibration = Calibrator(knobs, targets)
@@ -44,6 +45,8 @@ fn calibrate_to(lux: F64) {
       }
       :finished(:stuck(report)) => {
         Console.print("Closest:      {describe(report.best.setting, report.best.readings)}")
+        compromise = report.compromise
+        Console.print("Compromise:   {describe(compromise.setting, compromise.readings)}")
         Console.print("Stuck: {report}")
         return
       }

@@ -9,8 +9,10 @@ test "the lamp reaches 500 lux of white, and runs out of red before 950" {
   code = with Console = edit stdout, Log = FakeLog.new() { main() }
   printed = stdout.out.utf8_lossy()
   expect code == 0 and printed.count("Calibrated:") == 1
+  expect printed.contains("Compromise:   255 236 224  x 0.3109  y 0.3299  865 lux\n")
   expect printed.ends_with(
-    "these targets conflict: x, y, lux; red is at its high limit, and needs more room\n"
+    "these targets conflict: x, y, lux; red is at its high limit, and needs more room; "
+      + "the compromise misses lux; the compromise has red at its high limit\n"
   )
 }
 
