@@ -3,6 +3,7 @@
 import ./src/calibration { Calibrator, Outcome, Trial }
 import ./src/knob { Knob, Value, allows_all }
 import ./src/measurement { is_on_target }
+import ./src/ranks { meets_down_to }
 import ./src/reach { gap, is_half_or_less, scaled, trimmed, width_of }
 import ./src/target { Target }
 
@@ -33,6 +34,66 @@ spec fn next_move_is_half_or_less(calibration: Calibrator, from: [Value], to: [V
   best = calibration.best else return false
   every k, knob in calibration.knobs {
     is_half_or_less(gap(best.setting[k], next.setting[k]), knob, calibration.knobs, from, to)
+  }
+}
+
+// After a seeking move that isn't ahead, the next seeking move is at most half its size, whatever
+// trials come between the two and whatever they read.
+pub fn seeking_move_behind_then_others(
+  edit calibration: Calibrator,
+  readings: [F64],
+  later: [List<F64>],
+) {
+  spec was = old calibration
+
+  claim if succeeds and was.status is :waiting(behind) and was.compromise is some(compromise) {
+    if behind.purpose is :seek(:move) and not was.is_overtaken_by(readings) {
+      next_seeking_move_is_half_or_less(calibration, compromise.setting, behind.setting)
+    }
+  }
+
+  calibration.record(readings)
+  for later_readings in later {
+    invariant if was.status is :waiting(behind) and was.compromise is some(compromise) {
+      if behind.purpose is :seek(:move) and not was.is_overtaken_by(readings) {
+        calibration.seeks_half_or_less(compromise.setting, behind.setting)
+      }
+    }
+
+    if calibration.status is :waiting(trial) and trial.purpose is :seek(:move) { return }
+    calibration.record(later_readings)
+  }
+}
+
+spec fn next_seeking_move_is_half_or_less(
+  calibration: Calibrator,
+  from: [Value],
+  to: [Value],
+) -> Bool {
+  :waiting(next) = calibration.status else return true
+  if next.purpose is not :seek(:move) { return true }
+  compromise = calibration.compromise else return false
+  every k, knob in calibration.knobs {
+    is_half_or_less(gap(compromise.setting[k], next.setting[k]), knob, calibration.knobs, from, to)
+  }
+}
+
+// Whatever came before a trial and whatever comes after it, if it met every target down to some
+// rank, so does the compromise.
+pub fn met_ranks_are_never_lost(
+  edit calibration: Calibrator,
+  readings: [F64],
+  rank: Int,
+  later: [List<F64>],
+) {
+  claim if succeeds and meets_down_to(calibration.targets, readings, rank) {
+    calibration.compromise is some(compromise)
+      and meets_down_to(calibration.targets, compromise.readings, rank)
+  }
+
+  calibration.record(readings)
+  for later_readings in later {
+    calibration.record(later_readings) catch _ { continue }
   }
 }
 

@@ -4,6 +4,7 @@ import ./inquiry { Inquiry }
 import ./knob { Knob, Value, allows_all }
 import ./measurement { Measurement, is_on_target, meets_all, misses_of }
 import ./ranks { is_ahead, meets_down_to, ranks_of }
+import ./reach { is_half_or_less }
 import ./report { Report, report_on }
 import ./search { Search }
 import ./strategy { Step }
@@ -492,6 +493,15 @@ pub spec fn Calibrator.has_recorded(self, readings: [F64]) -> Bool {
 
 pub spec fn Calibrator.reaches_no_further(self, was: Calibrator) -> Bool {
   @search.reaches_no_further(was.search)
+}
+
+// Whether seeking has ended for good, or else is held to half of the move from `from` to `to`.
+pub spec fn Calibrator.seeks_half_or_less(self, from: [Value], to: [Value]) -> Bool {
+  :waiting(trial) = @status else return true
+  seeking = @seeking else return trial.purpose is :check(_)
+  every k, knob in @knobs {
+    is_half_or_less(seeking.reach.distances[k].units, knob, @knobs, from, to)
+  }
 }
 
 pub spec fn Calibrator.is_held_to(self, k: Int, limit: Int) -> Bool {
