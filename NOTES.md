@@ -1,7 +1,10 @@
 # Notes
 
 ## Open questions
-None.
+- **Should errors that differ only by rounding count as equal?** "Equal" is read exactly. So where a
+  rank can't be met and a move changes its readings only in their last digits, that can decide which
+  trial is ahead, and hold back later ranks. Counting such errors as equal would let a trial that's
+  a hair behind replace the compromise.
 
 ## Rules that must always hold
 1. I'm never asked for a setting that's outside a knob's range or between its increments.
@@ -61,7 +64,12 @@ None.
 - Seeking has one limit for all the ranks, which begins as the knobs' whole ranges. It shrinks as a
   check's does, and a trial that isn't ahead counts as worse.
 - Seeking brings a rank that can't be met as close as earlier ranks allow, and still works on later
-  ranks where that costs it nothing.
+  ranks where that costs it nothing. It may leave the last thousandth of an earlier tolerance
+  unused.
+- Seeking begins with a move on the search's last slopes. If they promise nothing, nudges come
+  first, and by rule 3 a worse one takes an eighth off its knob's limit, even before the first move.
+- Seeking makes a move for any gain that it expects, however small. It gives up after fresh nudges,
+  when it expects none, or when six moves that were ahead haven't taken 3% off some rank's error.
 - Obstacles take the targets by rank, and then as declared. Readings, positions and missed targets
   keep the declared order.
 - Checks begin only when the search and any seeking have ended, and only checks follow one. A check

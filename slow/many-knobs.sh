@@ -1,5 +1,5 @@
 #!/bin/sh
-# Measures README.md's figures for many knobs, in about ten minutes. Run it from the project's
+# Measures README.md's figures for many knobs, in about twenty minutes. Run it from the project's
 # top. The limits on time leave room for a slower machine.
 set -e
 mkdir -p tmp
@@ -11,4 +11,7 @@ for seed in $(seq 16); do
   tmp/many_knobs_slow 40 40 1 "$seed" 750 30
   tmp/many_knobs_slow 40 1 1 "$seed" 8200 30
   tmp/many_knobs_slow 80 80 1 "$seed" 1500 60
+  tmp/many_knobs_slow 10 10 10 "$seed" 150 1
+  tmp/many_knobs_slow 40 40 2 "$seed" 750 45
+  tmp/many_knobs_slow 40 40 40 "$seed" 1800 140
 done
