@@ -1,10 +1,9 @@
 # Notes
 
 ## Open questions
-- **Should errors that differ only by rounding count as equal?** "Equal" is read exactly. So where a
-  rank can't be met and a move changes its readings only in their last digits, that can decide which
-  trial is ahead, and hold back later ranks. Counting such errors as equal would let a trial that's
-  a hair behind replace the compromise.
+- **Should a rank that's met beat one that's missed by under half a thousandth of a tolerance?**
+  Both have a distance of 0.000, so by rounding alone the next rank would decide, and that could
+  break rule 10. So meeting wins, but only if every earlier rank is met too.
 
 ## Rules that must always hold
 1. I'm never asked for a setting that's outside a knob's range or between its increments.
@@ -23,6 +22,9 @@
 11. The compromise is a setting that I measured, with the readings that I gave, and only a trial
     that's ahead replaces it.
 12. After a seeking move that isn't ahead, the next seeking move is at most half its size.
+13. Small losses never add up. At the first rank, the compromise is never more than a thousandth of
+    a tolerance further off than my closest trial was.
+14. With all ranks equal, the compromise is the best, and every trial is as it is without ranks.
 
 ## Other rules
 - "Worse" goes by the sum of the squares of how far each reading is beyond its tolerance, counted in
@@ -55,8 +57,11 @@
   of them. If no knob has a second value, the first trial has tried everything, so there's no check.
 - A target isn't out of reach if trials have read both above and below it. If its own check fails,
   the report says `:unpredictable` in its place, once, and beside any other obstacles.
-- A rank is a whole number from 1, which matters most and is the default. One trial is ahead of
-  another if its error is lower over the targets of the first rank where their errors differ.
+- A rank is a whole number from 1, which matters most and is the default. Its distance is the square
+  root of the error over its targets, rounded to the nearest thousandth. A half rounds up.
+- One trial is ahead of another if it meets every target down to some rank and the other doesn't.
+  Otherwise the lower distance at the first rank where they differ decides, except that the last
+  rank goes by its exact error. That goes for the compromise, and for whether seeking did worse.
 - The compromise is the trial, of any purpose, that's ahead of all the others, or the earliest of
   those that tie. A report's text mentions it only if ranks differ.
 - Ranks change no trial until the search gives up. Then, if they differ, seeking trials look for a
