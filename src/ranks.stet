@@ -17,15 +17,27 @@ pub fn ranks_of(targets: [Target]) -> List<Int> {
   ranks.sorted()
 }
 
-// Whether the readings `a` are closer than `b` at the first rank where either is closer.
+// Whether the readings `a` are closer than `b` at the first rank where either is closer. A narrow
+// miss rounds to a distance of zero, so meeting more of the first ranks comes before that.
 pub fn is_ahead(targets: [Target], a: [F64], b: [F64]) -> Bool {
-  claim result == any target in targets {
-    is_closer(targets, a, b, target.rank) and every earlier in targets {
-      earlier.rank >= target.rank or not is_closer(targets, b, a, earlier.rank)
-    }
+  require a.size == targets.size, b.size == targets.size
+
+  claim result
+    == (meets_more(targets, a, b)
+      or (not meets_more(targets, b, a) and any target in targets {
+        is_closer(targets, a, b, target.rank) and every earlier in targets {
+          earlier.rank >= target.rank or not is_closer(targets, b, a, earlier.rank)
+        }
+      }))
+
+  ranks = ranks_of(targets)
+  for rank in ranks {
+    is_met = meets_rank(targets, a, rank)
+    if is_met != meets_rank(targets, b, rank) { return is_met }
+    if not is_met { break }
   }
 
-  for rank in ranks_of(targets) {
+  for rank in ranks {
     if is_closer(targets, a, b, rank) { return true }
     if is_closer(targets, b, a, rank) { return false }
   }
@@ -33,10 +45,24 @@ pub fn is_ahead(targets: [Target], a: [F64], b: [F64]) -> Bool {
   false
 }
 
-// An error is zero just when its targets are met. That isn't proved, so meeting them comes first.
+// The last rank has no later one to give way to, so it goes by its exact error.
 fn is_closer(targets: [Target], a: [F64], b: [F64], rank: Int) -> Bool {
-  not meets_rank(targets, b, rank)
-    and (meets_rank(targets, a, rank) or error_at(targets, a, rank) < error_at(targets, b, rank))
+  if targets.all(target => target.rank <= rank) {
+    error_at(targets, a, rank) < error_at(targets, b, rank)
+  } else {
+    distance_at(targets, a, rank) < distance_at(targets, b, rank)
+  }
+}
+
+fn distance_at(targets: [Target], readings: [F64], rank: Int) -> F64 {
+  to_thousandths(error_at(targets, readings, rank).sqrt())
+}
+
+// A half rounds up. The whole part is set aside, since multiplying a huge distance by 1,000 could
+// make it tie with one that's more than a thousandth away.
+fn to_thousandths(distance: F64) -> F64 {
+  whole = distance.floor()
+  whole + ((distance - whole) * 1000.0).round() / 1000.0
 }
 
 fn meets_rank(targets: [Target], readings: [F64], rank: Int) -> Bool {
@@ -59,4 +85,11 @@ fn error_at(targets: [Target], readings: [F64], rank: Int) -> F64 {
 pub spec fn meets_down_to(targets: [Target], readings: [F64], rank: Int) -> Bool {
   readings.size == targets.size
     and every t, target in targets { target.rank > rank or is_within(target, readings[t]) }
+}
+
+// Whether there's a rank that `a` meets every target down to, and `b` doesn't.
+spec fn meets_more(targets: [Target], a: [F64], b: [F64]) -> Bool {
+  any target in targets {
+    meets_down_to(targets, a, target.rank) and not meets_down_to(targets, b, target.rank)
+  }
 }

@@ -27,7 +27,7 @@ pub fn audited(knobs: [Knob], targets: [Target], measure: fn([F64]) -> List<F64>
   unlimited = Limits { shares: knobs.map(_ => 1.0) }
   var calibration = Calibrator(knobs, targets), limits = copy unlimited
   var history = List<List<F64>>(), checks = List<Check>(), check_count = 0
-  var seeking = copy unlimited, seek_count = 0
+  var seeking = copy unlimited, seek_count = 0, closest = F64.infinity()
   var gave_up_at = List<Value>(), is_best_a_check = false, nudged_inward = List<Int>()
   loop {
     trial = copy match calibration.status {
@@ -79,6 +79,11 @@ pub fn audited(knobs: [Knob], targets: [Target], measure: fn([F64]) -> List<F64>
       or (compromise_before is some(c) and is_ahead(targets, readings, c.readings))
     expect calibration.compromise
       == if is_new_compromise { some(measured) } else { compromise_before }
+
+    // Small losses never add up.
+    closest = min(closest, first_distance(targets, readings))
+    expect calibration.compromise is some(kept)
+      and first_distance(targets, kept.readings) - closest <= 0.001
 
     if is_better { is_best_a_check = trial.purpose is :check(_) }
     match trial.purpose {
@@ -251,13 +256,34 @@ pub fn error_of(targets: [Target], readings: [F64]) -> F64 {
 }
 
 pub fn is_ahead(targets: [Target], readings: [F64], other: [F64]) -> Bool {
-  for rank in targets.map(target => target.rank).sorted() {
+  ranks = targets.map(target => target.rank).sorted()
+  for rank in ranks {
+    names = targets.filter(target => target.rank <= rank).map(target => target.name)
+    has_met = meets(targets, names, readings)
+    if has_met != meets(targets, names, other) { return has_met }
+  }
+
+  for rank in ranks {
     own = error_at(rank, targets, readings)
     others = error_at(rank, targets, other)
-    if own != others { return own < others }
+    if rank == ranks.last() { return own < others }
+    if not round_alike(own.sqrt(), others.sqrt()) { return own < others }
   }
 
   false
+}
+
+// Two distances round alike unless a half lies between them, or is the greater of them.
+fn round_alike(a: F64, b: F64) -> Bool {
+  if (a - b).abs() > 0.002 { return false }
+  base = min(a, b).floor()
+  ((a - base) * 1000.0 + 0.5).floor() == ((b - base) * 1000.0 + 0.5).floor()
+}
+
+// Returns how many tolerances the readings are off at the first rank, with no rounding.
+fn first_distance(targets: [Target], readings: [F64]) -> F64 {
+  rank = targets.map(target => target.rank).min() else panic("there are targets")
+  error_at(rank, targets, readings).sqrt()
 }
 
 pub fn error_at(rank: Int, targets: [Target], readings: [F64]) -> F64 {

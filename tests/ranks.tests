@@ -1,6 +1,6 @@
 // Ranked targets, and the compromise that keeps the important ones.
 
-import calibrator { Calibrator, Knob, KnobAtEnd, Limit, Report, Target, Trial, Value }
+import calibrator { Calibrator, Compromise, Knob, KnobAtEnd, Limit, Report, Target, Trial, Value }
 import ./audit { audited }
 
 // Each knob goes from 0 to 10 by 1.
@@ -115,15 +115,27 @@ test "later ranks are still worked on behind one that's out of reach" {
   expect report.compromise.setting == [10, 3] and report.compromise.missed == ["p", "r"]
 }
 
-test "the taps give the right temperature, with nearly all the flow that it allows" {
+// Returns the compromise of README.md's taps, with the temperature ranked first.
+fn taps_compromise(flow: F64, temperature: F64) -> Compromise {
   knobs = [Knob("hot", 0, 10, 0.1), Knob("cold", 0, 10, 0.1, start: 2)]
-  targets = [Target("flow", 19.5, 0.2, rank: 2), Target("temperature", 45.0, 0.5, rank: 1)]
+  targets = [Target("flow", flow, 0.2, rank: 2), Target("temperature", temperature, 0.5, rank: 1)]
   run = audited(knobs, targets, s => {
     [s[0] + s[1], (60.0 * s[0] + 10.0 * s[1]) / max(s[0] + s[1], 0.1)]
   })
 
-  :stuck(report) = run.outcome else panic("that much flow is too cold")
-  expect report.compromise.missed == ["flow"] and report.compromise.readings[0] >= 14.0
+  :stuck(report) = run.outcome else panic("the water isn't hot enough for that")
+  report.compromise
+}
+
+test "the taps give the right temperature, with nearly all the flow that it allows" {
+  compromise = taps_compromise(19.5, 45.0)
+  expect compromise.missed == ["flow"] and compromise.readings[0] >= 14.0
+}
+
+// At some flows the hot tap alone reads 60.00000000000001, and that used to win.
+test "taps that can't get hot enough still give any flow" {
+  compromise = taps_compromise(F64(each(10..100)) / 10.0, 65.0)
+  expect compromise.setting[1] == 0 and compromise.missed == ["temperature"]
 }
 
 test "a target that can be met isn't lost by a hair because another of its rank can't be" {
@@ -179,4 +191,17 @@ test "a seeking trial can rule out an obstacle" {
   targets = rivals(1, 2) + [Target("flash", 1.0, 0.1, rank: 3)]
   report = report_of(["a"], targets, s => [s[0], s[0], if s[0] == 2.0 { 1.0 } else { 0.0 }])
   expect report.obstacles == [:conflict(["p", "q"])] and report.compromise.missed == ["q"]
+}
+
+test "a seeking move that's behind by too little to matter is judged by the next rank" {
+  (loss, is_ahead) = each((0.0004, true), (0.0006, false))
+  targets = [Target("flat", 0.0, 1.0, 1), Target("p", 10.0, 0.5, 2), Target("q", 90.0, 0.5, 3)]
+  var calibration = Calibrator([Knob("a", 0, 100, 1)], targets)
+  while calibration.status is :waiting(trial) and trial.purpose is not :seek(_) {
+    calibration.record([5.0, F64(trial.setting[0]), F64(trial.setting[0])])
+  }
+
+  expect calibration.status == :waiting(Trial { setting: [10], purpose: :seek(:move) })
+  calibration.record([5.0 + loss, 10.0, 10.0])
+  expect calibration.compromise is some(kept) and (kept.setting == [10]) == is_ahead
 }
