@@ -73,8 +73,9 @@
   unused.
 - Seeking begins with a move on the search's last slopes. If they promise nothing, nudges come
   first, and by rule 3 a worse one takes an eighth off its knob's limit, even before the first move.
-- Seeking makes a move for any gain that it expects, however small. It gives up after fresh nudges,
-  when it expects none, or when six moves that were ahead haven't taken 3% off some rank's error.
+- Seeking makes any move that it expects to be ahead, however little. It gives up after fresh
+  nudges, when it expects none, or when six moves that were ahead haven't taken 3% off some rank's
+  error. A change that leaves a rounded distance the same is neither a gain nor a loss there.
 - Obstacles take the targets by rank, and then as declared. Readings, positions and missed targets
   keep the declared order.
 - Checks begin only when the search and any seeking have ended, and only checks follow one. A check

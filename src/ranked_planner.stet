@@ -5,7 +5,7 @@
 
 import ./model { Model }
 import ./planner { Branch, Plan, is_progress, least_edge, max_branches, rounded, split }
-import ./ranks { ranks_of }
+import ./ranks { ranks_of, to_thousandths }
 import ./solver { Bounds, Problem }
 import ./target { Target, error_of, excess }
 
@@ -31,6 +31,10 @@ const inside_edge = 0.999
 const least_difference = 1e-9
 const least_share = 1e-12
 
+// A distance rounds to a thousandth from this far away. The first rank that's missed counts as at
+// least this far off, since meeting it would be ahead.
+const half_step = 0.0005
+
 // A branch's work is the planner's for each rank, and a move is searched for at every margin. So
 // this is far less than the planner's limit. With many knobs, the margins make up for plain
 // rounding.
@@ -52,9 +56,22 @@ fn Ranking.distances(self, misses: [F64]) -> List<F64> {
   @groups.map(group => error_of(group.map(t => misses[t])).sqrt())
 }
 
+fn Ranking.standing(self, misses: [F64]) -> List<F64> { standing_of(@distances(misses)) }
+
+// Returns the distances as trials are compared by them, which is rounded for all but the last.
+fn standing_of(take distances: List<F64>) -> List<F64> {
+  first_missed = distances.find_where(distance => is_further(distance, 0.0))
+  for r in 0..distances.size - 1 {
+    distances[r] = to_thousandths(distances[r])
+    if r == first_missed { distances[r] = max(distances[r], half_step) }
+  }
+
+  distances
+}
+
 // Whether the misses `after` should be ahead of those `before`, whatever the rounding.
 pub fn Ranking.is_gain(self, before: [F64], after: [F64]) -> Bool {
-  first_gain(@distances(before), @distances(after)) is not none
+  first_gain(@standing(before), @standing(after)) is not none
 }
 
 // Returns the first rank where two lists of distances differ, if `after` is the closer there.
@@ -71,10 +88,13 @@ fn is_further(a: F64, b: F64) -> Bool { a - b > least_difference + least_share *
 
 // Whether some rank makes progress, and no earlier one loses any.
 pub fn Ranking.is_progress(self, before: [F64], after: [F64], least_gain: F64) -> Bool {
-  for group in @groups {
-    (was, now) = (group.map(t => before[t]), group.map(t => after[t]))
-    if is_progress(was, now, least_gain) { return true }
-    if error_of(now) > error_of(was) { return false }
+  (was, now) = (@standing(before), @standing(after))
+  for r, group in @groups {
+    if now[r] > was[r] { return false }
+    if now[r] < was[r]
+        and is_progress(group.map(t => before[t]), group.map(t => after[t]), least_gain) {
+      return true
+    }
   }
 
   false
@@ -83,7 +103,7 @@ pub fn Ranking.is_progress(self, before: [F64], after: [F64], least_gain: F64) -
 // Returns a move within `bounds` that should be ahead, or no move at all if it finds none.
 pub fn Ranking.plan(self, problem: Problem, bounds: [Bounds], spans: [F64]) -> Plan {
   stay = rounded(problem, bounds.map(_ => 0.0))
-  at_rest = @distances(stay.misses)
+  at_rest = @standing(stay.misses)
   ideal = @distances(problem.predict(@solve(problem, Branch { bounds, guess: stay.turns }, spans)))
   var met = List<Int>()
   for r, group in @groups {
@@ -95,7 +115,7 @@ pub fn Ranking.plan(self, problem: Problem, bounds: [Bounds], spans: [F64]) -> P
   for margin in margins {
     weights = positions.map(t => if met.has(t) { 1.0 / margin } else { 1.0 })
     found = @best_move(problem, weighted(problem, positions, weights, spans), bounds, spans)
-    if is_fair(@distances(found.misses), ideal, at_rest) { return found }
+    if is_fair(@standing(found.misses), standing_of(ideal), at_rest) { return found }
     if @is_gain(best.misses, found.misses) { best = found }
   }
 
@@ -117,7 +137,7 @@ fn Ranking.best_move(
   spans: [F64],
 ) -> Plan {
   var best = rounded(problem, bounds.map(_ => 0.0))
-  at_rest = @distances(best.misses)
+  at_rest = @standing(best.misses)
   var branches: List<Branch> = [Branch { bounds, guess: best.turns }]
   branch_work = F64(bounds.size).powi(2) * F64(problem.misses.size) * F64(@groups.size)
   for searched in 0..max_branches {
@@ -126,7 +146,10 @@ fn Ranking.best_move(
     turns = @solve(aimed, branch, spans)
     candidate = rounded(problem, turns)
     if @is_gain(best.misses, candidate.misses) { best = candidate }
-    if may_beat(@distances(problem.predict(turns)), @distances(best.misses), at_rest) {
+
+    // The leak comes off before rounding, which could make a whole thousandth of it.
+    least = @distances(problem.predict(turns)).map(distance => max(distance - leak, 0.0))
+    if may_beat(standing_of(least), @standing(best.misses), at_rest) {
       branches.append(split(problem, branch.bounds, turns))
     }
   }
@@ -140,7 +163,7 @@ fn may_beat(least: [F64], at_best: [F64], at_rest: [F64]) -> Bool {
   for r, best in at_best {
     edge = least_edge * min(best, (at_rest[r] - best).abs() + 0.01)
     if is_further(best - edge, least[r]) { return true }
-    if is_further(least[r], best + leak) { return false }
+    if is_further(least[r], best) { return false }
   }
 
   false

@@ -60,7 +60,7 @@ fn distance_at(targets: [Target], readings: [F64], rank: Int) -> F64 {
 
 // A half rounds up. The whole part is set aside, since multiplying a huge distance by 1,000 could
 // make it tie with one that's more than a thousandth away.
-fn to_thousandths(distance: F64) -> F64 {
+pub fn to_thousandths(distance: F64) -> F64 {
   whole = distance.floor()
   whole + ((distance - whole) * 1000.0).round() / 1000.0
 }
