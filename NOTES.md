@@ -1,9 +1,11 @@
 # Notes
 
 ## Open questions
-- **Should a rank that's met beat one that's missed by under half a thousandth of a tolerance?**
+- **Should meeting a rank always beat missing it by under half a thousandth of a tolerance?**
   Both have a distance of 0.000, so by rounding alone the next rank would decide, and that could
-  break rule 10. So meeting wins, but only if every earlier rank is met too.
+  break rule 10. So meeting wins if every earlier rank is met too. Behind a rank that's missed they
+  tie, as the ticket says, so a report can list a target as missed by a hair that could have been
+  met.
 
 ## Rules that must always hold
 1. I'm never asked for a setting that's outside a knob's range or between its increments.
@@ -69,8 +71,10 @@
 - Seeking has one limit for all the ranks, which begins as the knobs' whole ranges. It shrinks as a
   check's does, and a trial that isn't ahead counts as worse.
 - Seeking brings a rank that can't be met as close as earlier ranks allow, and still works on later
-  ranks where that costs it nothing. It may leave the last thousandth of an earlier tolerance
-  unused.
+  ranks where that leaves its distance the same. It may leave the last thousandth of an earlier
+  tolerance unused.
+- Seeking only aims for a loss that rounding would hide if that should meet a later rank, or bring
+  it a tenth of a tolerance closer. It aims at least a ten-thousandth short of rounding up.
 - Seeking begins with a move on the search's last slopes. If they promise nothing, nudges come
   first, and by rule 3 a worse one takes an eighth off its knob's limit, even before the first move.
 - Seeking makes any move that it expects to be ahead, however little. It gives up after fresh

@@ -35,6 +35,12 @@ const least_share = 1e-12
 // least this far off, since meeting it would be ahead.
 const half_step = 0.0005
 
+// A rank that can't be met has *leeway*: it can be this far above the thousandth that it rounds to,
+// at no cost. That's close to rounding up, where a curve soon spoils a move. So it's only used if
+// it lets some later rank be met, or brings it `worth_leeway` tolerances closer.
+const leeway = 0.0004
+const worth_leeway = 0.1
+
 // A branch's work is the planner's for each rank, and a move is searched for at every margin. So
 // this is far less than the planner's limit. With many knobs, the margins make up for plain
 // rounding.
@@ -104,7 +110,11 @@ pub fn Ranking.is_progress(self, before: [F64], after: [F64], least_gain: F64) -
 pub fn Ranking.plan(self, problem: Problem, bounds: [Bounds], spans: [F64]) -> Plan {
   stay = rounded(problem, bounds.map(_ => 0.0))
   at_rest = @standing(stay.misses)
-  ideal = @distances(problem.predict(@solve(problem, Branch { bounds, guess: stay.turns }, spans)))
+  whole = Branch { bounds, guess: stay.turns }
+  strict = @distances(problem.predict(@solve(problem, whole, spans, uses_leeway: false)))
+  eased = @distances(problem.predict(@solve(problem, whole, spans, uses_leeway: true)))
+  uses_leeway = is_worth_leeway(strict, eased)
+  ideal = if uses_leeway { eased } else { strict }
   var met = List<Int>()
   for r, group in @groups {
     if ideal[r] == 0.0 { met.extend(group) }
@@ -114,12 +124,21 @@ pub fn Ranking.plan(self, problem: Problem, bounds: [Bounds], spans: [F64]) -> P
   var best = copy stay
   for margin in margins {
     weights = positions.map(t => if met.has(t) { 1.0 / margin } else { 1.0 })
-    found = @best_move(problem, weighted(problem, positions, weights, spans), bounds, spans)
+    aimed = weighted(problem, positions, weights, spans)
+    found = @best_move(problem, aimed, bounds, spans, uses_leeway)
     if is_fair(@standing(found.misses), standing_of(ideal), at_rest) { return found }
     if @is_gain(best.misses, found.misses) { best = found }
   }
 
   best
+}
+
+fn is_worth_leeway(strict: [F64], eased: [F64]) -> Bool {
+  for r, distance in strict {
+    if distance - eased[r] >= worth_leeway or (distance > 0.0 and eased[r] == 0.0) { return true }
+  }
+
+  false
 }
 
 // Whether a move gains its fair share at the first rank where the ideal one gains.
@@ -135,6 +154,7 @@ fn Ranking.best_move(
   aimed: Problem,
   bounds: [Bounds],
   spans: [F64],
+  uses_leeway: Bool,
 ) -> Plan {
   var best = rounded(problem, bounds.map(_ => 0.0))
   at_rest = @standing(best.misses)
@@ -143,7 +163,7 @@ fn Ranking.best_move(
   for searched in 0..max_branches {
     if F64(searched) * branch_work > ample_work { break }
     branch = branches.pop() else break
-    turns = @solve(aimed, branch, spans)
+    turns = @solve(aimed, branch, spans, uses_leeway)
     candidate = rounded(problem, turns)
     if @is_gain(best.misses, candidate.misses) { best = candidate }
 
@@ -170,7 +190,13 @@ fn may_beat(least: [F64], at_best: [F64], at_rest: [F64]) -> Bool {
 }
 
 // Returns the best turns in a branch, as if knobs could stop between their increments.
-fn Ranking.solve(self, problem: Problem, branch: Branch, spans: [F64]) -> List<F64> {
+fn Ranking.solve(
+  self,
+  problem: Problem,
+  branch: Branch,
+  spans: [F64],
+  uses_leeway: Bool,
+) -> List<F64> {
   var turns = List.filled_by(spans.size, k => branch.bounds[k].nearest(branch.guess[k]))
   var misses = problem.predict(turns), holds = List<Hold>()
   for group in @groups {
@@ -190,12 +216,21 @@ fn Ranking.solve(self, problem: Problem, branch: Branch, spans: [F64]) -> List<F
       }
     }
 
+    spare = if uses_leeway { spare_share(group.map(t => misses[t])) } else { 0.0 }
     for t in group {
-      holds.push(Hold { target: t, width: max(misses[t].abs(), inside_edge) })
+      width = max(misses[t].abs() + spare * excess(misses[t]), inside_edge)
+      holds.push(Hold { target: t, width })
     }
   }
 
   turns
+}
+
+// Returns the share of itself that a rank's distance can grow by within its leeway.
+fn spare_share(misses: [F64]) -> F64 {
+  distance = error_of(misses).sqrt()
+  if not is_further(distance, 0.0) { return 0.0 }
+  max(to_thousandths(distance) - distance + leeway, 0.0) / distance
 }
 
 // Returns a weight for each hold that the targets in `group` can't noticeably pull against.

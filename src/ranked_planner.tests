@@ -25,6 +25,12 @@ test "a rank that can't be met keeps its knob, and a later rank gets the other" 
   expect found.turns == [20.0, -20.0]
 }
 
+test "a rank that can't be met lends a knob that barely moves it, as far as it rounds the same" {
+  model = Model { slopes: [[4e-6], [1.0]] }
+  expect planned([1, 2], model, [5.0, -20.0], 100.0).turns == [20.0]
+  expect 20.0 <= planned([1, 2], model, [5.0003, -90.0], 100.0).turns[0] < 50.0
+}
+
 test "progress on a later rank counts only if no earlier rank loses" {
   ranking = ranking_of([7, 3])
   expect ranking.is_progress([9.0, 0.0], [5.0, 1.0], 0.03)

@@ -1,6 +1,7 @@
 // Ranked targets, and the compromise that keeps the important ones.
 
 import calibrator { Calibrator, Compromise, Knob, KnobAtEnd, Limit, Report, Target, Trial, Value }
+import random
 import ./audit { audited }
 
 // Each knob goes from 0 to 10 by 1.
@@ -116,11 +117,15 @@ test "later ranks are still worked on behind one that's out of reach" {
 }
 
 // Returns the compromise of README.md's taps, with the temperature ranked first.
-fn taps_compromise(flow: F64, temperature: F64) -> Compromise {
+fn taps_compromise(flow: F64, temperature: F64, noise: F64 = 0.0) -> Compromise {
+  var rng = random.new(flow.bits())
   knobs = [Knob("hot", 0, 10, 0.1), Knob("cold", 0, 10, 0.1, start: 2)]
   targets = [Target("flow", flow, 0.2, rank: 2), Target("temperature", temperature, 0.5, rank: 1)]
   run = audited(knobs, targets, s => {
-    [s[0] + s[1], (60.0 * s[0] + 10.0 * s[1]) / max(s[0] + s[1], 0.1)]
+    [
+      s[0] + s[1],
+      (60.0 * s[0] + 10.0 * s[1]) / max(s[0] + s[1], 0.1) + noise * (2.0 * rng.float() - 1.0),
+    ]
   })
 
   :stuck(report) = run.outcome else panic("the water isn't hot enough for that")
@@ -135,6 +140,11 @@ test "the taps give the right temperature, with nearly all the flow that it allo
 // At some flows the hot tap alone reads 60.00000000000001, and that used to win.
 test "taps that can't get hot enough still give any flow" {
   compromise = taps_compromise(F64(each(10..100)) / 10.0, 65.0)
+  expect compromise.setting[1] == 0 and compromise.missed == ["temperature"]
+}
+
+test "nor does a thermometer's noise cost the flow, at a ten-thousandth of its tolerance" {
+  compromise = taps_compromise(F64(each(10..100)) / 10.0, 65.0, noise: 0.00005)
   expect compromise.setting[1] == 0 and compromise.missed == ["temperature"]
 }
 
