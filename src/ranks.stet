@@ -30,14 +30,9 @@ pub fn is_ahead(targets: [Target], a: [F64], b: [F64]) -> Bool {
         }
       }))
 
-  ranks = ranks_of(targets)
-  for rank in ranks {
-    is_met = meets_rank(targets, a, rank)
-    if is_met != meets_rank(targets, b, rank) { return is_met }
-    if not is_met { break }
-  }
-
-  for rank in ranks {
+  (a_met, b_met) = (met_down_to(targets, a), met_down_to(targets, b))
+  if a_met != b_met { return a_met > b_met }
+  for rank in ranks_of(targets) {
     if is_closer(targets, a, b, rank) { return true }
     if is_closer(targets, b, a, rank) { return false }
   }
@@ -65,12 +60,21 @@ pub fn to_thousandths(distance: F64) -> F64 {
   whole + ((distance - whole) * 1000.0).round() / 1000.0
 }
 
-fn meets_rank(targets: [Target], readings: [F64], rank: Int) -> Bool {
-  for t, target in targets {
-    if target.rank == rank and not target.is_met_by(readings[t]) { return false }
+// Returns the number just before the first rank that's missed, or the largest Int if none is.
+fn met_down_to(targets: [Target], readings: [F64]) -> Int {
+  require readings.size == targets.size
+
+  claim meets_down_to(targets, readings, result)
+  claim result == Int.max_value() or any t, target in targets {
+    target.rank == result + 1 and not is_within(target, readings[t])
   }
 
-  true
+  var met = Int.max_value()
+  for t, target in targets {
+    if not target.is_met_by(readings[t]) { met = min(met, target.rank - 1) }
+  }
+
+  met
 }
 
 fn error_at(targets: [Target], readings: [F64], rank: Int) -> F64 {
