@@ -3,7 +3,7 @@
 import ./inquiry { Inquiry }
 import ./knob { Knob, Value, allows_all }
 import ./measurement { Measurement, is_on_target, meets_all, misses_of }
-import ./ranks { is_ahead, meets_down_to, ranks_of }
+import ./ranks { are_equal, are_usable, is_ahead, is_as_close_at_first, meets_down_to, ranks_of }
 import ./reach { is_half_or_less }
 import ./report { Report, report_on }
 import ./search { Search }
@@ -86,6 +86,19 @@ pub type Calibrator {
       }
     }
   }
+
+  // Small losses never add up: no trial had a lower distance at the first rank.
+  claim if @compromise is some(compromise) {
+    are_usable(@targets, compromise.readings) and every readings in @history {
+      is_as_close_at_first(@targets, compromise.readings, readings)
+    }
+  }
+
+  // With all ranks equal, the compromise is the best.
+  claim if @best is some(best) {
+    identical(best.error, error_of(misses_of(@targets, best.readings)))
+  }
+  claim if are_equal(@targets) { identical(@compromise, @best) }
 
   // The first trial has each knob at its start, and waits until readings are accepted for it.
   claim if @best is none {

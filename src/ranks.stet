@@ -1,7 +1,7 @@
 // Compares trials rank by rank, so that no gain on a later rank makes up for a loss on an earlier
 // one.
 
-import ./measurement { is_within }
+import ./measurement { is_on_target, is_within, misses_of }
 import ./target { Target, error_of }
 
 // Returns each rank that some target has, starting with the one that matters most.
@@ -30,6 +30,16 @@ pub fn is_ahead(targets: [Target], a: [F64], b: [F64]) -> Bool {
         }
       }))
 
+  // No trial is ahead by giving up anything that shows at the first rank.
+  claim if are_usable(targets, a) and are_usable(targets, b) {
+    if result { is_as_close_at_first(targets, a, b) } else { is_as_close_at_first(targets, b, a) }
+  }
+
+  // With all ranks equal, ahead is the same as better.
+  claim if are_equal(targets) and not is_on_target(targets, a) and not is_on_target(targets, b) {
+    result == (error_of(misses_of(targets, a)) < error_of(misses_of(targets, b)))
+  }
+
   (a_met, b_met) = (met_down_to(targets, a), met_down_to(targets, b))
   if a_met != b_met { return a_met > b_met }
   for rank in ranks_of(targets) {
@@ -50,12 +60,22 @@ fn is_closer(targets: [Target], a: [F64], b: [F64], rank: Int) -> Bool {
 }
 
 fn distance_at(targets: [Target], readings: [F64], rank: Int) -> F64 {
+  require readings.size == targets.size
+
+  claim if are_usable(targets, readings) { result >= 0.0 }
+  claim if meets_down_to(targets, readings, rank) { result == 0.0 }
+
   to_thousandths(error_at(targets, readings, rank).sqrt())
 }
 
 // A half rounds up. The whole part is set aside, since multiplying a huge distance by 1,000 could
 // make it tie with one that's more than a thousandth away.
 pub fn to_thousandths(distance: F64) -> F64 {
+  claim if distance == 0.0 { result == 0.0 }
+  claim if distance >= 0.0 { result >= 0.0 }
+  claim if 0.0 <= distance <= 1e6 { (result - distance).abs() <= 0.000500001 }
+
+  if not distance.is_finite() { return distance }
   whole = distance.floor()
   whole + ((distance - whole) * 1000.0).round() / 1000.0
 }
@@ -78,9 +98,27 @@ fn met_down_to(targets: [Target], readings: [F64]) -> Int {
 }
 
 fn error_at(targets: [Target], readings: [F64], rank: Int) -> F64 {
-  error_of(List.filled_by(targets.size, t => {
-    if targets[t].rank == rank { targets[t].miss(readings[t]) } else { 0.0 }
-  }))
+  require readings.size == targets.size
+
+  claim if are_usable(targets, readings) { result >= 0.0 }
+  claim if meets_down_to(targets, readings, rank) { result == 0.0 }
+  claim if targets.all(target => target.rank == rank) {
+    identical(result, error_of(misses_of(targets, readings)))
+  }
+
+  var misses = misses_of(targets, readings)
+  spec all_misses = misses
+  for t, target in targets {
+    invariant misses.size == targets.size and every i, other in targets {
+      identical(misses[i], if i < t and other.rank != rank { 0.0 } else { all_misses[i] })
+    }
+
+    invariant if targets.all(other => other.rank == rank) { identical(misses, all_misses) }
+
+    if target.rank != rank { misses[t] = 0.0 }
+  }
+
+  error_of(misses)
 }
 
 // The claims are written in these terms.
@@ -95,5 +133,22 @@ pub spec fn meets_down_to(targets: [Target], readings: [F64], rank: Int) -> Bool
 spec fn meets_more(targets: [Target], a: [F64], b: [F64]) -> Bool {
   any target in targets {
     meets_down_to(targets, a, target.rank) and not meets_down_to(targets, b, target.rank)
+  }
+}
+
+pub spec fn are_equal(targets: [Target]) -> Bool {
+  every target in targets { target.rank == targets[0].rank }
+}
+
+pub spec fn are_usable(targets: [Target], readings: [F64]) -> Bool {
+  readings.size == targets.size and every t, target in targets { target.can_use(readings[t]) }
+}
+
+// Whether `a` has no greater a distance than `b` at the first rank, if there's a later one.
+pub spec fn is_as_close_at_first(targets: [Target], a: [F64], b: [F64]) -> Bool {
+  a.size == targets.size and b.size == targets.size and every first in targets {
+    if not are_equal(targets) and targets.all(target => target.rank >= first.rank) {
+      distance_at(targets, a, first.rank) <= distance_at(targets, b, first.rank)
+    }
   }
 }

@@ -83,6 +83,7 @@ internal fn excess(miss: F64) -> F64 { max(miss.abs() - 1.0, 0.0) }
 // another setting meets them all.
 internal fn error_of(misses: [F64]) -> F64 {
   claim if misses.all(miss => excess(miss) == 0.0) { result == 0.0 }
+  claim if misses.all(miss => miss.abs() <= max_miss) { result >= 0.0 }
 
   var error = 0.0
   for miss in misses { error += excess(miss) * excess(miss) }
