@@ -11,6 +11,10 @@ pub data Measurement { setting: List<Value>, readings: List<F64>, error: F64 }
 internal fn Measurement.is_better_than(self, other: Measurement) -> Bool { @error < other.error }
 
 internal fn misses_of(targets: [Target], readings: [F64]) -> List<F64> {
+  require readings.size == targets.size
+
+  claim never panics
+
   List.filled_by(targets.size, t => targets[t].miss(readings[t]))
 }
 
