@@ -73,8 +73,9 @@
 - Seeking brings a rank that can't be met as close as earlier ranks allow, and still works on later
   ranks where that leaves its distance the same. It may leave the last thousandth of an earlier
   tolerance unused.
-- Seeking only aims for a loss that rounding would hide if that should meet a later rank, or bring
-  it a tenth of a tolerance closer. It aims at least a ten-thousandth short of rounding up.
+- Seeking only aims for a loss that rounding would hide once the first missed rank can come no
+  closer, and if that should meet a later rank or bring it a tenth of a tolerance closer. It aims at
+  least a ten-thousandth short of rounding up.
 - Seeking begins with a move on the search's last slopes. If they promise nothing, nudges come
   first, and by rule 3 a worse one takes an eighth off its knob's limit, even before the first move.
 - Seeking makes any move that it expects to be ahead, however little. It gives up after fresh

@@ -111,26 +111,37 @@ pub fn Ranking.plan(self, problem: Problem, bounds: [Bounds], spans: [F64]) -> P
   stay = rounded(problem, bounds.map(_ => 0.0))
   at_rest = @standing(stay.misses)
   whole = Branch { bounds, guess: stay.turns }
-  strict = @distances(problem.predict(@solve(problem, whole, spans, uses_leeway: false)))
-  eased = @distances(problem.predict(@solve(problem, whole, spans, uses_leeway: true)))
-  uses_leeway = is_worth_leeway(strict, eased)
-  ideal = if uses_leeway { eased } else { strict }
+  var ideal = @distances(problem.predict(@solve(problem, whole, spans, uses_leeway: false)))
+  var uses_leeway = false
+  if is_stalled(at_rest, standing_of(ideal)) {
+    eased = @distances(problem.predict(@solve(problem, whole, spans, uses_leeway: true)))
+    uses_leeway = is_worth_leeway(ideal, eased)
+    if uses_leeway { ideal = eased }
+  }
+
   var met = List<Int>()
   for r, group in @groups {
     if ideal[r] == 0.0 { met.extend(group) }
   }
 
   positions = List.filled_by(stay.misses.size, t => t)
+  at_ideal = standing_of(ideal)
   var best = copy stay
   for margin in margins {
     weights = positions.map(t => if met.has(t) { 1.0 / margin } else { 1.0 })
     aimed = weighted(problem, positions, weights, spans)
     found = @best_move(problem, aimed, bounds, spans, uses_leeway)
-    if is_fair(@standing(found.misses), standing_of(ideal), at_rest) { return found }
+    if is_fair(@standing(found.misses), at_ideal, at_rest) { return found }
     if @is_gain(best.misses, found.misses) { best = found }
   }
 
   best
+}
+
+// Whether the first rank that's missed can come no closer, and has later ones waiting on it.
+fn is_stalled(at_rest: [F64], ideal: [F64]) -> Bool {
+  r = at_rest.find_where(distance => distance > 0.0) else return false
+  r < at_rest.size - 1 and not is_further(at_rest[r], ideal[r])
 }
 
 fn is_worth_leeway(strict: [F64], eased: [F64]) -> Bool {
