@@ -49,3 +49,48 @@ README.md or NOTES.md allows each of these, and each could hurt a user.
 7. **Nothing bounds `run`.** One drawn rig of three knobs was still asking for check moves when I
    stopped it at 200,000 trials. Its tolerances went down to 1e-52, which no real user has. With
    tolerances of 1e-12 or more, the longest drawn run was 2,234 trials.
+
+## 2027-01-08, a second look, at cc20bd8
+Two more bugs, both on linear rigs with no noise. I tried these through a caller that isn't
+committed, which added the package as README.md says. None panicked or failed to end.
+- Ranked linear rigs made from known answers, with tolerances down to a billionth of the range, up
+  to 20 knobs, and a target up to 1e13 tolerances off at the first, a middle or the last rank.
+- 12,000 coarse linear rigs, with each obstacle and compromise compared with trying every setting.
+  The compromises for 3,234 ranked requests to README.md's taps were compared in the same way.
+- 9,000 runs of the demo's lamp, with lag, backlash, slow warming, one wild reading and other faults.
+- Decade boxes, up to 16 binary switches, a coarse and a fine knob, a titration and decibels. All of
+  those succeeded.
+- 400 knobs for three targets, and three knobs for 400 ranks. Each took under 3 s.
+
+### Bug: behind a tight first rank, the compromise gives up the second for the third
+- **Input:** two oscillators, `Knob("a", 0, 1000000000, 1)` and the same for `"b"`, in hertz. The
+  readings are a − b, a and b. The targets are `Target("beat", 1e8, 10.0, rank: 1)`,
+  `Target("carrier", 7.5e8, 1e6, rank: 2)` and `Target("low", 0.0, 1e5, rank: 3)`.
+- **Right answer:** a compromise that misses only `low`, since a = 750 MHz and b = 650 MHz meet the
+  first two exactly. README.md says that a rank is brought as close as earlier ranks allow. Seeking
+  is local, but this rig has no curve or dip, and no worse move had shrunk seeking's limit.
+- **What it did:** seeking made two nudges and no move. The compromise has the carrier at 106.5 MHz,
+  which is 643 tolerances off, and `low` at 6.5 MHz. With the beat's tolerance at 100 it's right,
+  and without `low` it succeeds in four trials.
+- **Also seen** for 28 of the 80 carriers from 200 to 990 MHz, by 10. And on drawn rigs with three
+  knobs from 0 to 10 by 1e-9, whose first two ranks could be met, 23 of 100 compromises missed one
+  of those when the first tolerance was 1e-6 and the second 0.1. At 1e-5, none did.
+
+### Bug: a conflict names the wrong target to give up, and hides coarse increments
+- **Input:** `Knob("supply", 0, 10, 1)` across 10 ohms, so the readings are its value and a tenth of
+  that. The targets are `Target("volts", 7.5, 0.1)` and `Target("amps", 0.2, 0.01)`.
+- **Right answer:** a report that says the increments are too coarse, as it does for `volts` alone.
+  No setting meets `volts`, and 2 meets `amps`. Of a conflict's targets, README.md says that "on
+  linear equipment they could be met without any one of them", and "the last is the one to give up".
+- **What it did:** its only obstacle is "these targets conflict: volts, amps". A user who gives up
+  `amps` has dropped the one target that could be met, and is stuck again.
+- **Also seen** in 718 of the 7,932 conflicts on the coarse linear rigs, where no setting met the
+  others once the last name was dropped.
+
+### More known gaps, for the owner to decide
+8. **README.md's own taps can wrongly blame the increments.** Change only the flow, to 1.0. It stops
+   at hot 0.6 and cold 0.5, and says that "the increments are too coarse for the tolerances". But
+   0.5 and 0.4, one increment away on each knob, meet both targets.
+9. **They can also ask for room that wouldn't help.** At a flow of 10 and 65 degrees, with no ranks,
+   the report says that hot "is at its high limit, and needs more room". The flow is met, cold is
+   at 0, and more hot water is still at 60 degrees.
