@@ -215,3 +215,15 @@ test "a seeking move that's behind by too little to matter is judged by the next
   calibration.record([5.0 + loss, 10.0, 10.0])
   expect calibration.compromise is some(kept) and (kept.setting == [10]) == is_ahead
 }
+
+test "behind a tight beat, two oscillators keep the carrier and give up only the last rank" {
+  knobs = ["a", "b"].map(name => Knob(name, 0, 1_000_000_000, 1))
+  targets = [
+    Target("beat", 100e6, each(1.0, 10.0, 100.0), rank: 1),
+    Target("carrier", 10e6 * F64(each(20..100)), 1e6, rank: 2),
+    Target("low", 0.0, 0.1e6, rank: 3),
+  ]
+
+  run = audited(knobs, targets, s => [s[0] - s[1], s[0], s[1]])
+  expect run.outcome is :stuck(report) and report.compromise.missed == ["low"]
+}
