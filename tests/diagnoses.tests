@@ -321,3 +321,22 @@ test "a first rank that the knobs barely move doesn't hold back the others" {
 
   expect easy > 400 and 100 * kept >= 99 * easy
 }
+
+// Each rig is made from a setting that meets its first ranks, and one or more others pull against
+// those. The tolerances go down to about a billionth of what the knobs can do.
+test "a compromise meets the first ranks that can be met, however their tolerances compare" {
+  var rng = random.new(each(0..300))
+  knobs = List.filled_by(rng.between(2, 3), k => Knob("{k}", 0, 10, 0.000000001))
+  weights = List.filled_by(knobs.size + 1, _ => knobs.map(_ => rng.normal()))
+  known = sums(weights, knobs.map(_ => F64(rng.between(1000, 9000)) / 1000.0))
+  easy = rng.between(2, knobs.size)
+  targets = List.filled_by(known.size, t => {
+    stray = if t < easy { 0.0 } else { 10.0 * rng.normal() }
+    Target("{t}", known[t] + stray, F64(10).powi(-rng.between(1, 8)), rank: 1 + t)
+  })
+
+  run = audited(knobs, targets, setting => sums(weights, setting))
+  for rank in 1..=easy {
+    expect error_at(rank, targets, run.compromise.readings) == 0.0
+  }
+}
