@@ -21,9 +21,11 @@ const fair_gain = 0.5
 const hold_strength = 1e5
 const max_weight = 1e12
 
-// A hold still gives way, by less than `leak` tolerances. So a target that can be met is aimed
-// within this share of its tolerance.
+// A hold still gives way, and the more so the tighter its tolerance. If that's by more than `leak`
+// tolerances, it's stiffened and the rank is solved again, up to `max_solves` times in all. So a
+// target that can be met is aimed within this share of its tolerance.
 const leak = 1e-5
+const max_solves = 4
 const inside_edge = 0.999
 
 // Distances that differ by less than this many tolerances, and this share of themselves, may differ
@@ -49,7 +51,7 @@ const ample_work = 1e7
 // Each group has the positions of one rank's targets, and the first matters most.
 pub type Ranking { groups: List<List<Int>> }
 
-// An earlier rank's target, and how many tolerances later ranks may leave it from its value.
+// A target, and how many tolerances it may be left from its value.
 data Hold { target: Int, width: F64 }
 
 pub fn Ranking.new(targets: [Target]) -> Ranking {
@@ -212,17 +214,17 @@ fn Ranking.solve(
   var misses = problem.predict(turns), holds = List<Hold>()
   for group in @groups {
     if group.any(t => misses[t].abs() > inside_edge + leak) {
-      weights = holding_weights(problem, holds, group, spans)
-      chosen = holds.map(hold => hold.target) + group
-      stage = weighted(problem, chosen, copy weights + group.map(_ => 1.0), spans)
-      held = List.filled_by(holds.size, i => weights[i] * holds[i].width)
-      turns = stage.solve_each(branch.bounds, copy held + group.map(_ => inside_edge), turns)
+      aims = group.map(t => Hold { target: t, width: inside_edge })
+      turns = solve_held(problem, holds, aims, branch.bounds, turns, spans)
       misses = problem.predict(turns)
 
       // Targets that stay missed are balanced by their real errors, which begin at the very edge.
       if group.any(t => excess(misses[t]) > 0.0) {
-        slacks = group.map(t => if excess(misses[t]) > 0.0 { 1.0 } else { inside_edge })
-        turns = stage.solve_each(branch.bounds, held + slacks, turns)
+        edges = group.map(t => {
+          Hold { target: t, width: if excess(misses[t]) > 0.0 { 1.0 } else { inside_edge } }
+        })
+
+        turns = solve_held(problem, holds, edges, branch.bounds, turns, spans)
         misses = problem.predict(turns)
       }
     }
@@ -237,6 +239,40 @@ fn Ranking.solve(
   turns
 }
 
+// Returns the turns that bring the `aims` closest to their widths, without loosening the `holds`.
+fn solve_held(
+  problem: Problem,
+  holds: [Hold],
+  aims: [Hold],
+  bounds: [Bounds],
+  guess: [F64],
+  spans: [F64],
+) -> List<F64> {
+  group = aims.map(aim => aim.target)
+  chosen = holds.map(hold => hold.target) + group
+  var weights = holding_weights(problem, holds, group, spans), turns = copy guess
+  for _ in 0..max_solves {
+    stage = weighted(problem, chosen, copy weights + aims.map(_ => 1.0), spans)
+    held = List.filled_by(holds.size, i => weights[i] * holds[i].width)
+    turns = stage.solve_each(bounds, held + aims.map(aim => aim.width), turns)
+    misses = problem.predict(turns)
+    var is_firm = true
+    for i, hold in holds {
+      give = misses[hold.target].abs() - hold.width
+      rounding = F64.epsilon() * (hold.width + problem.model.sweep(hold.target, spans))
+      if give <= leak + rounding or weights[i] == max_weight { continue }
+
+      // The give falls with the square of the weight.
+      weights[i] = min(weights[i] * 2.0 * (give / leak).sqrt(), max_weight)
+      is_firm = false
+    }
+
+    if is_firm { break }
+  }
+
+  turns
+}
+
 // Returns the share of itself that a rank's distance can grow by within its leeway.
 fn spare_share(misses: [F64]) -> F64 {
   distance = error_of(misses).sqrt()
@@ -244,7 +280,7 @@ fn spare_share(misses: [F64]) -> F64 {
   max(to_thousandths(distance) - distance + leeway, 0.0) / distance
 }
 
-// Returns a weight for each hold that the targets in `group` can't noticeably pull against.
+// Returns a weight for each hold that the targets in `group` can seldom pull against.
 fn holding_weights(problem: Problem, holds: [Hold], group: [Int], spans: [F64]) -> List<F64> {
   var pull = 1.0
   for t in group {

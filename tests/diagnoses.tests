@@ -326,8 +326,12 @@ test "a first rank that the knobs barely move doesn't hold back the others" {
 // those. The tolerances go down to about a billionth of what the knobs can do.
 test "a compromise meets the first ranks that can be met, however their tolerances compare" {
   var rng = random.new(each(0..300))
+  weakest = each(0, 3)  // some knobs may move a reading this many powers of ten less than others
   knobs = List.filled_by(rng.between(2, 3), k => Knob("{k}", 0, 10, 0.000000001))
-  weights = List.filled_by(knobs.size + 1, _ => knobs.map(_ => rng.normal()))
+  weights = List.filled_by(knobs.size + 1, _ => {
+    knobs.map(_ => rng.normal() * F64(10).powi(-rng.between(0, weakest)))
+  })
+
   known = sums(weights, knobs.map(_ => F64(rng.between(1000, 9000)) / 1000.0))
   easy = rng.between(2, knobs.size)
   targets = List.filled_by(known.size, t => {
