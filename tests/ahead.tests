@@ -98,3 +98,22 @@ test "the rules hold for readings that differ by about a thousandth" (seed: u32)
   levels = targets.map(_ => [1.0, 1.0005, 5.0, 5.0625, 1e12][rng.below(5)])
   _ = audited(three_knobs(), targets, _ => levels.map(level => level + 0.0005 * rng.normal()))
 }
+
+test "where distances round alike, the trial that meets more of that rank's targets is ahead" {
+  answers: List<List<F64>> = [
+    [10001.0, 0.0, 40.0],
+    [10001.0, 3.0, 0.0],
+    [10001.0, 1.0, 30.0],
+    [10000.0, 3.0, 90.0],
+  ]
+  expect compromises([1, 1, 2], answers) == [1, 1, 3, 4]
+}
+
+test "meeting a rank beats a miss that rounds to nothing, behind a missed rank too" {
+  expect compromises([1, 2, 3], [[5.0, 1.0004, 3.0], [5.0, 0.0, 9.0], [5.0, 1.0001, 0.0]])
+    == [1, 2, 2]
+}
+
+test "at the last rank, meeting more targets doesn't break a tie" {
+  expect compromises([1, 2, 2], [[0.0, 4.0, 5.0], [0.0, 6.0, 0.0]]) == [1, 1]
+}

@@ -227,3 +227,20 @@ test "behind a tight beat, two oscillators keep the carrier and give up only the
   run = audited(knobs, targets, s => [s[0] - s[1], s[0], s[1]])
   expect run.outcome is :stuck(report) and report.compromise.missed == ["low"]
 }
+
+test "a met target isn't given up for a later rank, though a far one of its own rank hides it" {
+  knobs = ["a", "b"].map(name => Knob(name, 0, 10, 0.1))
+  targets = [Target("far", 1010.0, 0.1), Target("p", 5.0, 1.0), Target("q", 10.0, 1.0, rank: 2)]
+  run = audited(knobs, targets, s => [s[0], s[1], s[1]])
+  :stuck(report) = run.outcome else panic("one target is out of reach")
+  expect report.compromise.setting == [10, 6] and report.compromise.missed == ["far", "q"]
+}
+
+test "behind a rank that's missed, seeking doesn't lose the next by a hair" {
+  knobs = [Knob("a", 0, 10, 1), Knob("b", 0, 10, 0.001)]
+  targets = [Target("p", 20.0, 1.0, 1), Target("q", 1.9, 1.0, 2), Target("r", 8.0, 1.0, 3)]
+  run = audited(knobs, targets, s => [s[0], s[1] * s[1], s[1]])
+  :stuck(report) = run.outcome else panic("p is out of reach")
+  expect report.compromise.setting[0] == 10 and 1.69 <= report.compromise.setting[1] <= 1.702
+  expect report.compromise.missed == ["p", "r"]
+}
