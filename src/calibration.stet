@@ -3,7 +3,10 @@
 import ./inquiry { Inquiry }
 import ./knob { Knob, Value, allows_all }
 import ./measurement { Measurement, is_on_target, meets_all, misses_of }
-import ./ranks { are_equal, are_usable, is_ahead, is_as_close_at_first, meets_down_to, ranks_of }
+import ./ranks {
+  are_equal, are_usable, gives_up_nothing_met, is_ahead, is_as_close_at_first, meets_down_to,
+  ranks_of,
+}
 import ./reach { is_half_or_less }
 import ./report { Report, report_on }
 import ./search { Search }
@@ -257,6 +260,12 @@ pub fn Calibrator.record(edit self, readings: [F64]) fails BadReadings {
     } else {
       identical(@compromise, was.compromise)
     }
+  }
+
+  // No trial takes the compromise from one that met more of some rank's targets, unless it's closer
+  // at that rank or ahead at an earlier one.
+  claim if succeeds and was.compromise is some(earlier) and was.is_overtaken_by(readings) {
+    gives_up_nothing_met(@targets, readings, earlier.readings)
   }
 
   // A trial that's no better shrinks the reach, and only a better move ever widens it.

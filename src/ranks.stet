@@ -30,6 +30,10 @@ pub fn is_ahead(targets: [Target], a: [F64], b: [F64]) -> Bool {
         }
       }))
 
+  claim if result and are_usable(targets, a) and are_usable(targets, b) {
+    gives_up_nothing_met(targets, a, b)
+  }
+
   // No trial is ahead by giving up anything that shows at the first rank.
   claim if are_usable(targets, a) and are_usable(targets, b) {
     if result { is_as_close_at_first(targets, a, b) } else { is_as_close_at_first(targets, b, a) }
@@ -134,6 +138,29 @@ spec fn meets_more(targets: [Target], a: [F64], b: [F64]) -> Bool {
   any target in targets {
     meets_down_to(targets, a, target.rank) and not meets_down_to(targets, b, target.rank)
   }
+}
+
+// Whether `a` meets as many of each rank's targets as `b`, unless it's closer at that rank, or is
+// closer or meets more at an earlier one.
+pub spec fn gives_up_nothing_met(targets: [Target], a: [F64], b: [F64]) -> Bool {
+  a.size == targets.size and b.size == targets.size and every target in targets {
+    missed_count(targets, a, target.rank) <= missed_count(targets, b, target.rank)
+      or is_closer(targets, a, b, target.rank)
+      or any earlier in targets {
+        earlier.rank < target.rank
+          and not is_closer(targets, b, a, earlier.rank)
+          and (is_closer(targets, a, b, earlier.rank)
+            or missed_count(targets, a, earlier.rank) < missed_count(targets, b, earlier.rank))
+      }
+  }
+}
+
+spec fn missed_count(targets: [Target], readings: [F64], rank: Int) -> Int {
+  require readings.size == targets.size
+
+  range_list(0, targets.size).count(t => {
+    targets[t].rank == rank and not is_within(targets[t], readings[t])
+  })
 }
 
 pub spec fn are_equal(targets: [Target]) -> Bool {
