@@ -1,11 +1,7 @@
 # Notes
 
 ## Open questions
-- **Should meeting a rank always beat missing it by under half a thousandth of a tolerance?**
-  Both have a distance of 0.000, so by rounding alone the next rank would decide, and that could
-  break rule 10. So meeting wins if every earlier rank is met too. Behind a rank that's missed they
-  tie, as the ticket says, so a report can list a target as missed by a hair that could have been
-  met.
+None.
 
 ## Rules that must always hold
 1. I'm never asked for a setting that's outside a knob's range or between its increments.
@@ -27,6 +23,8 @@
 13. Small losses never add up. At the first rank, the compromise is never more than a thousandth of
     a tolerance further off than my closest trial was.
 14. With all ranks equal, the compromise is the best, and every trial is as it is without ranks.
+15. No trial takes the compromise from one that met more of some rank's targets, unless it's closer
+    at that rank or ahead at an earlier one.
 
 ## Other rules
 - "Worse" goes by the sum of the squares of how far each reading is beyond its tolerance, counted in
@@ -61,9 +59,9 @@
   the report says `:unpredictable` in its place, once, and beside any other obstacles.
 - A rank is a whole number from 1, which matters most and is the default. Its distance is the square
   root of the error over its targets, rounded to the nearest thousandth. A half rounds up.
-- One trial is ahead of another if it meets every target down to some rank and the other doesn't.
-  Otherwise the lower distance at the first rank where they differ decides, except that the last
-  rank goes by its exact error. That goes for the compromise, and for whether seeking did worse.
+- At each rank in turn, the trial with the lower distance is ahead, or else the one that meets more
+  of that rank's targets. The last rank goes by its exact error alone. That goes for the compromise,
+  and for whether seeking did worse.
 - The compromise is the trial, of any purpose, that's ahead of all the others, or the earliest of
   those that tie. A report's text mentions it only if ranks differ.
 - Ranks change no trial until the search gives up. Then, if they differ, seeking trials look for a
@@ -76,11 +74,14 @@
 - Seeking only aims for a loss that rounding would hide once the first missed rank can come no
   closer, and if that should meet a later rank or bring it a tenth of a tolerance closer. It aims at
   least a ten-thousandth short of rounding up.
+- When it has no other move, seeking tries to meet one more target of a rank that's missed, and then
+  to work on later ranks while keeping those that are met.
 - Seeking begins with a move on the search's last slopes. If they promise nothing, nudges come
   first, and by rule 3 a worse one takes an eighth off its knob's limit, even before the first move.
 - Seeking makes any move that it expects to be ahead, however little. It gives up after fresh
   nudges, when it expects none, or when six moves that were ahead haven't taken 3% off some rank's
-  error. A change that leaves a rounded distance the same is neither a gain nor a loss there.
+  error. Where a rounded distance stays the same, meeting another of that rank's targets is enough,
+  and otherwise it's neither a gain nor a loss there.
 - Obstacles take the targets by rank, and then as declared. Readings, positions and missed targets
   keep the declared order.
 - Checks begin only when the search and any seeking have ended, and only checks follow one. A check

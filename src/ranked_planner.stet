@@ -33,48 +33,64 @@ const inside_edge = 0.999
 const least_difference = 1e-9
 const least_share = 1e-12
 
-// A distance rounds to a thousandth from this far away. The first rank that's missed counts as at
-// least this far off, since meeting it would be ahead.
-const half_step = 0.0005
-
 // A rank that can't be met has *leeway*: it can be this far above the thousandth that it rounds to,
 // at no cost. That's close to rounding up, where a curve soon spoils a move. So it's only used if
 // it lets some later rank be met, or brings it `worth_leeway` tolerances closer.
 const leeway = 0.0004
 const worth_leeway = 0.1
 
+// A thousandth of a distance is 0.002 of it in error. Between settings that are both that near the
+// least error, no target's excess differs by more than the root of this share of the distance.
+const hiding = 0.008
+
 // A branch's work is the planner's for each rank, and a move is searched for at every margin. So
 // this is far less than the planner's limit. With many knobs, the margins make up for plain
 // rounding.
 const ample_work = 1e7
 
-// Each group has the positions of one rank's targets, and the first matters most.
-pub type Ranking { groups: List<List<Int>> }
+// Each group has the positions of one rank's targets, and the first matters most. The stages are
+// what's solved for in turn, which is the groups unless some targets are put first in their ranks.
+pub type Ranking { groups: List<List<Int>>, stages: List<List<Int>> }
+
+// How a rank stands: the square root of its error, and how many of its targets are missed.
+data Score { distance: F64, missed: Int }
 
 // A target, and how many tolerances it may be left from its value.
 data Hold { target: Int, width: F64 }
 
 pub fn Ranking.new(targets: [Target]) -> Ranking {
   positions = List.filled_by(targets.size, t => t)
-  Ranking { groups: ranks_of(targets).map(rank => positions.filter(t => targets[t].rank == rank)) }
+  groups = ranks_of(targets).map(rank => positions.filter(t => targets[t].rank == rank))
+  Ranking { groups, stages: groups }
 }
 
-// Returns the square root of each rank's error, which is in tolerances.
-fn Ranking.distances(self, misses: [F64]) -> List<F64> {
-  @groups.map(group => error_of(group.map(t => misses[t])).sqrt())
+// Returns the ranking that solves for the `favored` targets before the others of their ranks.
+fn Ranking.favoring(self, favored: [Int]) -> Ranking {
+  stages = @groups.flat_map(group => [
+    group.filter(t => favored.has(t)),
+    group.filter(t => not favored.has(t)),
+  ])
+  Ranking { groups: @groups, stages: stages.filter(stage => not stage.is_empty()) }
 }
 
-fn Ranking.standing(self, misses: [F64]) -> List<F64> { standing_of(@distances(misses)) }
+// Returns each rank's score, if every miss were `give` tolerances less.
+fn Ranking.scores(self, misses: [F64], give: F64 = 0.0) -> List<Score> {
+  @groups.map(group => Score {
+    distance: max(error_of(group.map(t => misses[t])).sqrt() - give, 0.0),
+    missed: group.count(t => is_further(excess(misses[t]), give)),
+  })
+}
 
-// Returns the distances as trials are compared by them, which is rounded for all but the last.
-fn standing_of(take distances: List<F64>) -> List<F64> {
-  first_missed = distances.find_where(distance => is_further(distance, 0.0))
-  for r in 0..distances.size - 1 {
-    distances[r] = to_thousandths(distances[r])
-    if r == first_missed { distances[r] = max(distances[r], half_step) }
+fn Ranking.standing(self, misses: [F64]) -> List<Score> { standing_of(@scores(misses)) }
+
+// Returns the scores as trials are compared by them. The last goes by its exact distance alone.
+fn standing_of(take scores: List<Score>) -> List<Score> {
+  last = scores.size - 1
+  for r, edit score in scores {
+    if r == last { score.missed = 0 } else { score.distance = to_thousandths(score.distance) }
   }
 
-  distances
+  scores
 }
 
 // Whether the misses `after` should be ahead of those `before`, whatever the rounding.
@@ -82,14 +98,19 @@ pub fn Ranking.is_gain(self, before: [F64], after: [F64]) -> Bool {
   first_gain(@standing(before), @standing(after)) is not none
 }
 
-// Returns the first rank where two lists of distances differ, if `after` is the closer there.
-fn first_gain(before: [F64], after: [F64]) -> Int? {
-  for r, distance in before {
-    if is_further(distance, after[r]) { return r }
-    if is_further(after[r], distance) { return none }
+// Returns the first rank where two standings differ, if `after` is ahead there.
+fn first_gain(before: [Score], after: [Score]) -> Int? {
+  for r, score in before {
+    if score.is_behind(after[r]) { return r }
+    if after[r].is_behind(score) { return none }
   }
 
   none
+}
+
+fn Score.is_behind(self, other: Score) -> Bool {
+  is_further(@distance, other.distance)
+    or (@missed > other.missed and not is_further(other.distance, @distance))
 }
 
 fn is_further(a: F64, b: F64) -> Bool { a - b > least_difference + least_share * b }
@@ -98,9 +119,10 @@ fn is_further(a: F64, b: F64) -> Bool { a - b > least_difference + least_share *
 pub fn Ranking.is_progress(self, before: [F64], after: [F64], least_gain: F64) -> Bool {
   (was, now) = (@standing(before), @standing(after))
   for r, group in @groups {
-    if now[r] > was[r] { return false }
-    if now[r] < was[r]
-        and is_progress(group.map(t => before[t]), group.map(t => after[t]), least_gain) {
+    if now[r].distance > was[r].distance { return false }
+    if now[r].distance == was[r].distance {
+      if now[r].missed != was[r].missed { return now[r].missed < was[r].missed }
+    } else if is_progress(group.map(t => before[t]), group.map(t => after[t]), least_gain) {
       return true
     }
   }
@@ -110,24 +132,54 @@ pub fn Ranking.is_progress(self, before: [F64], after: [F64], least_gain: F64) -
 
 // Returns a move within `bounds` that should be ahead, or no move at all if it finds none.
 pub fn Ranking.plan(self, problem: Problem, bounds: [Bounds], spans: [F64]) -> Plan {
+  closest = @plan_by_stages(problem, bounds, spans)
+  if @is_gain(problem.misses, closest.misses) { return closest }
+
+  // Where a rank is closest, it may miss a target that it could meet at the same rounded distance.
+  for favored in @worth_favoring(problem.misses) {
+    ranking = @favoring(favored)
+    if ranking.stages == @stages { continue }
+    found = ranking.plan_by_stages(problem, bounds, spans)
+    if @is_gain(problem.misses, found.misses) { return found }
+  }
+
+  closest
+}
+
+// Returns the targets that are met before the last rank, with each other one in turn whose miss is
+// small enough for rounding to hide, and then by themselves.
+fn Ranking.worth_favoring(self, misses: [F64]) -> List<List<Int>> {
+  var met = List<Int>(), hidden = List<Int>()
+  for group in @groups[..@groups.size - 1] {
+    distance = error_of(group.map(t => misses[t])).sqrt()
+    for t in group {
+      beyond = excess(misses[t])
+      if not is_further(beyond, 0.0) {
+        met.push(t)
+      } else if beyond * beyond <= hiding * distance {
+        hidden.push(t)
+      }
+    }
+  }
+
+  hidden.map(t => met + [t]) + [met]
+}
+
+fn Ranking.plan_by_stages(self, problem: Problem, bounds: [Bounds], spans: [F64]) -> Plan {
   stay = rounded(problem, bounds.map(_ => 0.0))
   at_rest = @standing(stay.misses)
   whole = Branch { bounds, guess: stay.turns }
-  var ideal = @distances(problem.predict(@solve(problem, whole, spans, uses_leeway: false)))
+  var ideal = problem.predict(@solve(problem, whole, spans, uses_leeway: false))
   var uses_leeway = false
-  if is_stalled(at_rest, standing_of(ideal)) {
-    eased = @distances(problem.predict(@solve(problem, whole, spans, uses_leeway: true)))
-    uses_leeway = is_worth_leeway(ideal, eased)
+  if is_stalled(at_rest, @standing(ideal)) {
+    eased = problem.predict(@solve(problem, whole, spans, uses_leeway: true))
+    uses_leeway = is_worth_leeway(@scores(ideal), @scores(eased))
     if uses_leeway { ideal = eased }
   }
 
-  var met = List<Int>()
-  for r, group in @groups {
-    if ideal[r] == 0.0 { met.extend(group) }
-  }
-
+  met = @stages.filter(stage => stage.all(t => excess(ideal[t]) == 0.0)).flat_map(stage => stage)
   positions = List.filled_by(stay.misses.size, t => t)
-  at_ideal = standing_of(ideal)
+  at_ideal = @standing(ideal)
   var best = copy stay
   for margin in margins {
     weights = positions.map(t => if met.has(t) { 1.0 / margin } else { 1.0 })
@@ -140,24 +192,30 @@ pub fn Ranking.plan(self, problem: Problem, bounds: [Bounds], spans: [F64]) -> P
   best
 }
 
-// Whether the first rank that's missed can come no closer, and has later ones waiting on it.
-fn is_stalled(at_rest: [F64], ideal: [F64]) -> Bool {
-  r = at_rest.find_where(distance => distance > 0.0) else return false
-  r < at_rest.size - 1 and not is_further(at_rest[r], ideal[r])
+// Whether the first rank that's missed can come no closer, and has later ones waiting on it. A
+// standing counts no misses at the last rank.
+fn is_stalled(at_rest: [Score], ideal: [Score]) -> Bool {
+  r = at_rest.find_where(score => score.missed > 0) else return false
+  not at_rest[r].is_behind(ideal[r])
 }
 
-fn is_worth_leeway(strict: [F64], eased: [F64]) -> Bool {
-  for r, distance in strict {
-    if distance - eased[r] >= worth_leeway or (distance > 0.0 and eased[r] == 0.0) { return true }
+fn is_worth_leeway(strict: [Score], eased: [Score]) -> Bool {
+  for r, score in strict {
+    if score.distance - eased[r].distance >= worth_leeway { return true }
+    if eased[r].missed < score.missed and (r < strict.size - 1 or eased[r].missed == 0) {
+      return true
+    }
   }
 
   false
 }
 
 // Whether a move gains its fair share at the first rank where the ideal one gains.
-fn is_fair(found: [F64], ideal: [F64], at_rest: [F64]) -> Bool {
+fn is_fair(found: [Score], ideal: [Score], at_rest: [Score]) -> Bool {
   r = first_gain(at_rest, ideal) else return false
-  first_gain(at_rest, found) == r and at_rest[r] - found[r] >= fair_gain * (at_rest[r] - ideal[r])
+  from = at_rest[r].distance
+  first_gain(at_rest, found) == r
+    and from - found[r].distance >= fair_gain * (from - ideal[r].distance)
 }
 
 // Branches are solved for the problem that's `aimed` at, and judged by the real one.
@@ -172,7 +230,7 @@ fn Ranking.best_move(
   var best = rounded(problem, bounds.map(_ => 0.0))
   at_rest = @standing(best.misses)
   var branches: List<Branch> = [Branch { bounds, guess: best.turns }]
-  branch_work = F64(bounds.size).powi(2) * F64(problem.misses.size) * F64(@groups.size)
+  branch_work = F64(bounds.size).powi(2) * F64(problem.misses.size) * F64(@stages.size)
   for searched in 0..max_branches {
     if F64(searched) * branch_work > ample_work { break }
     branch = branches.pop() else break
@@ -181,7 +239,7 @@ fn Ranking.best_move(
     if @is_gain(best.misses, candidate.misses) { best = candidate }
 
     // The leak comes off before rounding, which could make a whole thousandth of it.
-    least = @distances(problem.predict(turns)).map(distance => max(distance - leak, 0.0))
+    least = @scores(problem.predict(turns), give: leak)
     if may_beat(standing_of(least), @standing(best.misses), at_rest) {
       branches.append(split(problem, branch.bounds, turns))
     }
@@ -190,13 +248,14 @@ fn Ranking.best_move(
   best
 }
 
-// Whether a branch that could leave the distances `least` is worth searching. Each rank has to gain
+// Whether a branch that could leave the standing `least` is worth searching. Each rank has to gain
 // a share of what the best move does, or else it counts as a tie and the next rank decides.
-fn may_beat(least: [F64], at_best: [F64], at_rest: [F64]) -> Bool {
+fn may_beat(least: [Score], at_best: [Score], at_rest: [Score]) -> Bool {
   for r, best in at_best {
-    edge = least_edge * min(best, (at_rest[r] - best).abs() + 0.01)
-    if is_further(best - edge, least[r]) { return true }
-    if is_further(least[r], best) { return false }
+    edge = least_edge * min(best.distance, (at_rest[r].distance - best.distance).abs() + 0.01)
+    if is_further(best.distance - edge, least[r].distance) { return true }
+    if is_further(least[r].distance, best.distance) { return false }
+    if least[r].missed != best.missed { return least[r].missed < best.missed }
   }
 
   false
@@ -212,7 +271,7 @@ fn Ranking.solve(
 ) -> List<F64> {
   var turns = List.filled_by(spans.size, k => branch.bounds[k].nearest(branch.guess[k]))
   var misses = problem.predict(turns), holds = List<Hold>()
-  for group in @groups {
+  for group in @stages {
     if group.any(t => misses[t].abs() > inside_edge + leak) {
       aims = group.map(t => Hold { target: t, width: inside_edge })
       turns = solve_held(problem, holds, aims, branch.bounds, turns, spans)

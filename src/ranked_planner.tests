@@ -56,6 +56,12 @@ test "a loss too small to matter doesn't hide progress, and such a gain isn't pr
   expect not ranking.is_progress([1.0004, 5.0], [1.0001, 9.0], 0.03)
 }
 
+test "meeting a target that a far one hides is progress, and losing it rules progress out" {
+  ranking = ranking_of([1, 1, 2])
+  expect ranking.is_progress([1e4, 2.0, 5.0], [1e4, 1.0, 9.0], 0.03)
+  expect not ranking.is_progress([1e4, 1.0, 9.0], [1e4, 2.0, 5.0], 0.03)
+}
+
 // Plans from where each move ends, until there's none, and returns the misses that are left.
 fn settled(ranking: Ranking, model: Model, start: [F64], limit: F64) -> List<F64> {
   var bounds = model.slopes[0].map(_ => Bounds { low: -limit, high: limit }), misses = copy start

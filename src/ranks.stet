@@ -17,16 +17,16 @@ pub fn ranks_of(targets: [Target]) -> List<Int> {
   ranks.sorted()
 }
 
-// Whether the readings `a` are closer than `b` at the first rank where either is closer. A narrow
-// miss rounds to a distance of zero, so meeting more of the first ranks comes before that.
+// Whether the readings `a` beat `b` at the first rank where either beats the other. Meeting more of
+// the first ranks always does, so that's settled first, with no arithmetic on the errors.
 pub fn is_ahead(targets: [Target], a: [F64], b: [F64]) -> Bool {
   require a.size == targets.size, b.size == targets.size
 
   claim result
     == (meets_more(targets, a, b)
       or (not meets_more(targets, b, a) and any target in targets {
-        is_closer(targets, a, b, target.rank) and every earlier in targets {
-          earlier.rank >= target.rank or not is_closer(targets, b, a, earlier.rank)
+        beats(targets, a, b, target.rank) and every earlier in targets {
+          earlier.rank >= target.rank or not beats(targets, b, a, earlier.rank)
         }
       }))
 
@@ -47,16 +47,44 @@ pub fn is_ahead(targets: [Target], a: [F64], b: [F64]) -> Bool {
   (a_met, b_met) = (met_down_to(targets, a), met_down_to(targets, b))
   if a_met != b_met { return a_met > b_met }
   for rank in ranks_of(targets) {
-    if is_closer(targets, a, b, rank) { return true }
-    if is_closer(targets, b, a, rank) { return false }
+    if beats(targets, a, b, rank) { return true }
+    if beats(targets, b, a, rank) { return false }
   }
 
   false
 }
 
+// Rounding can hide a miss, so where neither is closer, meeting more of the rank's targets decides.
+fn beats(targets: [Target], a: [F64], b: [F64], rank: Int) -> Bool {
+  if is_closer(targets, a, b, rank) { return true }
+  if is_closer(targets, b, a, rank) or is_last(targets, rank) { return false }
+  missed_count(targets, a, rank) < missed_count(targets, b, rank)
+}
+
+fn is_last(targets: [Target], rank: Int) -> Bool { targets.all(target => target.rank <= rank) }
+
+fn missed_count(targets: [Target], readings: [F64], rank: Int) -> Int {
+  require readings.size == targets.size
+
+  claim result == range_list(0, targets.size).count(t => {
+    targets[t].rank == rank and not is_within(targets[t], readings[t])
+  })
+
+  claim result >= 0
+    and (result == 0)
+      == every t, target in targets { target.rank != rank or is_within(target, readings[t]) }
+
+  var count = 0
+  for t, target in targets {
+    if target.rank == rank and not target.is_met_by(readings[t]) { count += 1 }
+  }
+
+  count
+}
+
 // The last rank has no later one to give way to, so it goes by its exact error.
 fn is_closer(targets: [Target], a: [F64], b: [F64], rank: Int) -> Bool {
-  if targets.all(target => target.rank <= rank) {
+  if is_last(targets, rank) {
     error_at(targets, a, rank) < error_at(targets, b, rank)
   } else {
     distance_at(targets, a, rank) < distance_at(targets, b, rank)
@@ -153,14 +181,6 @@ pub spec fn gives_up_nothing_met(targets: [Target], a: [F64], b: [F64]) -> Bool 
             or missed_count(targets, a, earlier.rank) < missed_count(targets, b, earlier.rank))
       }
   }
-}
-
-spec fn missed_count(targets: [Target], readings: [F64], rank: Int) -> Int {
-  require readings.size == targets.size
-
-  range_list(0, targets.size).count(t => {
-    targets[t].rank == rank and not is_within(targets[t], readings[t])
-  })
 }
 
 pub spec fn are_equal(targets: [Target]) -> Bool {

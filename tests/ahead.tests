@@ -85,10 +85,10 @@ test "first ranks that are met aren't given up for a miss that rounds to nothing
   expect compromises([1, 2, 3], [[0.0, 1.0, 50.0], [0.0, 1.0001, 0.0]]) == [1, 1]
 }
 
-test "behind a rank that's missed, a miss that rounds to nothing is as good as none" {
+test "behind a rank that's missed, one that's met isn't given up for such a miss either" {
   first = each(5.0, 1.0001)
   expect compromises([1, 2, 3], [[first, 1.0, 50.0], [first, 1.0001, 9.0], [first, 0.0, 9.0]])
-    == [1, 2, 2]
+    == [1, 1, 3]
 }
 
 // The audit checks each trial. These readings crowd around the halves and the tolerances' edges.

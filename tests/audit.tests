@@ -258,19 +258,21 @@ pub fn error_of(targets: [Target], readings: [F64]) -> F64 {
 pub fn is_ahead(targets: [Target], readings: [F64], other: [F64]) -> Bool {
   ranks = targets.map(target => target.rank).sorted()
   for rank in ranks {
-    names = targets.filter(target => target.rank <= rank).map(target => target.name)
-    has_met = meets(targets, names, readings)
-    if has_met != meets(targets, names, other) { return has_met }
-  }
-
-  for rank in ranks {
     own = error_at(rank, targets, readings)
     others = error_at(rank, targets, other)
     if rank == ranks.last() { return own < others }
     if not round_alike(own.sqrt(), others.sqrt()) { return own < others }
+    lead = met_at(rank, targets, readings) - met_at(rank, targets, other)
+    if lead != 0 { return lead > 0 }
   }
 
   false
+}
+
+fn met_at(rank: Int, targets: [Target], readings: [F64]) -> Int {
+  List
+    .filled_by(targets.size, t => t)
+    .count(t => targets[t].rank == rank and is_met(targets[t], readings[t]))
 }
 
 // Two distances round alike unless a half lies between them, or is the greater of them.

@@ -300,23 +300,24 @@ test "a compromise meets the first ranks that can be met, and leaves little to g
   expect 100 * loose <= percent_loose * rigs.size
 }
 
-// The extra target is about 4 tolerances off, and the knobs move it by at most 0.0003 of one.
+// The extra target is about 4 or 10,000 tolerances off, and the knobs move it by at most 0.0003 of
+// one. It has a rank of its own, or shares the first with others.
 test "a first rank that the knobs barely move doesn't hold back the others" {
+  set_time_limit(120s)
+  (value, rank) = each((5.0, 1), (5.0, 2), (10_001.0, 2))
   var easy = 0, kept = 0, rng = random.new(2)
   for seed in 0..1000 {
     var rig = drawn_rig(seed, fine, stray: 0.5)
     rig.targets = rig.targets.map(t => Target(t.name, t.value, t.tolerance, rng.between(2, 4)))
     names = rig.easy_targets()
-    if names.is_empty() { continue }
-    rig.targets.push(Target("faint", 5.0, 1.0, rank: 1))
+
+    // With only one rank, the exact error decides, and the extra target may cost another a hair.
+    if names.is_empty() or rig.targets.all(target => target.rank <= rank) { continue }
+    rig.targets.push(Target("faint", value, 1.0, rank))
     rig.weights.push(rig.knobs.map(_ => 0.00015 * (rng.float() - 0.5)))
     :stuck(report) = rig.run().outcome else panic("the faint target is out of reach")
     easy += 1
-
-    // Behind a rank that's missed, a distance that rounds to zero is as good as meeting them.
-    ranks = rig.targets.filter(target => names.has(target.name)).map(target => target.rank)
-    errors = ranks.map(rank => error_at(rank, rig.targets, report.compromise.readings))
-    if errors.all(error => error.sqrt() < 0.0005) { kept += 1 }
+    if not names.any(name => report.compromise.missed.has(name)) { kept += 1 }
   }
 
   expect easy > 400 and 100 * kept >= 99 * easy

@@ -244,3 +244,17 @@ test "behind a rank that's missed, seeking doesn't lose the next by a hair" {
   expect report.compromise.setting[0] == 10 and 1.69 <= report.compromise.setting[1] <= 1.702
   expect report.compromise.missed == ["p", "r"]
 }
+
+test "where a far target hides that two of its rank conflict, seeking meets one of them" {
+  knobs = ["a", "b", "c"].map(name => Knob(name, 0, 10, 0.01))
+  targets = [
+    Target("far", 1010.0, 0.1),
+    Target("p", 4.0, 1.0),
+    Target("q", 7.0, 1.0),
+    Target("r", 9.0, 0.1, rank: 2),
+  ]
+
+  run = audited(knobs, targets, s => [s[0], s[1], s[1], s[2]])
+  :stuck(report) = run.outcome else panic("one target is out of reach")
+  expect report.compromise.missed == ["far", "q"] or report.compromise.missed == ["far", "p"]
+}
