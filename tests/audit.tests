@@ -26,7 +26,7 @@ type Check { names: List<Text>, setting: List<Value>, error: F64, limits: Limits
 pub fn audited(knobs: [Knob], targets: [Target], measure: fn([F64]) -> List<F64>) -> Run {
   unlimited = Limits { shares: knobs.map(_ => 1.0) }
   var calibration = Calibrator(knobs, targets), limits = copy unlimited
-  var history = List<List<F64>>(), checks = List<Check>(), check_count = 0
+  var history = List<Measurement>(), checks = List<Check>(), check_count = 0
   var seeking = copy unlimited, seek_count = 0, closest = F64.infinity()
   var gave_up_at = List<Value>(), is_best_a_check = false, nudged_inward = List<Int>()
   loop {
@@ -59,7 +59,6 @@ pub fn audited(knobs: [Knob], targets: [Target], measure: fn([F64]) -> List<F64>
     expect before is not none or trial.setting == knobs.map(knob => knob.start)
     readings = measure(trial.setting.map(value => F64(value)))
     calibration.record(readings)
-    history.push(readings)
     best = calibration.best else panic("a trial has been recorded")
     error = error_of(targets, readings)
     expect (calibration.status is :finished(:calibrated(_))) == (error == 0.0)
@@ -75,6 +74,7 @@ pub fn audited(knobs: [Knob], targets: [Target], measure: fn([F64]) -> List<F64>
     }
 
     measured = Measurement { setting: trial.setting, readings, error }
+    history.push(measured)
     is_new_compromise = compromise_before is none
       or (compromise_before is some(c) and is_ahead(targets, readings, c.readings))
     expect calibration.compromise
@@ -121,7 +121,9 @@ pub fn audited(knobs: [Knob], targets: [Target], measure: fn([F64]) -> List<F64>
         if checks.last()?.names != names {
           // No check is wasted on what's already known.
           expect 0 < names.size < targets.size and checks.all(check => check.names != names)
-          expect not history[..history.size - 1].any(earlier => meets(targets, names, earlier))
+          expect not history[..history.size - 1].any(
+            earlier => meets(targets, names, earlier.readings)
+          )
           at_start = error_of(aimed_at, aim.targets.map(t => from.readings[t]))
           checks.push(Check { names, setting: from.setting, error: at_start, limits: unlimited })
         }
@@ -165,7 +167,7 @@ fn Limits.audit(edit self, knobs: [Knob], from: [Value], to: [Value], step: Step
   }
 }
 
-fn audit_report(calibration: Calibrator, report: Report, history: [List<F64>], checks: [Check]) {
+fn audit_report(calibration: Calibrator, report: Report, history: [Measurement], checks: [Check]) {
   expect calibration.best == report.best and not report.obstacles.is_empty()
   (knobs, targets) = (calibration.knobs, calibration.targets)
   expect report.missed == missed_by(targets, report.best.readings) and not report.missed.is_empty()
@@ -182,8 +184,15 @@ fn audit_report(calibration: Calibrator, report: Report, history: [List<F64>], c
   expect report.ranks_differ == targets.any(target => target.rank != targets[0].rank)
   expect report.ranks_differ or calibration.compromise == calibration.best
 
+  if report.obstacles.has(:coarse_increments) and knobs is [knob] and targets is [target] {
+    expect history.any(a => history.any(b => {
+      (a.setting[0] - b.setting[0]).abs() == knob.increment
+        and a.readings[0] < target.value < b.readings[0]
+    }))
+  }
+
   for names in named_by(report) {
-    expect not history.any(readings => meets(calibration.targets, names, readings))
+    expect not history.any(tried => meets(calibration.targets, names, tried.readings))
     expect names == names_by_rank(calibration.targets.filter(target => names.has(target.name)))
     expect names.size == calibration.targets.size
       or checks.any(check => check.names == names)

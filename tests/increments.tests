@@ -1,7 +1,8 @@
 // When a report blames the increments.
 
 import calibrator { Knob, Obstacle, Target, Value }
-import ./audit { Run, audited }
+import random
+import ./audit { Run, audited, error_of }
 
 // A success has none.
 fn obstacles_in(run: Run) -> List<Obstacle> {
@@ -41,4 +42,59 @@ test "fine increments aren't blamed anywhere up a steep curve" {
   }
 
   expect successes >= 38
+}
+
+// A reading that rises or falls all the way as its knob goes from 0 to 1, and may do so steeply.
+data Curve { shape: Int, bend: F64 }
+
+fn drawn_curve(edit rng: random.Rng) -> Curve {
+  Curve { shape: rng.below(3), bend: (1.0 + 39.0 * rng.float()).copysign(rng.normal()) }
+}
+
+fn Curve.at(self, x: F64) -> F64 {
+  match @shape {
+    0 => (@bend * x).exp()
+    1 => (x + 0.01).pow(@bend / 5.0)
+    else => 1.0 / (1.0 + (@bend * (x - 0.5)).exp())
+  }
+}
+
+// The target is what the curve reads at `x`, give or take 10%, 1% or 0.1%.
+fn Curve.target(self, edit rng: random.Rng, name: Str, x: F64) -> Target {
+  Target(name, @at(x), @at(x) * F64(10).powi(-rng.between(1, 3)))
+}
+
+fn Curve.has_setting_for(self, target: Target, span: Int) -> Bool {
+  List
+    .filled_by(span + 1, n => @at(F64(n) / F64(span)))
+    .any(reading => error_of([target], [reading]) == 0.0)
+}
+
+fn drawn_knob(edit rng: random.Rng, span: Int) -> Knob {
+  Knob("drive", 0, 1, Value.units(1_000_000_000 / span), Value(0.5) * rng.below(3))
+}
+
+// The second knob has a target of its own, which it can meet. README.md gives these rates.
+test "on a curve, the increments are blamed if no setting would do, and not if one would" {
+  set_time_limit(120s)
+  (knob_count, percent_found, percent_false) = each((1, 99, 0), (2, 99, 0))
+  var coarse = 0, found = 0, false_ones = 0
+  for seed in 0..2000 {
+    var rng = random.new(seed)
+    span = [10, 100, 1000][rng.below(3)]
+    curve = drawn_curve(edit rng)
+    knobs = [drawn_knob(edit rng, span), Knob("other", 0, 10, 0.1)]
+    targets = [curve.target(edit rng, "curve", rng.float()), Target("level", 3.0, 0.2)]
+    run = audited(knobs[..knob_count], targets[..knob_count], s => [curve.at(s[0])] + s[1..])
+    is_blamed = obstacles_in(run).has(:coarse_increments)
+    if curve.has_setting_for(targets[0], span) {
+      if is_blamed { false_ones += 1 }
+    } else {
+      coarse += 1
+      if is_blamed { found += 1 }
+    }
+  }
+
+  expect coarse > 500 and 100 * found >= percent_found * coarse
+  expect 100 * false_ones <= percent_false * found
 }
