@@ -61,7 +61,7 @@ pub type Calibrator {
   pub readonly best: Measurement? = none,
   pub readonly compromise: Measurement? = none,  // the trial that's ahead of the others by rank
   pub readonly trial_count: Int = 0,
-  history: List<List<F64>> = [],  // the readings of every trial
+  history: List<Measurement> = [],  // every trial
   search: Search,
   // begins when the search gives up, if ranks differ, and is none once it ends
   seeking: Search? = none,
@@ -81,9 +81,9 @@ pub type Calibrator {
   }
 
   claim if @compromise is some(compromise) {
-    every readings in @history {
+    every tried in @history {
       every rank: Int {
-        if meets_down_to(@targets, readings, rank) {
+        if meets_down_to(@targets, tried.readings, rank) {
           meets_down_to(@targets, compromise.readings, rank)
         }
       }
@@ -92,8 +92,8 @@ pub type Calibrator {
 
   // Small losses never add up: no trial had a lower distance at the first rank.
   claim if @compromise is some(compromise) {
-    are_usable(@targets, compromise.readings) and every readings in @history {
-      is_as_close_at_first(@targets, compromise.readings, readings)
+    are_usable(@targets, compromise.readings) and every tried in @history {
+      is_as_close_at_first(@targets, compromise.readings, tried.readings)
     }
   }
 
@@ -213,7 +213,10 @@ pub fn Calibrator.record(edit self, readings: [F64]) fails BadReadings {
   claim if succeeds { @trial_count == was.trial_count + 1 }
   claim identical(@knobs, was.knobs) and identical(@targets, was.targets)
 
-  claim if succeeds { identical(@history, was.history + [readings]) }
+  claim if succeeds and was.status is :waiting(asked) {
+    error = error_of(misses_of(@targets, readings))
+    identical(@history, was.history + [Measurement { setting: asked.setting, readings, error }])
+  }
 
   // Only a check can follow a check.
   claim if was.status is :waiting(asked) and @status is :waiting(next) {
@@ -306,7 +309,7 @@ pub fn Calibrator.record(edit self, readings: [F64]) fails BadReadings {
   misses = misses_of(@targets, readings)
   measured = Measurement { setting: trial.setting, readings, error: error_of(misses) }
   @trial_count += 1
-  @history.push(readings)
+  @history.push(measured)
   var compromise = copy measured
   if @compromise is some(before) {
     has_overtaken = is_ahead(@targets, readings, before.readings)
@@ -361,7 +364,7 @@ fn next_status(
   targets: [Target],
   best: Measurement,
   compromise: Measurement,
-  history: [List<F64>],
+  history: [Measurement],
 ) -> Status {
   require search.reach.distances.size == knobs.size
   require best.setting.size == knobs.size, best.readings.size == targets.size
@@ -510,7 +513,7 @@ pub spec fn Calibrator.is_overtaken_by(self, readings: [F64]) -> Bool {
 }
 
 pub spec fn Calibrator.has_recorded(self, readings: [F64]) -> Bool {
-  any earlier in @history { identical(earlier, readings) }
+  any earlier in @history { identical(earlier.readings, readings) }
 }
 
 pub spec fn Calibrator.reaches_no_further(self, was: Calibrator) -> Bool {

@@ -31,14 +31,14 @@ pub fn Inquiry.new(take evidence: Evidence, targets: [Target], gave_up_at: [Valu
 }
 
 // Returns the next step of a check, or none once every obstacle has been tried and the survey is
-// done. `history` has the readings of every trial.
+// done. `history` has every trial.
 pub fn Inquiry.propose(
   edit self,
   knobs: [Knob],
   targets: [Target],
   search: Search,
   best: Measurement,
-  history: [List<F64>],
+  history: [Measurement],
 ) -> CheckAttempt? {
   spec is_sound = (old self).fits(knobs) and allows_all(knobs, best.setting)
 
@@ -85,7 +85,7 @@ pub fn Inquiry.learn(
   }
 }
 
-fn Inquiry.next_to_check(edit self, targets: [Target], history: [List<F64>]) -> List<Int>? {
+fn Inquiry.next_to_check(edit self, targets: [Target], history: [Measurement]) -> List<Int>? {
   claim @is_upheld_by(history, targets) and identical(@check, old @check)
 
   // One check can happen to meet the targets of an earlier one. Later findings rest on that one.
@@ -108,7 +108,7 @@ fn Inquiry.has_aimed_at(self, chosen: [Int], targets: [Target]) -> Bool {
   chosen.size == targets.size or @checked.has(chosen)
 }
 
-fn Inquiry.next_finding(self, targets: [Target], history: [List<F64>]) -> Finding {
+fn Inquiry.next_finding(self, targets: [Target], history: [Measurement]) -> Finding {
   claim result.is_upheld_by(history, targets)
 
   t = @order[@findings.size]
@@ -123,7 +123,7 @@ fn Inquiry.next_finding(self, targets: [Target], history: [List<F64>]) -> Findin
   if has_met(history, targets, together) { :kept } else { :suspected(together) }
 }
 
-pub fn Inquiry.obstacles(self, targets: [Target], history: [List<F64>]) -> List<Obstacle> {
+pub fn Inquiry.obstacles(self, targets: [Target], history: [Measurement]) -> List<Obstacle> {
   claim not result.is_empty()
   claim every obstacle in result { obstacle.was_never_passed(history, targets) }
   claim if @is_upheld_by(history, targets) {
@@ -143,10 +143,10 @@ pub fn Inquiry.obstacles(self, targets: [Target], history: [List<F64>]) -> List<
 }
 
 // Whether any one trial met all the chosen targets.
-fn has_met(history: [List<F64>], targets: [Target], chosen: [Int]) -> Bool {
-  claim result or every readings in history { misses_any(targets, chosen, readings) }
+fn has_met(history: [Measurement], targets: [Target], chosen: [Int]) -> Bool {
+  claim result or every tried in history { misses_any(targets, chosen, tried.readings) }
 
-  history.any(readings => chosen.all(t => targets[t].is_met_by(readings[t])))
+  history.any(tried => chosen.all(t => targets[t].is_met_by(tried.readings[t])))
 }
 
 // The claims are written in these terms.
@@ -156,11 +156,11 @@ pub spec fn Inquiry.fits(self, knobs: [Knob]) -> Bool {
   check.fits(knobs)
 }
 
-pub spec fn Inquiry.is_upheld_by(self, history: [List<F64>], targets: [Target]) -> Bool {
+pub spec fn Inquiry.is_upheld_by(self, history: [Measurement], targets: [Target]) -> Bool {
   every finding in @findings { finding.is_upheld_by(history, targets) }
 }
 
-spec fn Finding.is_upheld_by(self, history: [List<F64>], targets: [Target]) -> Bool {
+spec fn Finding.is_upheld_by(self, history: [Measurement], targets: [Target]) -> Bool {
   :suspected(chosen) = self else return true
-  every readings in history { misses_any(targets, chosen, readings) }
+  every tried in history { misses_any(targets, chosen, tried.readings) }
 }

@@ -1,6 +1,6 @@
 // What can keep the targets from all being met, and what the model says of that.
 
-import ./measurement { is_within, misses_any }
+import ./measurement { Measurement, is_within, misses_any }
 import ./model { Model }
 import ./planner { negligible_error, plan }
 import ./solver { Bounds, Problem }
@@ -30,8 +30,8 @@ pub Obstacle is Shown {
   }
 }
 
-// Returns what to say of chosen targets that none of the readings in `history` met.
-pub fn obstacle_of(targets: [Target], chosen: [Int], history: [List<F64>]) -> Obstacle {
+// Returns what to say of chosen targets that none of the trials in `history` met.
+pub fn obstacle_of(targets: [Target], chosen: [Int], history: [Measurement]) -> Obstacle {
   claim result.was_never_passed(history, targets)
   claim every readings: List<F64> {
     if misses_any(targets, chosen, readings) { not result.is_disproved_by(targets, readings) }
@@ -39,8 +39,8 @@ pub fn obstacle_of(targets: [Target], chosen: [Int], history: [List<F64>]) -> Ob
 
   [t] = chosen else return :conflict(chosen.map(rival => targets[rival].name))
   target = targets[t]
-  was_passed = history.any(readings => readings[t] < target.value)
-    and history.any(readings => readings[t] > target.value)
+  was_passed = history.any(tried => tried.readings[t] < target.value)
+    and history.any(tried => tried.readings[t] > target.value)
 
   if was_passed { :unpredictable } else { :out_of_reach(target.name) }
 }
@@ -101,20 +101,20 @@ pub spec fn Obstacle.is_disproved_by(self, targets: [Target], readings: [F64]) -
   }
 }
 
-pub spec fn Obstacle.is_upheld_by(self, history: [List<F64>], targets: [Target]) -> Bool {
-  every readings in history { not @is_disproved_by(targets, readings) }
+pub spec fn Obstacle.is_upheld_by(self, history: [Measurement], targets: [Target]) -> Bool {
+  every tried in history { not @is_disproved_by(targets, tried.readings) }
 }
 
 // Whether a target that's said to be out of reach has had all its readings on one side.
-pub spec fn Obstacle.was_never_passed(self, history: [List<F64>], targets: [Target]) -> Bool {
+pub spec fn Obstacle.was_never_passed(self, history: [Measurement], targets: [Target]) -> Bool {
   :out_of_reach(name) = self else return true
   any t, target in targets {
     target.name == name and is_on_one_side(history, t, target.value)
   }
 }
 
-pub spec fn is_on_one_side(history: [List<F64>], t: Int, value: F64) -> Bool {
-  has_lower = any readings in history { 0 <= t < readings.size and readings[t] < value }
-  has_higher = any readings in history { 0 <= t < readings.size and readings[t] > value }
+pub spec fn is_on_one_side(history: [Measurement], t: Int, value: F64) -> Bool {
+  has_lower = any tried in history { 0 <= t < tried.readings.size and tried.readings[t] < value }
+  has_higher = any tried in history { 0 <= t < tried.readings.size and tried.readings[t] > value }
   not (has_lower and has_higher)
 }
