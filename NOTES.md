@@ -25,6 +25,8 @@ None.
 14. With all ranks equal, the compromise is the best, and every trial is as it is without ranks.
 15. No trial takes the compromise from one that met more of some rank's targets, unless it's closer
     at that rank or ahead at an earlier one.
+16. With one knob and one target, the increments are blamed only if two of my trials, one increment
+    apart, read on either side of the target.
 
 ## Other rules
 - "Worse" goes by the sum of the squares of how far each reading is beyond its tolerance, counted in
@@ -92,6 +94,15 @@ None.
   halves its next move, and a worse nudge takes an eighth off that knob's limit.
 - If a trial meets the targets that the slopes pointed to, the last of them is tried together with
   every earlier target that isn't to be given up. That conflict may have a target to spare.
+- Where the slopes suspect the increments, a close look comes before any blame. Its checks are
+  nudges, each from the best so far for its targets, and no move follows them. It takes the knobs in
+  order, and skips any whose increment moves the readings by under half a tolerance.
+- Where two trials that differ in just that knob are astride the targets, the close look halves the
+  gap, down to one increment. Astride means that each target is met by one or lies between them.
+- A lone knob that has no such trials is first turned toward the targets, by steps that double. It's
+  only blamed for two such trials one increment apart. Knobs with only one value don't count.
+- With several knobs, each slope is then taken from a trial one increment from the best, which is
+  asked for if there's none. The increments are blamed if those slopes still suspect them.
 - `is_pressing` goes by the best readings, and by the slopes from that knob's nudge inward, or else
   from the search's last nudges. A long last move of the search earns no nudges inward.
 - The nudges inward come after every other check, in the knobs' order, each from the best setting at

@@ -19,7 +19,8 @@ pub data Trial { setting: List<Value>, purpose: Purpose }
 // Why a trial is asked for. A nudge turns only the knob at that position, to learn its effects.
 // If the search gives up and ranks differ, it goes on to seek a better compromise.
 // Checks come after that, and try some targets before a report names them.
-// Any that are aimed at all the targets come last, and nudge a knob inward from its limit.
+// Any that are aimed at all the targets come last, and are nudges. They look closely at the
+// increments, or turn a knob inward from its limit.
 pub type Purpose = start | nudge(Int) | move | seek(Step) | check(CheckStep)
 
 // A nudge or a move that's aimed at just the targets at these positions.
@@ -426,7 +427,7 @@ fn next_status(
     return :waiting(Trial { setting: next.attempt.setting, purpose })
   }
 
-  obstacles = begun.obstacles(targets, history)
+  obstacles = begun.obstacles(knobs, targets, history)
   :finished(:stuck(report_on(knobs, targets, best, compromise, begun.survey.model, obstacles)))
 }
 

@@ -64,7 +64,7 @@ pub fn Check.learn(edit self, knobs: [Knob], measured: Measurement, step: Step) 
   if is_better { @best = tried }
 }
 
-fn narrowed(measured: Measurement, chosen: [Int], targets: [Target]) -> Measurement {
+pub fn narrowed(measured: Measurement, chosen: [Int], targets: [Target]) -> Measurement {
   readings = chosen.map(t => measured.readings[t])
   Measurement { setting: measured.setting, readings, error: error_of(misses_of(targets, readings)) }
 }

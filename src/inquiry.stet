@@ -2,6 +2,7 @@
 // once real trials have failed to meet them.
 
 import ./check { Check }
+import ./closeup { Closeup }
 import ./knob { Knob, Value, allows_all }
 import ./measurement { Measurement, misses_any }
 import ./obstacles { Evidence, Obstacle, obstacle_of }
@@ -18,6 +19,7 @@ pub type Inquiry {
   findings: List<Finding> = [],   // one for each of those that it has come to
   checked: List<List<Int>> = [],  // the targets of each check that has been started
   check: Check? = none,           // the latest of those, until it ends
+  closeup: Closeup? = none,       // follows the checks, if no target is suspected
   pub readonly survey: Survey,    // which comes after them all
 }
 
@@ -53,13 +55,27 @@ pub fn Inquiry.propose(
       return CheckAttempt { chosen: check.chosen, attempt }
     }
 
-    @check = none
-    chosen = @next_to_check(targets, history) else break
+    if edit @closeup is some(closeup)
+        and closeup.propose(knobs, targets, history) is some(attempt) {
+      return CheckAttempt { chosen: closeup.chosen, attempt }
+    }
 
-    // No move may follow from the survey's nudges, so suspects that they turn up go unchecked.
-    if @survey.has_begun() { continue }
-    @checked.push(chosen)
-    @check = Check(knobs, targets, chosen.sorted(), search, best)
+    @check = none
+    if @next_to_check(targets, history) is some(chosen) {
+      // No move may follow from the survey's nudges, so suspects that they turn up go unchecked.
+      if @survey.has_begun() { continue }
+      @checked.push(chosen)
+      @check = Check(knobs, targets, chosen.sorted(), search, best)
+    } else {
+      if @survey.has_begun()
+          or @closeup is not none
+          or @findings.any(finding => finding is not :kept) {
+        break
+      }
+
+      @closeup =
+        Closeup(knobs, targets, List.filled_by(targets.size, t => t), @evidence.model(), best)
+    }
   }
 
   nudge = try @survey.propose(knobs, best.setting)
@@ -79,8 +95,13 @@ pub fn Inquiry.learn(
 
   if edit @check is some(check) {
     check.learn(knobs, measured, step)
+    return
+  }
+
+  :nudge(k) = step else panic("only a check makes moves")
+  if edit @closeup is some(closeup) and closeup.is_open() {
+    closeup.learn(measured)
   } else {
-    :nudge(k) = step else panic("the survey only nudges")
     @survey.learn(knobs, targets, best, measured, k)
   }
 }
@@ -123,7 +144,12 @@ fn Inquiry.next_finding(self, targets: [Target], history: [Measurement]) -> Find
   if has_met(history, targets, together) { :kept } else { :suspected(together) }
 }
 
-pub fn Inquiry.obstacles(self, targets: [Target], history: [Measurement]) -> List<Obstacle> {
+pub fn Inquiry.obstacles(
+  self,
+  knobs: [Knob],
+  targets: [Target],
+  history: [Measurement],
+) -> List<Obstacle> {
   claim not result.is_empty()
   claim every obstacle in result { obstacle.was_never_passed(history, targets) }
   claim if @is_upheld_by(history, targets) {
@@ -139,7 +165,11 @@ pub fn Inquiry.obstacles(self, targets: [Target], history: [Measurement]) -> Lis
     )
   }
 
-  if found.is_empty() { [@evidence.other_obstacle()] } else { found }
+  if @closeup is some(closeup) and closeup.is_blaming(knobs, targets, history) {
+    found.push(:coarse_increments)
+  }
+
+  if found.is_empty() { [:unpredictable] } else { found }
 }
 
 // Whether any one trial met all the chosen targets.
@@ -152,8 +182,8 @@ fn has_met(history: [Measurement], targets: [Target], chosen: [Int]) -> Bool {
 // The claims are written in these terms.
 
 pub spec fn Inquiry.fits(self, knobs: [Knob]) -> Bool {
-  check = @check else return true
-  check.fits(knobs)
+  (if @check is some(check) { check.fits(knobs) })
+    and if @closeup is some(closeup) { closeup.fits(knobs) }
 }
 
 pub spec fn Inquiry.is_upheld_by(self, history: [Measurement], targets: [Target]) -> Bool {

@@ -13,6 +13,7 @@ pub type Obstacle =
   // equipment, they could be met if any one were left out.
   | conflict(List<Text>)
   // The targets could be met between increments, but no setting on them was found that does it.
+  // With one knob, two trials that were one increment apart had the targets between them.
   | coarse_increments
   // The targets seem within reach, but the trials didn't bear that out. The readings may be noisy,
   // or bend too sharply, or the search may have settled in a dip that isn't the lowest. Or worse
@@ -61,12 +62,17 @@ pub fn Evidence.suspects(self, target: Int, kept: [Int]) -> List<Int>? {
   if @can_meet(kept + [target]) { none } else { @rivals_of(target, kept) + [target] }
 }
 
-// Returns what's in the way, if it isn't any of the targets. A negligible error may be left even
-// between increments, so they're only blamed if most of the error is theirs.
-pub fn Evidence.other_obstacle(self) -> Obstacle {
+// Whether the model can meet its targets only between increments. A negligible error may be left
+// even there, so they're only suspected if most of the error is theirs.
+pub fn Evidence.suspects_increments(self) -> Bool {
   planned = plan(@problem, @bounds)
   least = @problem.least_error(@bounds, planned.turns)
-  if planned.error > 2.0 * least { :coarse_increments } else { :unpredictable }
+  least <= negligible_error and planned.error > 2.0 * least
+}
+
+// Returns the turns that come closest to the targets, if knobs may stop between increments.
+pub fn Evidence.ideal_turns(self) -> List<F64> {
+  @problem.solve(@bounds, 1.0, @spans.map(_ => 0.0))
 }
 
 // Cuts `others` down to a set that still rules out the target, and has no member to spare.

@@ -20,7 +20,7 @@ pub const clear_effect = 8.0
 
 // A nudge that moves no reading by this many tolerances may have shown only noise, or be lost in a
 // dead zone or between a meter's digits. So it's repeated, `widening` times as wide.
-const faint_effect = 0.5
+pub const faint_effect = 0.5
 const widening = 4.0
 
 // After this many bad moves in a row, the knobs are nudged again before the reach shrinks further.
@@ -177,7 +177,11 @@ pub fn Strategy.propose(edit self, knobs: [Knob], best: Point, reach: Reach) -> 
 
 // Returns what the last nudges showed, for a calibration that has given up.
 pub fn Strategy.evidence(self, knobs: [Knob], best: Point) -> Evidence {
-  Evidence(@round.model, best.misses, bounds_of(Reach.whole(knobs), knobs, best.setting), @spans)
+  evidence_at(@round.model, knobs, best)
+}
+
+pub fn evidence_at(model: Model, knobs: [Knob], best: Point) -> Evidence {
+  Evidence(model, best.misses, bounds_of(Reach.whole(knobs), knobs, best.setting), spans_of(knobs))
 }
 
 // Whether the round measured the slopes near `best`. The first one's nudges are too wide for that.

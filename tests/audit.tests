@@ -23,23 +23,21 @@ type Limits { shares: List<F64>, largest_next_move: F64 = 1.0 }
 // A check, with its best trial for its own targets.
 type Check { names: List<Text>, setting: List<Value>, error: F64, limits: Limits }
 
+// A check's nudge that's aimed at all the targets.
+data LastNudge { knob: Int, from: List<Value> }
+
 pub fn audited(knobs: [Knob], targets: [Target], measure: fn([F64]) -> List<F64>) -> Run {
   unlimited = Limits { shares: knobs.map(_ => 1.0) }
   var calibration = Calibrator(knobs, targets), limits = copy unlimited
   var history = List<Measurement>(), checks = List<Check>(), check_count = 0
   var seeking = copy unlimited, seek_count = 0, closest = F64.infinity()
-  var gave_up_at = List<Value>(), is_best_a_check = false, nudged_inward = List<Int>()
+  var gave_up_at = List<Value>(), is_best_a_check = false, last_nudges = List<LastNudge>()
   loop {
     trial = copy match calibration.status {
       :waiting(waiting) => waiting
       :finished(outcome) => {
-        if outcome is :stuck(report) {
-          audit_report(calibration, report, history, checks)
-
-          // No limit goes by slopes that seeking or a check has left behind.
-          expect report.best.setting == gave_up_at
-            or at_one_end(knobs, report.best.setting).all(k => nudged_inward.has(k))
-        }
+        if outcome is :stuck(report) { audit_report(calibration, report, history, checks) }
+        audit_last_nudges(knobs, last_nudges, gave_up_at, outcome)
 
         compromise = calibration.compromise else panic("a trial has been recorded")
         trial_count = calibration.trial_count
@@ -108,13 +106,11 @@ pub fn audited(knobs: [Knob], targets: [Target], measure: fn([F64]) -> List<F64>
       }
       :check(aim) if aim.targets == List.filled_by(targets.size, t => t) => {
         :nudge(k) = aim.step else panic("no check moves toward all the targets")
-        expect from.setting != gave_up_at
-        expect at_one_end(knobs, from.setting).has(k) and not nudged_inward.has(k)
         limits.audit(knobs, from.setting, trial.setting, aim.step, is_better)
-        nudged_inward.push(k)
+        last_nudges.push(LastNudge { knob: k, from: from.setting })
       }
       :check(aim) => {
-        expect nudged_inward.is_empty()
+        expect last_nudges.is_empty()
         expect aim.targets.is_sorted()
         aimed_at = aim.targets.map(t => targets[t])
         names = names_by_rank(aimed_at)
@@ -165,6 +161,32 @@ fn Limits.audit(edit self, knobs: [Knob], from: [Value], to: [Value], step: Step
       }
     }
   }
+}
+
+// Nudges inward come last. If no target is named, a close look at the increments may come before,
+// which takes the knobs in order.
+fn audit_last_nudges(knobs: [Knob], nudges: [LastNudge], gave_up_at: [Value], outcome: Outcome) {
+  may_look_closely = not (outcome is :stuck(report) and not named_by(report).is_empty())
+
+  // No limit goes by slopes that seeking or a check has left behind.
+  limits: List<Int> = match outcome {
+    :stuck(report) if report.best.setting != gave_up_at => at_one_end(knobs, report.best.setting)
+    else => []
+  }
+
+  expect List.filled_by(if may_look_closely { nudges.size + 1 } else { 1 }, n => n).any(n => {
+    (close, inward) = (nudges[..n], nudges[n..])
+    close.map(nudge => nudge.knob).is_sorted()
+      and are_once_each(inward)
+      and inward.all(
+        nudge => nudge.from != gave_up_at and at_one_end(knobs, nudge.from).has(nudge.knob)
+      )
+      and limits.all(k => inward.any(nudge => nudge.knob == k))
+  })
+}
+
+fn are_once_each(nudges: [LastNudge]) -> Bool {
+  Set.of(nudges.map(nudge => nudge.knob)).size == nudges.size
 }
 
 fn audit_report(calibration: Calibrator, report: Report, history: [Measurement], checks: [Check]) {

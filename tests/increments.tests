@@ -11,21 +11,13 @@ fn obstacles_in(run: Run) -> List<Obstacle> {
 
 fn diode_amps(volts: F64) -> F64 { 1e-9 * ((volts / 0.026).exp() - 1.0) }
 
-fn diode_run(increment: Value) -> Run {
-  knobs = [Knob("volts", 0, 0.8, increment, start: 0)]
-  audited(knobs, [Target("amps", 1.0, 0.1)], s => [diode_amps(s[0])])
-}
-
-test "a diode is calibrated on fine increments, and coarse ones are blamed" {
-  expect obstacles_in(diode_run(0.05)) == [:coarse_increments]
-  expect diode_run(0.0001).outcome is :calibrated(_)
-}
-
-test "beside a second knob, a diode's increments are still only blamed if they're coarse" {
-  (increment, obstacle) = each((Value(0.0001), Obstacle.unpredictable), (0.05, :coarse_increments))
+test "a diode is calibrated on fine increments, and coarse ones are blamed, beside another knob too" {
+  count = each(1, 2)
+  (increment, obstacles) = each((Value(0.0001), List<Obstacle>()), (0.05, [:coarse_increments]))
   knobs = [Knob("volts", 0, 0.8, increment, start: 0), Knob("other", 0, 10, 0.1)]
   targets = [Target("amps", 1.0, 0.1), Target("level", 3.0, 0.2)]
-  expect obstacles_in(audited(knobs, targets, s => [diode_amps(s[0]), s[1]])) == [obstacle]
+  run = audited(knobs[..count], targets[..count], s => [diode_amps(s[0])] + s[1..])
+  expect obstacles_in(run) == obstacles
 }
 
 test "fine increments aren't blamed anywhere up a steep curve" {
@@ -77,7 +69,7 @@ fn drawn_knob(edit rng: random.Rng, span: Int) -> Knob {
 // The second knob has a target of its own, which it can meet. README.md gives these rates.
 test "on a curve, the increments are blamed if no setting would do, and not if one would" {
   set_time_limit(120s)
-  (knob_count, percent_found, percent_false) = each((1, 99, 0), (2, 99, 0))
+  (knob_count, percent_found) = each((1, 100), (2, 99))
   var coarse = 0, found = 0, false_ones = 0
   for seed in 0..2000 {
     var rng = random.new(seed)
@@ -95,6 +87,5 @@ test "on a curve, the increments are blamed if no setting would do, and not if o
     }
   }
 
-  expect coarse > 500 and 100 * found >= percent_found * coarse
-  expect 100 * false_ones <= percent_false * found
+  expect coarse > 500 and 100 * found >= percent_found * coarse and false_ones == 0
 }
