@@ -89,3 +89,19 @@ test "on a curve, the increments are blamed if no setting would do, and not if o
 
   expect coarse > 500 and 100 * found >= percent_found * coarse and false_ones == 0
 }
+
+// A supply across 10 ohms.
+fn supply_obstacles(volts: F64, amps: F64, volts_rank: Int = 1) -> List<Obstacle> {
+  targets = [Target("volts", volts, 0.1, volts_rank), Target("amps", amps, 0.01)]
+  obstacles_in(audited([Knob("supply", 0, 10, 1)], targets, s => [s[0], s[0] / 10.0]))
+}
+
+test "the increments are blamed after the other obstacles, if they keep the rest from being met" {
+  expect supply_obstacles(7.5, 0.2) == [:conflict(["volts", "amps"]), :coarse_increments]
+  expect supply_obstacles(7.5, 2.0) == [:out_of_reach("amps"), :coarse_increments]
+}
+
+test "the increments aren't blamed for a target that's to be given up" {
+  expect supply_obstacles(7.0, 0.2) == [:conflict(["volts", "amps"])]
+  expect supply_obstacles(7.5, 0.2, volts_rank: 2) == [:conflict(["amps", "volts"])]
+}
