@@ -206,6 +206,11 @@ fn audit_report(calibration: Calibrator, report: Report, history: [Measurement],
   expect report.ranks_differ == targets.any(target => target.rank != targets[0].rank)
   expect report.ranks_differ or calibration.compromise == calibration.best
 
+  if report.obstacles.has(:coarse_increments) {
+    expect report.obstacles.find(:coarse_increments) == report.obstacles.size - 1
+    expect not history.any(tried => meets(targets, remaining_of(targets, report), tried.readings))
+  }
+
   if report.obstacles.has(:coarse_increments) and knobs is [knob] and targets is [target] {
     expect history.any(a => history.any(b => {
       (a.setting[0] - b.setting[0]).abs() == knob.increment
@@ -255,6 +260,13 @@ fn at_one_end(knobs: [Knob], setting: [Value]) -> List<Int> {
 // Returns each group of targets that a report says can't be met.
 pub fn named_by(report: Report) -> List<List<Text>> { report.obstacles.filter_map(names_in) }
 
+// Returns the targets that are left once the last of each such group is given up.
+pub fn remaining_of(targets: [Target], report: Report) -> List<Text> {
+  targets
+    .map(target => target.name)
+    .filter(name => named_by(report).all(names => names.last() != name))
+}
+
 fn names_in(obstacle: Obstacle) -> List<Text>? {
   match obstacle {
     :out_of_reach(name) => [name]
@@ -263,7 +275,7 @@ fn names_in(obstacle: Obstacle) -> List<Text>? {
   }
 }
 
-fn meets(targets: [Target], names: [Text], readings: [F64]) -> Bool {
+pub fn meets(targets: [Target], names: [Text], readings: [F64]) -> Bool {
   for t, target in targets {
     if names.has(target.name) and not is_met(target, readings[t]) { return false }
   }

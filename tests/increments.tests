@@ -2,7 +2,7 @@
 
 import calibrator { Knob, Obstacle, Target, Value }
 import random
-import ./audit { Run, audited, error_of }
+import ./audit { Run, audited, error_of, meets, named_by, remaining_of }
 
 // A success has none.
 fn obstacles_in(run: Run) -> List<Obstacle> {
@@ -104,4 +104,47 @@ test "the increments are blamed after the other obstacles, if they keep the rest
 test "the increments aren't blamed for a target that's to be given up" {
   expect supply_obstacles(7.0, 0.2) == [:conflict(["volts", "amps"])]
   expect supply_obstacles(7.5, 0.2, volts_rank: 2) == [:conflict(["amps", "volts"])]
+}
+
+// Each reading is a weighted sum of the knobs, after each has been bent by a power.
+fn sums(weights: [List<F64>], power: F64, setting: [F64]) -> List<F64> {
+  levels = setting.map(value => 10.0 * (value / 10.0).pow(power))
+  weights.map(row => List.filled_by(row.size, k => row[k] * levels[k]).sum())
+}
+
+// README.md gives these rates. The ticket asks for 99% on linear rigs.
+test "after other obstacles, the increments are blamed just when no setting meets the rest" {
+  set_time_limit(120s)
+  (most_knobs, power, percent_right) = each((3, 1.0, 99), (1, 2.2, 99), (3, 1.5, 90))
+  var reports = 0, coarse = 0, missing = 0, false_ones = 0
+  for seed in 0..1000 {
+    var rng = random.new(seed)
+    knobs = List.filled_by(rng.between(1, most_knobs), k => Knob("{k}", 0, 10, 1))
+
+    // Whole weights and values put many settings right on the edge of a tolerance.
+    places = [0, 9][seed % 2]
+    weights = List.filled_by(rng.between(2, 4), _ => knobs.map(_ => rng.normal().round_to(places)))
+    targets = List.filled_by(weights.size, t => {
+      value = sums(weights, power, knobs.map(_ => 12.0 * rng.float()))[t].round_to(places + 1)
+      Target("{t}", value, [0.05, 0.2, 1.0][rng.below(3)], rank: 1 + rng.below(1 + seed % 3))
+    })
+
+    run = audited(knobs, targets, setting => sums(weights, power, setting))
+    :stuck(report) = run.outcome else continue
+    if named_by(report).is_empty() { continue }
+    remaining = remaining_of(targets, report)
+    has_setting = List.filled_by(Int(11).pow(knobs.size), n => n).any(n => {
+      setting = List.filled_by(knobs.size, k => F64(n / Int(11).pow(k) % 11))
+      meets(targets, remaining, sums(weights, power, setting))
+    })
+
+    is_blamed = report.obstacles.has(:coarse_increments)
+    reports += 1
+    if not has_setting { coarse += 1 }
+    if not has_setting and not is_blamed { missing += 1 }
+    if has_setting and is_blamed { false_ones += 1 }
+  }
+
+  expect reports > 600 and coarse > 200
+  expect 100 * (reports - missing - false_ones) >= percent_right * reports
 }
