@@ -27,6 +27,8 @@ None.
     at that rank or ahead at an earlier one.
 16. With one knob and one target, the increments are blamed only if two of my trials, one increment
     apart, read on either side of the target.
+17. I'm never told that the increments are too coarse if one of my trials met all the remaining
+    targets.
 
 ## Other rules
 - "Worse" goes by the sum of the squares of how far each reading is beyond its tolerance, counted in
@@ -94,13 +96,17 @@ None.
   halves its next move, and a worse nudge takes an eighth off that knob's limit.
 - If a trial meets the targets that the slopes pointed to, the last of them is tried together with
   every earlier target that isn't to be given up. That conflict may have a target to spare.
-- Where the slopes suspect the increments, a close look comes before any blame. Its checks are
-  nudges, each from the best so far for its targets, and no move follows them. It takes the knobs in
-  order, and skips any whose increment moves the readings by under half a tolerance.
+- The remaining targets include any that has `:unpredictable` in its place. If some are given up and
+  no trial has met the rest, those get a check where the slopes suspect the increments. With a lone
+  knob they also do if one increment moves them by more than two tolerances.
+- If that check fails, or the search has with no target suspected, its slopes say whether to look
+  closely at the increments. That's done by nudges, each from the best so far for those targets. It
+  takes the knobs in order, and skips any whose increment moves them by under half a tolerance.
 - Where two trials that differ in just that knob are astride the targets, the close look halves the
   gap, down to one increment. Astride means that each target is met by one or lies between them.
 - A lone knob that has no such trials is first turned toward the targets, by steps that double. It's
-  only blamed for two such trials one increment apart. Knobs with only one value don't count.
+  only blamed for two such trials one increment apart, which needn't come from the close look. Knobs
+  with only one value don't count.
 - With several knobs, each slope is then taken from a trial one increment from the best, which is
   asked for if there's none. The increments are blamed if those slopes still suspect them.
 - `is_pressing` goes by the best readings, and by the slopes from that knob's nudge inward, or else

@@ -3,6 +3,7 @@
 import ./inquiry { Inquiry }
 import ./knob { Knob, Value, allows_all }
 import ./measurement { Measurement, is_on_target, meets_all, misses_of }
+import ./obstacles { is_fair_to_increments }
 import ./ranks {
   are_equal, are_usable, gives_up_nothing_met, is_ahead, is_as_close_at_first, meets_down_to,
   ranks_of,
@@ -141,6 +142,12 @@ pub type Calibrator {
   // No target is out of reach if trials have read both above and below it.
   claim if @status is :finished(:stuck(report)) {
     every obstacle in report.obstacles { obstacle.was_never_passed(@history, @targets) }
+  }
+
+  // The increments aren't blamed if some trial met the remaining targets. With one knob and one
+  // target, it takes two trials, one increment apart, that read on either side of it.
+  claim if @status is :finished(:stuck(report)) {
+    is_fair_to_increments(report.obstacles, @knobs, @targets, @history)
   }
 
   // It never carries on or gives up from a best that's on target.
@@ -398,6 +405,7 @@ fn next_status(
       and identical(report.best, best)
       and report.compromise.is_of(compromise)
       and report.is_accurate(knobs, targets)
+      and is_fair_to_increments(report.obstacles, knobs, targets, history)
       and every obstacle in report.obstacles {
         obstacle.is_upheld_by(history, targets) and obstacle.was_never_passed(history, targets)
       }

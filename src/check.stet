@@ -1,5 +1,6 @@
 // A check: a search of its own, for a setting that meets just some of the targets.
 
+import ./closeup { Closeup }
 import ./knob { Knob, allows_all }
 import ./measurement { Measurement, meets_all, misses_of }
 import ./search { Attempt, Search }
@@ -62,6 +63,13 @@ pub fn Check.learn(edit self, knobs: [Knob], measured: Measurement, step: Step) 
   is_better = tried.is_better_than(@best)
   @search.learn(knobs, @targets, @best, tried, step, is_better)
   if is_better { @best = tried }
+}
+
+// Returns a close look at the increments from where it gave up, by its own last slopes.
+pub fn Check.closeup(self, knobs: [Knob], all_targets: [Target]) -> Closeup {
+  claim if @fits(knobs) { result.fits(knobs) }
+
+  Closeup(knobs, all_targets, @chosen, @search.evidence(knobs, @targets, @best).model(), @best)
 }
 
 pub fn narrowed(measured: Measurement, chosen: [Int], targets: [Target]) -> Measurement {

@@ -8,7 +8,7 @@ import ./check { narrowed }
 import ./knob { End, Knob, Value, allows_all }
 import ./measurement { Measurement, meets_all, misses_any, misses_of }
 import ./model { Model }
-import ./obstacles { Evidence }
+import ./obstacles { Evidence, was_stepped_over }
 import ./search { Attempt }
 import ./strategy { Point, evidence_at, faint_effect, spans_of, turns_between }
 import ./target { Target }
@@ -41,15 +41,28 @@ pub fn Closeup.new(
   if evidence.suspects_increments() {
     closeup.verdict =
       :open(evidence.ideal_turns().map(turn => if turn < 0.0 { End.low } else { End.high }))
-  } else if lone_knob(knobs) is some(k) and closeup.may_be_coarse(k) {
-    // The slope may be from the wrong side of the best setting, so the trials made so far decide.
-    closeup.verdict = :suspected
+  } else {
+    closeup.end(knobs)
   }
 
   closeup
 }
 
+// Ends it with no more nudges. A lone knob's slope may be from the wrong side of the best setting,
+// so the trials that have been made can still blame its increments.
+pub fn Closeup.end(edit self, knobs: [Knob]) {
+  claim identical(@best, old @best)
+
+  @verdict = if lone_knob(knobs) is some(k) and @may_be_coarse(k) { :suspected } else { :cleared }
+}
+
 pub fn Closeup.is_open(self) -> Bool { @verdict is :open(_) }
+
+// Whether the targets are worth a trial. A curve can put them between a lone knob's increments
+// though the slopes don't, if one increment can step over a whole tolerance on both sides.
+pub fn Closeup.is_worth_a_check(self, knobs: [Knob]) -> Bool {
+  @is_open() or (lone_knob(knobs) is some(k) and @model.strength(k) > 2.0)
+}
 
 // With several knobs this goes by the slopes. With one it takes trials on either side.
 pub fn Closeup.is_blaming(
@@ -90,7 +103,7 @@ pub fn Closeup.propose(
       if turn is some(found) { return @nudge(knobs, k, found) }
     }
 
-    @verdict = :suspected
+    @end(knobs)
     return none
   }
 
@@ -228,19 +241,3 @@ fn are_astride(a: Measurement, b: Measurement, targets: [Target], chosen: [Int])
 // The claims are written in these terms.
 
 pub spec fn Closeup.fits(self, knobs: [Knob]) -> Bool { allows_all(knobs, @best.setting) }
-
-// Whether two trials, one increment of the first knob apart, read on either side of the first
-// target.
-pub spec fn was_stepped_over(target: Target, knob: Knob, history: [Measurement]) -> Bool {
-  any a in history {
-    any b in history {
-      a.setting.size > 0
-        and b.setting.size > 0
-        and a.readings.size > 0
-        and b.readings.size > 0
-        and b.setting[0].units - a.setting[0].units == knob.increment.units
-        and (a.readings[0] < target.value < b.readings[0]
-          or b.readings[0] < target.value < a.readings[0])
-    }
-  }
-}

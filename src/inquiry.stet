@@ -1,11 +1,11 @@
 // Works out why a search gave up. The model says which targets to suspect, and they're only named
 // once real trials have failed to meet them.
 
-import ./check { Check }
+import ./check { Check, narrowed }
 import ./closeup { Closeup }
 import ./knob { Knob, Value, allows_all }
 import ./measurement { Measurement, misses_any }
-import ./obstacles { Evidence, Obstacle, obstacle_of }
+import ./obstacles { Evidence, Obstacle, is_fair_to_increments, obstacle_of, remaining_after }
 import ./search { Attempt, Search }
 import ./strategy { Step }
 import ./survey { Survey }
@@ -19,7 +19,7 @@ pub type Inquiry {
   findings: List<Finding> = [],   // one for each of those that it has come to
   checked: List<List<Int>> = [],  // the targets of each check that has been started
   check: Check? = none,           // the latest of those, until it ends
-  closeup: Closeup? = none,       // follows the checks, if no target is suspected
+  closeup: Closeup? = none,       // of the targets that remain once the others are given up
   pub readonly survey: Survey,    // which comes after them all
 }
 
@@ -60,26 +60,67 @@ pub fn Inquiry.propose(
       return CheckAttempt { chosen: closeup.chosen, attempt }
     }
 
-    @check = none
+    ended = @check.take()
     if @next_to_check(targets, history) is some(chosen) {
       // No move may follow from the survey's nudges, so suspects that they turn up go unchecked.
-      if @survey.has_begun() { continue }
-      @checked.push(chosen)
-      @check = Check(knobs, targets, chosen.sorted(), search, best)
-    } else {
-      if @survey.has_begun()
-          or @closeup is not none
-          or @findings.any(finding => finding is not :kept) {
-        break
-      }
+      if not @survey.has_begun() { @begin_check(knobs, targets, chosen, search, best) }
+      continue
+    }
 
-      @closeup =
-        Closeup(knobs, targets, List.filled_by(targets.size, t => t), @evidence.model(), best)
+    remaining = remaining_after(@named(targets, history), targets)
+    is_settled = has_met(history, targets, remaining) or @closeup?.chosen == remaining
+    if is_settled or @survey.has_begun() { break }
+    if ended is some(check) and check.chosen == remaining {
+      @closeup = check.closeup(knobs, targets)
+    } else {
+      @suspect_increments(knobs, targets, remaining, search, best)
     }
   }
 
   nudge = try @survey.propose(knobs, best.setting)
   CheckAttempt { chosen: List.filled_by(targets.size, t => t), attempt: nudge }
+}
+
+fn Inquiry.begin_check(
+  edit self,
+  knobs: [Knob],
+  targets: [Target],
+  chosen: [Int],
+  search: Search,
+  best: Measurement,
+) {
+  claim if (old self).fits(knobs) and allows_all(knobs, best.setting) { @fits(knobs) }
+
+  @checked.push(chosen)
+  @check = Check(knobs, targets, chosen.sorted(), search, best)
+}
+
+// Asks the search's slopes whether the increments keep the `remaining` targets from being met. If
+// so, a close look follows trials that were aimed at just those, so it may need a check first.
+fn Inquiry.suspect_increments(
+  edit self,
+  knobs: [Knob],
+  targets: [Target],
+  remaining: [Int],
+  search: Search,
+  best: Measurement,
+) {
+  claim if (old self).fits(knobs) and allows_all(knobs, best.setting) { @fits(knobs) }
+
+  from = narrowed(best, remaining, remaining.map(t => targets[t]))
+  var closeup = Closeup(knobs, targets, remaining, @evidence.model().narrowed(remaining), from)
+  if closeup.is_worth_a_check(knobs) and @findings.any(finding => finding is not :kept) {
+    by_rank = @order.filter(t => remaining.has(t))
+    if not @has_aimed_at(by_rank, targets) {
+      @begin_check(knobs, targets, by_rank, search, best)
+      return
+    }
+
+    // Other checks have come between, and no group of targets is checked twice.
+    closeup.end(knobs)
+  }
+
+  @closeup = closeup
 }
 
 // `best` is from before the trial that was `measured`.
@@ -156,6 +197,28 @@ pub fn Inquiry.obstacles(
     every obstacle in result { obstacle.is_upheld_by(history, targets) }
   }
 
+  claim is_fair_to_increments(result, knobs, targets, history)
+
+  var found = @named(targets, history)
+  remaining = remaining_after(found, targets)
+  if @closeup is some(closeup)
+      and closeup.chosen == remaining
+      and closeup.is_blaming(knobs, targets, history)
+      and not has_met(history, targets, remaining) {
+    found.push(:coarse_increments)
+  }
+
+  if found.is_empty() { [:unpredictable] } else { found }
+}
+
+// Returns what there is to say of the targets that are suspected.
+fn Inquiry.named(self, targets: [Target], history: [Measurement]) -> List<Obstacle> {
+  claim not result.has(:coarse_increments)
+  claim every obstacle in result { obstacle.was_never_passed(history, targets) }
+  claim if @is_upheld_by(history, targets) {
+    every obstacle in result { obstacle.is_upheld_by(history, targets) }
+  }
+
   var found = List<Obstacle>()
   for finding in @findings {
     :suspected(chosen) = finding else continue
@@ -165,11 +228,7 @@ pub fn Inquiry.obstacles(
     )
   }
 
-  if @closeup is some(closeup) and closeup.is_blaming(knobs, targets, history) {
-    found.push(:coarse_increments)
-  }
-
-  if found.is_empty() { [:unpredictable] } else { found }
+  found
 }
 
 // Whether any one trial met all the chosen targets.

@@ -82,7 +82,8 @@ fn Rig.bears_out(self, report: Report) -> Bool {
     names: List<Text> = match obstacle {
       :out_of_reach(name) => [name]
       :conflict(several) if several.size > 1 => several
-      :coarse_increments | :unpredictable if report.obstacles.size == 1 => continue
+      :unpredictable if report.obstacles.size == 1 => continue
+      :coarse_increments => continue
       else => return false
     }
 
@@ -133,6 +134,7 @@ test "on a linear rig, every conflict and every target out of reach is real" {
   for (rig, report) in stuck_rigs(span, stray: 0.5) {
     expect rig.bears_out(report)
     expect span != fine or not rig.can_meet(rig.targets.map(target => target.name))
+    expect span != fine or not report.obstacles.has(:coarse_increments)
   }
 }
 

@@ -3,6 +3,7 @@
 import calibrator { Knob, Obstacle, Target, Value }
 import random
 import ./audit { Run, audited, error_of, meets, named_by, remaining_of }
+import ./bands { Band, can_all_hold }
 
 // A success has none.
 fn obstacles_in(run: Run) -> List<Obstacle> {
@@ -112,6 +113,26 @@ fn sums(weights: [List<F64>], power: F64, setting: [F64]) -> List<F64> {
   weights.map(row => List.filled_by(row.size, k => row[k] * levels[k]).sum())
 }
 
+// Whether the named targets can be met if the knobs may stop between increments.
+fn can_meet_between(weights: [List<F64>], targets: [Target], names: [Text]) -> Bool {
+  count = weights[0].size
+  var bands = List.filled_by(count, k => {
+    Band {
+      weights: List.filled_by(count, other => if other == k { 1.0 } else { 0.0 }),
+      center: 5.0,
+      radius: 5.0,
+    }
+  })
+
+  for t, target in targets {
+    if names.has(target.name) {
+      bands.push(Band { weights: weights[t], center: target.value, radius: target.tolerance })
+    }
+  }
+
+  can_all_hold(bands, count)
+}
+
 // README.md gives these rates. The ticket asks for 99% on linear rigs.
 test "after other obstacles, the increments are blamed just when no setting meets the rest" {
   set_time_limit(120s)
@@ -138,11 +159,13 @@ test "after other obstacles, the increments are blamed just when no setting meet
       meets(targets, remaining, sums(weights, power, setting))
     })
 
+    // On a curve the rest may still conflict, and that's not the increments' fault.
+    is_coarse = not has_setting and (power == 1.0 or can_meet_between(weights, targets, remaining))
     is_blamed = report.obstacles.has(:coarse_increments)
     reports += 1
-    if not has_setting { coarse += 1 }
-    if not has_setting and not is_blamed { missing += 1 }
-    if has_setting and is_blamed { false_ones += 1 }
+    if is_coarse { coarse += 1 }
+    if is_coarse and not is_blamed { missing += 1 }
+    if is_blamed and not is_coarse { false_ones += 1 }
   }
 
   expect reports > 600 and coarse > 200

@@ -99,8 +99,9 @@ test "where readings rise and fall, is_pressing is seldom wrong, whichever trial
   set_time_limit(120s)
   (increment, tolerance, noise, percent_wrong) =
     each((Value(0.001), 0.1, 0.0, 1), (Value(0.1), 1.0, 0.0, 3), (Value(0.1), 1.0, 0.3, 8))
-  var by_search = List<Bool>(), by_check = List<Bool>(), rng = random.new(0)
+  var by_search = List<Bool>(), by_check = List<Bool>()
   for seed in 0..4000 {
+    var rng = random.new(4000 + seed)  // so that one run's trials don't change the others' noise
     rig = drawn_rig(seed, increment, tolerance)
     run = audited(rig.knobs, rig.targets, setting => {
       readings_at(rig.curves, setting).map(reading => reading + noise * tolerance * rng.normal())
