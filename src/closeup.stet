@@ -13,6 +13,9 @@ import ./search { Attempt }
 import ./strategy { Point, evidence_at, faint_effect, spans_of, turns_between }
 import ./target { Target }
 
+// A target is met across this many tolerances.
+const target_width = 2.0
+
 pub type Closeup {
   pub readonly chosen: List<Int>,  // the positions of its targets among all of them
   targets: List<Target>,
@@ -59,9 +62,9 @@ pub fn Closeup.end(edit self, knobs: [Knob]) {
 pub fn Closeup.is_open(self) -> Bool { @verdict is :open(_) }
 
 // Whether the targets are worth a trial. A curve can put them between a lone knob's increments
-// though the slopes don't, if one increment can step over a whole tolerance on both sides.
+// though the slopes don't, if one increment is enough to step over them.
 pub fn Closeup.is_worth_a_check(self, knobs: [Knob]) -> Bool {
-  @is_open() or (lone_knob(knobs) is some(k) and @model.strength(k) > 2.0)
+  @is_open() or (lone_knob(knobs) is some(k) and @model.strength(k) > target_width)
 }
 
 // With several knobs this goes by the slopes. With one it takes trials on either side.

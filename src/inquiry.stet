@@ -116,7 +116,7 @@ fn Inquiry.suspect_increments(
       return
     }
 
-    // Other checks have come between, and no group of targets is checked twice.
+    // Those trials are over, and no group of targets is checked twice.
     closeup.end(knobs)
   }
 

@@ -56,6 +56,10 @@ pub fn is_ahead(targets: [Target], a: [F64], b: [F64]) -> Bool {
 
 // Rounding can hide a miss, so where neither is closer, meeting more of the rank's targets decides.
 fn beats(targets: [Target], a: [F64], b: [F64], rank: Int) -> Bool {
+  require a.size == targets.size, b.size == targets.size
+
+  claim never panics
+
   if is_closer(targets, a, b, rank) { return true }
   if is_closer(targets, b, a, rank) or is_last(targets, rank) { return false }
   missed_count(targets, a, rank) < missed_count(targets, b, rank)
@@ -84,6 +88,10 @@ fn missed_count(targets: [Target], readings: [F64], rank: Int) -> Int {
 
 // The last rank has no later one to give way to, so it goes by its exact error.
 fn is_closer(targets: [Target], a: [F64], b: [F64], rank: Int) -> Bool {
+  require a.size == targets.size, b.size == targets.size
+
+  claim never panics
+
   if is_last(targets, rank) {
     error_at(targets, a, rank) < error_at(targets, b, rank)
   } else {
