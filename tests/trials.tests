@@ -150,4 +150,14 @@ test "a refusal says what was wrong, and names the knob or the target" {
     == "the target flow needs a finite value"
   expect "{BadSetup.repeated_knob("hot")}" == "two knobs are named hot"
   expect "{BadReadings.unusable("flow")}".starts_with("the reading for flow isn't a number")
+  expect "{BadSetup.no_knobs}" == "there are no knobs to turn"
+  expect "{BadSetup.no_targets}" == "there are no targets to meet"
+  expect "{BadSetup.repeated_target("flow")}" == "two targets are named flow"
+  expect "{BadKnob { name: "hot", reason: :increment_not_positive }}"
+    == "the knob hot needs an increment above zero"
+  expect "{BadTarget { name: "flow", reason: :bad_tolerance }}"
+    == "the target flow needs a finite tolerance above zero"
+  expect "{BadReadings.wrong_count}" == "there has to be exactly one reading for each target"
+  expect "{BadReadings.already_finished}"
+    == "the calibration has finished, so no trial is waiting for readings"
 }
