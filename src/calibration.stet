@@ -1,5 +1,6 @@
 // The calibration itself: it asks for trials, keeps the best, and says when it's over.
 
+import ./evidence { Evidence }
 import ./inquiry { Inquiry }
 import ./knob { Knob, Value, allows_all }
 import ./measurement { Measurement, is_on_target, meets_all, misses_of }
@@ -421,8 +422,8 @@ fn next_status(
   }
 
   if inquiry is none and ranks_of(targets).size > 1 { seeking = search.ranked(knobs, targets) }
-  var begun =
-    inquiry.take() else Inquiry(search.evidence(knobs, targets, best), targets, best.setting)
+  var begun = inquiry.take()
+    else Inquiry(Evidence(search.slopes(), knobs, targets, best), targets, best.setting)
   if edit seeking is some(seeker) and seeker.propose(knobs, targets, compromise) is some(attempt) {
     inquiry = begun
     return :waiting(Trial { setting: attempt.setting, purpose: :seek(attempt.step) })

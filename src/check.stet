@@ -69,7 +69,7 @@ pub fn Check.learn(edit self, knobs: [Knob], measured: Measurement, step: Step) 
 pub fn Check.closeup(self, knobs: [Knob], all_targets: [Target]) -> Closeup {
   claim if @fits(knobs) { result.fits(knobs) }
 
-  Closeup(knobs, all_targets, @chosen, @search.evidence(knobs, @targets, @best).model(), @best)
+  Closeup(knobs, all_targets, @chosen, @search.slopes(), @best)
 }
 
 pub fn narrowed(measured: Measurement, chosen: [Int], targets: [Target]) -> Measurement {

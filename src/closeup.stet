@@ -5,12 +5,13 @@
 // them by halves. Then it measures that knob's slopes over a single increment.
 
 import ./check { narrowed }
-import ./knob { End, Knob, Value, allows_all }
+import ./evidence { Evidence }
+import ./knob { End, Knob, Value, allows_all, spans_of, turns_between }
 import ./measurement { Measurement, meets_all, misses_any, misses_of }
 import ./model { Model }
-import ./obstacles { Evidence, was_stepped_over }
+import ./nudges { faint_effect }
+import ./obstacles { was_stepped_over }
 import ./search { Attempt }
-import ./strategy { Point, evidence_at, faint_effect, spans_of, turns_between }
 import ./target { Target }
 
 // A target is met across this many tolerances.
@@ -129,10 +130,7 @@ pub fn Closeup.learn(edit self, measured: Measurement) {
   if tried.is_better_than(@best) { @best = tried }
 }
 
-fn Closeup.evidence(self, knobs: [Knob]) -> Evidence {
-  misses = misses_of(@targets, @best.readings)
-  evidence_at(@model, knobs, Point { setting: @best.setting, misses })
-}
+fn Closeup.evidence(self, knobs: [Knob]) -> Evidence { Evidence(@model, knobs, @targets, @best) }
 
 // An increment with a faint effect can't be to blame, and a nudge of one might only show noise.
 fn Closeup.may_be_coarse(self, k: Int) -> Bool { @model.strength(k) >= faint_effect }

@@ -3,9 +3,10 @@
 
 import ./check { Check, narrowed }
 import ./closeup { Closeup }
+import ./evidence { Evidence }
 import ./knob { Knob, Value, allows_all }
 import ./measurement { Measurement, misses_any }
-import ./obstacles { Evidence, Obstacle, is_fair_to_increments, obstacle_of, remaining_after }
+import ./obstacles { Obstacle, is_fair_to_increments, obstacle_of, remaining_after }
 import ./search { Attempt, Search }
 import ./strategy { Step }
 import ./survey { Survey }

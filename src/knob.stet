@@ -96,3 +96,13 @@ internal fn Knob.turned(self, value: Value, turn: Int) -> Value {
 
   value + @increment * turn
 }
+
+// Returns how many increments each knob's range has.
+internal fn spans_of(knobs: [Knob]) -> List<F64> {
+  knobs.map(knob => F64(knob.increments_in(knob.width())))
+}
+
+// Returns how many increments each knob is turned by between two settings.
+internal fn turns_between(knobs: [Knob], from: [Value], to: [Value]) -> List<F64> {
+  List.filled_by(knobs.size, k => F64(knobs[k].increments_in(to[k] - from[k])))
+}

@@ -1,10 +1,7 @@
-// What can keep the targets from all being met, and what the model says of that.
+// What a report can say keeps the targets from all being met.
 
 import ./knob { Knob }
 import ./measurement { Measurement, is_within, misses_any }
-import ./model { Model }
-import ./planner { negligible_error, plan }
-import ./solver { Bounds, Problem }
 import ./target { Target }
 
 pub type Obstacle =
@@ -65,52 +62,6 @@ fn Obstacle.gives_up(self, target: Target) -> Bool {
     :conflict(names) => names.last() == target.name
     :coarse_increments | :unpredictable => false
   }
-}
-
-// `problem` is the model around the best setting, and `bounds` are the knobs' whole ranges.
-pub type Evidence { problem: Problem, bounds: List<Bounds>, spans: List<F64> }
-
-pub fn Evidence.new(model: Model, misses: [F64], bounds: [Bounds], spans: [F64]) -> Evidence {
-  Evidence { problem: Problem(model, misses, spans), bounds, spans }
-}
-
-pub fn Evidence.model(self) -> Model { @problem.model }
-
-// Returns the fewest targets that the model can't meet together, out of `kept` and then `target`.
-// It's none if the model can meet them all.
-pub fn Evidence.suspects(self, target: Int, kept: [Int]) -> List<Int>? {
-  if not @can_meet([target]) { return [target] }
-  if @can_meet(kept + [target]) { none } else { @rivals_of(target, kept) + [target] }
-}
-
-// Whether the model can meet its targets only between increments. A negligible error may be left
-// even there, so they're only suspected if most of the error is theirs.
-pub fn Evidence.suspects_increments(self) -> Bool {
-  planned = plan(@problem, @bounds)
-  least = @problem.least_error(@bounds, planned.turns)
-  least <= negligible_error and planned.error > 2.0 * least
-}
-
-// Returns the turns that come closest to the targets, if knobs may stop between increments.
-pub fn Evidence.ideal_turns(self) -> List<F64> {
-  @problem.solve(@bounds, 1.0, @spans.map(_ => 0.0))
-}
-
-// Cuts `others` down to a set that still rules out the target, and has no member to spare.
-fn Evidence.rivals_of(self, target: Int, others: [Int]) -> List<Int> {
-  var rivals = copy others
-  for other in others {
-    without = rivals.filter(rival => rival != other)
-    if not @can_meet(without + [target]) { rivals = without }
-  }
-
-  rivals
-}
-
-// Whether the model can meet these targets together, if knobs may stop between increments.
-fn Evidence.can_meet(self, chosen: [Int]) -> Bool {
-  problem = Problem(@problem.model.narrowed(chosen), chosen.map(t => @problem.misses[t]), @spans)
-  problem.least_error(@bounds, @spans.map(_ => 0.0)) <= negligible_error
 }
 
 // The claims are written in these terms.

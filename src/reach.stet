@@ -4,6 +4,7 @@
 // knob is turned.
 
 import ./knob { Knob, Value, allows_all }
+import ./solver { Bounds }
 
 pub type Distance = Value where it >= 0
 
@@ -71,6 +72,14 @@ pub fn Reach.turns(self, knobs: [Knob], from: [Value], k: Int) -> Turns {
     least: -min(limit, knob.room(from[k], :low)),
     most: min(limit, knob.room(from[k], :high)),
   }
+}
+
+// Returns every knob's turns, as the solver takes them.
+pub fn Reach.bounds(self, knobs: [Knob], from: [Value]) -> List<Bounds> {
+  List.filled_by(knobs.size, k => {
+    turns = @turns(knobs, from, k)
+    Bounds { low: F64(turns.least), high: F64(turns.most) }
+  })
 }
 
 // Returns the setting that whole `turns` lead to. Every trial but the first comes from here, so

@@ -3,7 +3,7 @@
 
 import ./knob { Knob, Value, allows_all }
 import ./measurement { Measurement, misses_of }
-import ./obstacles { Evidence }
+import ./model { Model }
 import ./ranked_planner { Ranking }
 import ./reach { Reach, is_half_or_less, trimmed }
 import ./strategy { Point, Step, Strategy }
@@ -73,11 +73,8 @@ pub fn Search.learn(
   }
 }
 
-// Returns what the last nudges showed, for a search that has given up.
-pub fn Search.evidence(self, knobs: [Knob], targets: [Target], best: Measurement) -> Evidence {
-  point = Point { setting: best.setting, misses: misses_of(targets, best.readings) }
-  @strategy.evidence(knobs, point)
-}
+// Returns the slopes that its last nudges measured.
+pub fn Search.slopes(self) -> Model { @strategy.slopes() }
 
 // The claims are written in these terms.
 

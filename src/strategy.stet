@@ -2,25 +2,16 @@
 //
 // Everything here is a matter of using few trials. The package's guarantees don't depend on it.
 
-import ./knob { End, Knob, Value }
+import ./knob { End, Knob, Value, spans_of, turns_between }
 import ./model { Model }
-import ./obstacles { Evidence }
+import ./nudges { clear_effect, faint_effect, nudges_per_range }
 import ./planner { Goal, Plan, is_progress, plan }
 import ./ranked_planner { Ranking }
 import ./reach { Reach }
 import ./solver { Bounds, Problem }
 import ./target { error_of }
 
-// A knob's first nudge is its range divided by this.
-const nudges_per_range = 16
-
-// Later nudges are only large enough to move the readings by this many tolerances. That stands
-// clear of noise, and is small enough to measure the slope nearby.
-pub const clear_effect = 8.0
-
-// A nudge that moves no reading by this many tolerances may have shown only noise, or be lost in a
-// dead zone or between a meter's digits. So it's repeated, `widening` times as wide.
-pub const faint_effect = 0.5
+// A nudge with a faint effect is repeated, this many times as wide.
 const widening = 4.0
 
 // After this many bad moves in a row, the knobs are nudged again before the reach shrinks further.
@@ -155,7 +146,7 @@ fn Strategy.widened(self, nudge: Nudge, turn: F64, knob: Knob, best: Point) -> N
 // Returns none if no trial seems worth making, even by fresh nudges around the best setting.
 pub fn Strategy.propose(edit self, knobs: [Knob], best: Point, reach: Reach) -> Proposal? {
   if @round.to_nudge.is_empty() {
-    bounds = bounds_of(reach, knobs, best.setting)
+    bounds = reach.bounds(knobs, best.setting)
     if @is_fresh(best) {
       if @round.better_moves >= max_small_gains { return none }
       return @fresh_move(best, bounds)
@@ -175,14 +166,8 @@ pub fn Strategy.propose(edit self, knobs: [Knob], best: Point, reach: Reach) -> 
   Proposal { step: :nudge(nudge.knob), turns: @turns_of(nudge, knobs, best) }
 }
 
-// Returns what the last nudges showed, for a calibration that has given up.
-pub fn Strategy.evidence(self, knobs: [Knob], best: Point) -> Evidence {
-  evidence_at(@round.model, knobs, best)
-}
-
-pub fn evidence_at(model: Model, knobs: [Knob], best: Point) -> Evidence {
-  Evidence(model, best.misses, bounds_of(Reach.whole(knobs), knobs, best.setting), spans_of(knobs))
-}
+// Returns the slopes that the last nudges measured.
+pub fn Strategy.slopes(self) -> Model { @round.model }
 
 // Whether the round measured the slopes near `best`. The first one's nudges are too wide for that.
 fn Strategy.is_fresh(self, best: Point) -> Bool {
@@ -290,19 +275,4 @@ fn nudges_for(model: Model, spans: [F64]) -> List<Nudge> {
   }
 
   nudges
-}
-
-pub fn spans_of(knobs: [Knob]) -> List<F64> {
-  knobs.map(knob => F64(knob.increments_in(knob.width())))
-}
-
-pub fn turns_between(knobs: [Knob], from: [Value], to: [Value]) -> List<F64> {
-  List.filled_by(knobs.size, k => F64(knobs[k].increments_in(to[k] - from[k])))
-}
-
-fn bounds_of(reach: Reach, knobs: [Knob], from: [Value]) -> List<Bounds> {
-  List.filled_by(knobs.size, k => {
-    turns = reach.turns(knobs, from, k)
-    Bounds { low: F64(turns.least), high: F64(turns.most) }
-  })
 }

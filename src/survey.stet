@@ -2,11 +2,11 @@
 // where the search measured those, each knob that's at a limit gets one nudge inward to measure its
 // own.
 
-import ./knob { Knob, Value, allows_all }
+import ./knob { Knob, Value, allows_all, spans_of, turns_between }
 import ./measurement { Measurement, misses_of }
 import ./model { Model }
+import ./nudges { clear_effect }
 import ./search { Attempt }
-import ./strategy { clear_effect, spans_of, turns_between }
 import ./target { Target }
 
 // A nudge is this share of its knob's range. That's less than the search's, which can step over a
