@@ -5,6 +5,7 @@ import ./inquiry { Inquiry }
 import ./knob { Knob, Value, allows_all }
 import ./measurement { Measurement, is_on_target, meets_all, misses_of }
 import ./obstacles { is_fair_to_increments }
+import ./ranked_planner { Ranking }
 import ./ranks {
   are_equal, are_usable, gives_up_nothing_met, is_ahead, is_as_close_at_first, meets_down_to,
   ranks_of,
@@ -421,7 +422,10 @@ fn next_status(
     return :waiting(Trial { setting: attempt.setting, purpose })
   }
 
-  if inquiry is none and ranks_of(targets).size > 1 { seeking = search.ranked(knobs, targets) }
+  if inquiry is none and ranks_of(targets).size > 1 {
+    seeking = Search.from_slopes(knobs, search.slopes(), :by_rank(Ranking(targets)))
+  }
+
   var begun = inquiry.take()
     else Inquiry(Evidence(search.slopes(), knobs, targets, best), targets, best.setting)
   if edit seeking is some(seeker) and seeker.propose(knobs, targets, compromise) is some(attempt) {
@@ -430,7 +434,7 @@ fn next_status(
   }
 
   seeking = none
-  if begun.propose(knobs, targets, search, best, history) is some(next) {
+  if begun.propose(knobs, targets, best, history) is some(next) {
     inquiry = begun
     purpose = Purpose.check(CheckStep { targets: next.chosen, step: next.attempt.step })
     return :waiting(Trial { setting: next.attempt.setting, purpose })

@@ -3,6 +3,7 @@
 import ./closeup { Closeup }
 import ./knob { Knob, allows_all }
 import ./measurement { Measurement, meets_all, misses_of }
+import ./model { Model }
 import ./search { Attempt, Search }
 import ./strategy { Step }
 import ./target { Target, error_of }
@@ -14,19 +15,20 @@ pub type Check {
   targets: List<Target>,
 }
 
-// Starts at `from`, with the slopes that `search` measured, and with the knobs' whole ranges.
+// Starts at `from`, with the knobs' whole ranges. `slopes` are the search's, for all the targets.
 pub fn Check.new(
   knobs: [Knob],
   all_targets: [Target],
   chosen: [Int],
-  search: Search,
+  slopes: Model,
   from: Measurement,
 ) -> Check {
   claim if allows_all(knobs, from.setting) { result.fits(knobs) }
 
   targets = chosen.map(t => all_targets[t])
   best = narrowed(from, chosen, targets)
-  Check { chosen, best, search: search.narrowed(knobs, chosen), targets }
+  search = Search.from_slopes(knobs, slopes.narrowed(chosen), :by_error(:meet_targets))
+  Check { chosen, best, search, targets }
 }
 
 // Returns none once it has met its targets or given up.

@@ -9,7 +9,7 @@ fn side_and_area(setting: [Value]) -> Measurement {
 fn check_of_area(area: F64) -> (Check, List<Value>) {
   knobs = [Knob("side", 0, 100, 1)]
   targets = [Target("side", 10.0, 0.1), Target("area", area, 100.0)]
-  var check = Check(knobs, targets, [1], Search(knobs, 2), side_and_area([10]))
+  var check = Check(knobs, targets, [1], Model.blank(2, 1), side_and_area([10]))
   var moves = List<Value>()
   while check.propose(knobs) is some(attempt) {
     if attempt.step is :move { moves.push(attempt.setting[0]) }

@@ -7,7 +7,7 @@ import ./evidence { Evidence }
 import ./knob { Knob, Value, allows_all }
 import ./measurement { Measurement, misses_any }
 import ./obstacles { Obstacle, is_fair_to_increments, obstacle_of, remaining_after }
-import ./search { Attempt, Search }
+import ./search { Attempt }
 import ./strategy { Step }
 import ./survey { Survey }
 import ./target { Target }
@@ -39,7 +39,6 @@ pub fn Inquiry.propose(
   edit self,
   knobs: [Knob],
   targets: [Target],
-  search: Search,
   best: Measurement,
   history: [Measurement],
 ) -> CheckAttempt? {
@@ -64,7 +63,7 @@ pub fn Inquiry.propose(
     ended = @check.take()
     if @next_to_check(targets, history) is some(chosen) {
       // No move may follow from the survey's nudges, so suspects that they turn up go unchecked.
-      if not @survey.has_begun() { @begin_check(knobs, targets, chosen, search, best) }
+      if not @survey.has_begun() { @begin_check(knobs, targets, chosen, best) }
       continue
     }
 
@@ -74,7 +73,7 @@ pub fn Inquiry.propose(
     if ended is some(check) and check.chosen == remaining {
       @closeup = check.closeup(knobs, targets)
     } else {
-      @suspect_increments(knobs, targets, remaining, search, best)
+      @suspect_increments(knobs, targets, remaining, best)
     }
   }
 
@@ -87,13 +86,12 @@ fn Inquiry.begin_check(
   knobs: [Knob],
   targets: [Target],
   chosen: [Int],
-  search: Search,
   best: Measurement,
 ) {
   claim if (old self).fits(knobs) and allows_all(knobs, best.setting) { @fits(knobs) }
 
   @checked.push(chosen)
-  @check = Check(knobs, targets, chosen.sorted(), search, best)
+  @check = Check(knobs, targets, chosen.sorted(), @evidence.model(), best)
 }
 
 // Asks the search's slopes whether the increments keep the `remaining` targets from being met. If
@@ -103,7 +101,6 @@ fn Inquiry.suspect_increments(
   knobs: [Knob],
   targets: [Target],
   remaining: [Int],
-  search: Search,
   best: Measurement,
 ) {
   claim if (old self).fits(knobs) and allows_all(knobs, best.setting) { @fits(knobs) }
@@ -113,7 +110,7 @@ fn Inquiry.suspect_increments(
   if closeup.is_worth_a_check(knobs) and @findings.any(finding => finding is not :kept) {
     by_rank = @order.filter(t => remaining.has(t))
     if not @has_aimed_at(by_rank, targets) {
-      @begin_check(knobs, targets, by_rank, search, best)
+      @begin_check(knobs, targets, by_rank, best)
       return
     }
 

@@ -1,10 +1,10 @@
 // A search for a setting that meets some targets. Its strategy proposes trials, and its reach
 // holds them back.
 
+import ./aim { Aim }
 import ./knob { Knob, Value, allows_all }
 import ./measurement { Measurement, misses_of }
 import ./model { Model }
-import ./ranked_planner { Ranking }
 import ./reach { Reach, is_half_or_less, trimmed }
 import ./strategy { Point, Step, Strategy }
 import ./target { Target }
@@ -17,15 +17,9 @@ pub fn Search.new(knobs: [Knob], target_count: Size) -> Search {
   Search { reach: Reach.whole(knobs), strategy: Strategy(knobs, target_count) }
 }
 
-// Returns a new search for just the targets at these positions. It keeps the slopes, and not the
-// reach.
-pub fn Search.narrowed(self, knobs: [Knob], chosen: [Int]) -> Search {
-  Search { reach: Reach.whole(knobs), strategy: @strategy.narrowed(chosen) }
-}
-
-// Returns a new search for a better compromise. It too keeps the slopes, and not the reach.
-pub fn Search.ranked(self, knobs: [Knob], targets: [Target]) -> Search {
-  Search { reach: Reach.whole(knobs), strategy: @strategy.ranked(Ranking(targets)) }
+// Returns a search that begins with an earlier one's slopes, and with the knobs' whole ranges.
+pub fn Search.from_slopes(knobs: [Knob], take slopes: Model, take aim: Aim) -> Search {
+  Search { reach: Reach.whole(knobs), strategy: Strategy.from_slopes(knobs, slopes, aim) }
 }
 
 // Returns none when it gives up.

@@ -2,23 +2,19 @@
 //
 // Everything here is a matter of using few trials. The package's guarantees don't depend on it.
 
+import ./aim { Aim, least_move_gain }
 import ./knob { End, Knob, Value, spans_of, turns_between }
 import ./model { Model }
 import ./nudges { clear_effect, faint_effect, nudges_per_range }
-import ./planner { Goal, Plan, is_progress, plan }
-import ./ranked_planner { Ranking }
+import ./planner { Plan }
 import ./reach { Reach }
 import ./solver { Bounds, Problem }
-import ./target { error_of }
 
 // A nudge with a faint effect is repeated, this many times as wide.
 const widening = 4.0
 
 // After this many bad moves in a row, the knobs are nudged again before the reach shrinks further.
 const max_failures = 2
-
-// A move has to promise to take this share off the error, unless it's a long shot.
-const least_move_gain = 0.001
 
 // A round of nudges has to lead to this much of a gain, within this many better moves. Otherwise a
 // hopeless calibration could creep along for thousands of trials.
@@ -35,12 +31,11 @@ pub data Proposal { step: Step, turns: List<F64> }
 pub data Point { setting: [Value], misses: [F64] }
 
 pub type Strategy {
+  aim: Aim,
   spans: List<F64>,  // how many increments each knob's range has
   model: Model,
   round: Round,
-  goal: Goal = :least_error,
-  ranking: Ranking? = none,  // takes the place of the goal when a compromise is being sought
-  failures: Int = 0,         // how many moves in a row have done little or no good
+  failures: Int = 0,  // how many moves in a row have done little or no good
 }
 
 // A round of nudges, which measures each knob's effects in turn.
@@ -64,21 +59,14 @@ pub fn Strategy.new(knobs: [Knob], target_count: Size) -> Strategy {
   spans = spans_of(knobs)
   model = Model.blank(target_count, knobs.size)
   round = Round { to_nudge: nudges_for(model, spans), model, began_at: none }
-  Strategy { spans, model, round }
+  Strategy { aim: :by_error(:least_error), spans, model, round }
 }
 
-// Returns a strategy for just the targets at these positions. It takes the last nudges for its
-// first round, so it can move at once, but it won't give up without nudges of its own.
-pub fn Strategy.narrowed(self, chosen: [Int]) -> Strategy {
-  model = @round.model.narrowed(chosen)
+// Takes an earlier strategy's slopes for its first round, so it can move at once, but it won't give
+// up without nudges of its own.
+pub fn Strategy.from_slopes(knobs: [Knob], take model: Model, take aim: Aim) -> Strategy {
   round = Round { to_nudge: [], model, began_at: none }
-  Strategy { spans: @spans, model, round, goal: :meet_targets }
-}
-
-// Returns a strategy whose best is the compromise. It begins as a narrowed one does.
-pub fn Strategy.ranked(self, take ranking: Ranking) -> Strategy {
-  round = Round { to_nudge: [], model: @round.model, began_at: none }
-  Strategy { spans: @spans, model: @round.model, round, ranking }
+  Strategy { aim, spans: spans_of(knobs), model, round }
 }
 
 // Revises the model by a trial. `best` is from before that trial.
@@ -92,7 +80,7 @@ pub fn Strategy.learn(
 ) {
   if step is :move {
     @round.has_moved = true
-    has_helped = @is_progress(best.misses, tried.misses, least_round_gain)
+    has_helped = @aim.is_progress(best.misses, tried.misses, least_round_gain)
     @failures = if has_helped { 0 } else { @failures + 1 }
     if is_better { @round.better_moves += 1 }
 
@@ -171,18 +159,11 @@ pub fn Strategy.slopes(self) -> Model { @round.model }
 
 // Whether the round measured the slopes near `best`. The first one's nudges are too wide for that.
 fn Strategy.is_fresh(self, best: Point) -> Bool {
-  @round.began_at is some(misses) and not @is_progress(misses, best.misses, least_round_gain)
-}
-
-fn Strategy.is_progress(self, before: [F64], after: [F64], least_gain: F64) -> Bool {
-  ranking = @ranking else return is_progress(before, after, least_gain)
-  ranking.is_progress(before, after, least_gain)
+  @round.began_at is some(misses) and not @aim.is_progress(misses, best.misses, least_round_gain)
 }
 
 fn Strategy.plan(self, model: Model, misses: [F64], bounds: [Bounds]) -> Plan {
-  problem = Problem(model, misses, @spans)
-  ranking = @ranking else return plan(problem, bounds, goal: @goal)
-  ranking.plan(problem, bounds, @spans)
+  @aim.plan(Problem(model, misses, @spans), bounds, @spans)
 }
 
 // Proposes a move on slopes that were measured nearby. That took a round of trials, so the best
@@ -192,7 +173,7 @@ fn Strategy.fresh_move(edit self, best: Point, bounds: [Bounds]) -> Proposal? {
   if @round.drift is :measured(misses) {
     planned = @plan(@model, misses, bounds)
     is_move = planned.turns.any(turn => turn != 0.0)
-    if is_move and @is_progress(best.misses, planned.misses, least_move_gain) {
+    if is_move and @aim.is_progress(best.misses, planned.misses, least_move_gain) {
       return Proposal { step: :move, turns: planned.turns }
     }
   }
@@ -207,26 +188,8 @@ fn Strategy.fresh_move(edit self, best: Point, bounds: [Bounds]) -> Proposal? {
 
 fn Strategy.move_by(self, model: Model, best: Point, bounds: [Bounds]) -> Proposal? {
   planned = @plan(model, best.misses, bounds)
-  if not @is_promising(planned, best) { return none }
+  if not @aim.is_promising(planned, best.misses, @spans) { return none }
   Proposal { step: :move, turns: planned.turns }
-}
-
-// For a compromise any gain will do, since a move that gains little on one rank may also be the
-// only way to work on later ones.
-fn Strategy.is_promising(self, planned: Plan, best: Point) -> Bool {
-  if @ranking is some(ranking) { return ranking.is_gain(best.misses, planned.misses) }
-  is_progress(best.misses, planned.misses, least_move_gain) or @is_long_shot(planned, best)
-}
-
-// Whether a move goes further than a first nudge, for a gain that would show on the meter. That's
-// worth a trial however far off the targets are, since the slopes may be much steeper out there.
-fn Strategy.is_long_shot(self, planned: Plan, best: Point) -> Bool {
-  if error_of(best.misses).sqrt() - planned.error.sqrt() < faint_effect { return false }
-  for k, turn in planned.turns {
-    if turn.abs() > @spans[k] / nudges_per_range { return true }
-  }
-
-  false
 }
 
 // Whether a move that's `divisor` times smaller than this one could still turn the finest knob.
@@ -251,15 +214,10 @@ fn Strategy.turns_of(self, nudge: Nudge, knobs: [Knob], best: Point) -> List<F64
   } else if min(above, below) < nudge.size {
     above >= below
   } else {
-    @is_no_worse(@model.predict(best.misses, up), @model.predict(best.misses, down))
+    @aim.is_no_worse(@model.predict(best.misses, up), @model.predict(best.misses, down))
   }
 
   if goes_up { up } else { down }
-}
-
-fn Strategy.is_no_worse(self, misses: [F64], other: [F64]) -> Bool {
-  ranking = @ranking else return error_of(misses) <= error_of(other)
-  not ranking.is_gain(misses, other)
 }
 
 fn Strategy.turning(self, k: Int, turn: F64) -> List<F64> {
