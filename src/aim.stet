@@ -2,7 +2,8 @@
 
 import ./nudges { faint_effect, nudges_per_range }
 import ./planner { Goal, Plan, is_progress, plan }
-import ./ranked_planner { Ranking }
+import ./ranked_planner { plan_by_rank }
+import ./ranking { Ranking }
 import ./solver { Bounds, Problem }
 import ./target { error_of }
 
@@ -15,7 +16,7 @@ pub type Aim = by_error(Goal) | by_rank(Ranking)
 pub fn Aim.plan(self, problem: Problem, bounds: [Bounds], spans: [F64]) -> Plan {
   match self {
     :by_error(goal) => plan(problem, bounds, goal: goal)
-    :by_rank(ranking) => ranking.plan(problem, bounds, spans)
+    :by_rank(ranking) => plan_by_rank(ranking, problem, bounds, spans)
   }
 }
 

@@ -5,7 +5,7 @@ import ./inquiry { Inquiry }
 import ./knob { Knob, Value, allows_all }
 import ./measurement { Measurement, is_on_target, meets_all, misses_of }
 import ./obstacles { is_fair_to_increments }
-import ./ranked_planner { Ranking }
+import ./ranking { Ranking }
 import ./ranks {
   are_equal, are_usable, gives_up_nothing_met, is_ahead, is_as_close_at_first, meets_down_to,
   ranks_of,

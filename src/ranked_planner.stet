@@ -4,10 +4,11 @@
 // reached. As in the planner, branch and bound then settles the knobs on their increments.
 
 import ./model { Model }
-import ./planner { Branch, Plan, is_progress, least_edge, max_branches, rounded, split }
-import ./ranks { ranks_of, to_thousandths }
+import ./planner { Branch, Plan, least_edge, max_branches, rounded, split }
+import ./ranking { Ranking, Score, Standing, first_gain, is_further }
+import ./ranks { to_thousandths }
 import ./solver { Bounds, Problem }
-import ./target { Target, error_of, excess }
+import ./target { error_of, excess }
 
 // Later ranks pull the earlier ones to the edges of their tolerances, where the model's least
 // mistake loses them. So a move keeps to the smallest of these shares of those tolerances that
@@ -28,11 +29,6 @@ const leak = 1e-5
 const max_solves = 4
 const inside_edge = 0.999
 
-// Distances that differ by less than this many tolerances, and this share of themselves, may differ
-// only by rounding in the slopes.
-const least_difference = 1e-9
-const least_share = 1e-12
-
 // A rank that can't be met has *leeway*: it can be this far above the thousandth that it rounds to,
 // at no cost. That's close to rounding up, where a curve soon spoils a move. So it's only used if
 // it lets some later rank be met, or brings it `worth_leeway` tolerances closer.
@@ -48,109 +44,43 @@ const hiding = 0.008
 // rounding.
 const ample_work = 1e7
 
-// Each group has the positions of one rank's targets, and the first matters most. The stages are
-// what's solved for in turn, which is the groups unless some targets are put first in their ranks.
-pub type Ranking { groups: List<List<Int>>, stages: List<List<Int>> }
-
-// How a rank stands: the square root of its error, and how many of its targets are missed.
-data Score { distance: F64, missed: Int }
+// The stages are what's solved for in turn. They're the ranking's groups, unless some targets are
+// put first in their ranks.
+type Stages = List<List<Int>>
 
 // A target, and how many tolerances it may be left from its value.
 data Hold { target: Int, width: F64 }
 
-pub fn Ranking.new(targets: [Target]) -> Ranking {
-  positions = List.filled_by(targets.size, t => t)
-  groups = ranks_of(targets).map(rank => positions.filter(t => targets[t].rank == rank))
-  Ranking { groups, stages: groups }
-}
-
-// Returns the ranking that solves for the `favored` targets before the others of their ranks.
-fn Ranking.favoring(self, favored: [Int]) -> Ranking {
-  stages = @groups.flat_map(group => [
-    group.filter(t => favored.has(t)),
-    group.filter(t => not favored.has(t)),
-  ])
-  Ranking { groups: @groups, stages: stages.filter(stage => not stage.is_empty()) }
-}
-
-// Returns each rank's score, if every miss were `give` tolerances less.
-fn Ranking.scores(self, misses: [F64], give: F64 = 0.0) -> List<Score> {
-  @groups.map(group => Score {
-    distance: max(error_of(group.map(t => misses[t])).sqrt() - give, 0.0),
-    missed: group.count(t => is_further(excess(misses[t]), give)),
-  })
-}
-
-fn Ranking.standing(self, misses: [F64]) -> List<Score> { standing_of(@scores(misses)) }
-
-// Returns the scores as trials are compared by them. The last goes by its exact distance alone.
-fn standing_of(take scores: List<Score>) -> List<Score> {
-  last = scores.size - 1
-  for r, edit score in scores {
-    if r == last { score.missed = 0 } else { score.distance = to_thousandths(score.distance) }
-  }
-
-  scores
-}
-
-// Whether the misses `after` should be ahead of those `before`, whatever the rounding.
-pub fn Ranking.is_gain(self, before: [F64], after: [F64]) -> Bool {
-  first_gain(@standing(before), @standing(after)) is not none
-}
-
-// Returns the first rank where two standings differ, if `after` is ahead there.
-fn first_gain(before: [Score], after: [Score]) -> Int? {
-  for r, score in before {
-    if score.is_behind(after[r]) { return r }
-    if after[r].is_behind(score) { return none }
-  }
-
-  none
-}
-
-fn Score.is_behind(self, other: Score) -> Bool {
-  is_further(@distance, other.distance)
-    or (@missed > other.missed and not is_further(other.distance, @distance))
-}
-
-fn is_further(a: F64, b: F64) -> Bool { a - b > least_difference + least_share * b }
-
-// Whether some rank makes progress, and no earlier one loses any.
-pub fn Ranking.is_progress(self, before: [F64], after: [F64], least_gain: F64) -> Bool {
-  (was, now) = (@standing(before), @standing(after))
-  for r, group in @groups {
-    if now[r].distance > was[r].distance { return false }
-    if now[r].distance == was[r].distance {
-      if now[r].missed != was[r].missed { return now[r].missed < was[r].missed }
-    } else if is_progress(group.map(t => before[t]), group.map(t => after[t]), least_gain) {
-      return true
-    }
-  }
-
-  false
-}
-
 // Returns a move within `bounds` that should be ahead, or no move at all if it finds none.
-pub fn Ranking.plan(self, problem: Problem, bounds: [Bounds], spans: [F64]) -> Plan {
-  closest = @plan_by_stages(problem, bounds, spans)
-  if @is_gain(problem.misses, closest.misses) { return closest }
+pub fn plan_by_rank(ranking: Ranking, problem: Problem, bounds: [Bounds], spans: [F64]) -> Plan {
+  closest = plan_by_stages(ranking, ranking.groups, problem, bounds, spans)
+  if ranking.is_gain(problem.misses, closest.misses) { return closest }
 
   // Where a rank is closest, it may miss a target that it could meet at the same rounded distance.
-  for favored in @worth_favoring(problem.misses) {
-    ranking = @favoring(favored)
-    if ranking.stages == @stages { continue }
-    found = ranking.plan_by_stages(problem, bounds, spans)
-    if @is_gain(problem.misses, found.misses) { return found }
+  for favored in worth_favoring(ranking, problem.misses) {
+    stages = stages_favoring(ranking, favored)
+    if stages == ranking.groups { continue }
+    found = plan_by_stages(ranking, stages, problem, bounds, spans)
+    if ranking.is_gain(problem.misses, found.misses) { return found }
   }
 
   closest
 }
 
+// Returns the stages that solve for the `favored` targets before the others of their ranks.
+fn stages_favoring(ranking: Ranking, favored: [Int]) -> Stages {
+  stages = ranking.groups.flat_map(group => [
+    group.filter(t => favored.has(t)),
+    group.filter(t => not favored.has(t)),
+  ])
+  stages.filter(stage => not stage.is_empty())
+}
+
 // Returns the targets that are met before the last rank, with each other one in turn whose miss is
 // small enough for rounding to hide, and then by themselves.
-fn Ranking.worth_favoring(self, misses: [F64]) -> List<List<Int>> {
+fn worth_favoring(ranking: Ranking, misses: [F64]) -> List<List<Int>> {
   var met = List<Int>(), hidden = List<Int>()
-  for group in @groups[..@groups.size - 1] {
+  for group in ranking.groups[..ranking.groups.size - 1] {
     distance = error_of(group.map(t => misses[t])).sqrt()
     for t in group {
       beyond = excess(misses[t])
@@ -165,38 +95,43 @@ fn Ranking.worth_favoring(self, misses: [F64]) -> List<List<Int>> {
   hidden.map(t => met + [t]) + [met]
 }
 
-fn Ranking.plan_by_stages(self, problem: Problem, bounds: [Bounds], spans: [F64]) -> Plan {
+fn plan_by_stages(
+  ranking: Ranking,
+  stages: Stages,
+  problem: Problem,
+  bounds: [Bounds],
+  spans: [F64],
+) -> Plan {
   stay = rounded(problem, bounds.map(_ => 0.0))
-  at_rest = @standing(stay.misses)
+  at_rest = ranking.standing(stay.misses)
   whole = Branch { bounds, guess: stay.turns }
-  var ideal = problem.predict(@solve(problem, whole, spans, uses_leeway: false))
+  var ideal = problem.predict(solve(stages, problem, whole, spans, uses_leeway: false))
   var uses_leeway = false
-  if is_stalled(at_rest, @standing(ideal)) {
-    eased = problem.predict(@solve(problem, whole, spans, uses_leeway: true))
-    uses_leeway = is_worth_leeway(@scores(ideal), @scores(eased))
+  if is_stalled(at_rest, ranking.standing(ideal)) {
+    eased = problem.predict(solve(stages, problem, whole, spans, uses_leeway: true))
+    uses_leeway = is_worth_leeway(ranking.scores(ideal), ranking.scores(eased))
     if uses_leeway { ideal = eased }
   }
 
-  met = @stages.filter(stage => stage.all(t => excess(ideal[t]) == 0.0)).flat_map(stage => stage)
+  met = stages.filter(stage => stage.all(t => excess(ideal[t]) == 0.0)).flat_map(stage => stage)
   positions = List.filled_by(stay.misses.size, t => t)
-  at_ideal = @standing(ideal)
+  at_ideal = ranking.standing(ideal)
   var best = copy stay
   for margin in margins {
     weights = positions.map(t => if met.has(t) { 1.0 / margin } else { 1.0 })
     aimed = weighted(problem, positions, weights, spans)
-    found = @best_move(problem, aimed, bounds, spans, uses_leeway)
-    if is_fair(@standing(found.misses), at_ideal, at_rest) { return found }
-    if @is_gain(best.misses, found.misses) { best = found }
+    found = best_move(ranking, stages, problem, aimed, bounds, spans, uses_leeway)
+    if is_fair(ranking.standing(found.misses), at_ideal, at_rest) { return found }
+    if ranking.is_gain(best.misses, found.misses) { best = found }
   }
 
   best
 }
 
-// Whether the first rank that's missed can come no closer, and has later ones waiting on it. A
-// standing counts no misses at the last rank.
-fn is_stalled(at_rest: [Score], ideal: [Score]) -> Bool {
-  r = at_rest.find_where(score => score.missed > 0) else return false
-  not at_rest[r].is_behind(ideal[r])
+// Whether the first rank that's missed can come no closer, and has later ones waiting on it.
+fn is_stalled(at_rest: Standing, ideal: Standing) -> Bool {
+  r = at_rest.first_missed_before_last() else return false
+  not at_rest.is_behind(ideal, r)
 }
 
 fn is_worth_leeway(strict: [Score], eased: [Score]) -> Bool {
@@ -211,16 +146,17 @@ fn is_worth_leeway(strict: [Score], eased: [Score]) -> Bool {
 }
 
 // Whether a move gains its fair share at the first rank where the ideal one gains.
-fn is_fair(found: [Score], ideal: [Score], at_rest: [Score]) -> Bool {
+fn is_fair(found: Standing, ideal: Standing, at_rest: Standing) -> Bool {
   r = first_gain(at_rest, ideal) else return false
-  from = at_rest[r].distance
+  from = at_rest.distance(r)
   first_gain(at_rest, found) == r
-    and from - found[r].distance >= fair_gain * (from - ideal[r].distance)
+    and from - found.distance(r) >= fair_gain * (from - ideal.distance(r))
 }
 
 // Branches are solved for the problem that's `aimed` at, and judged by the real one.
-fn Ranking.best_move(
-  self,
+fn best_move(
+  ranking: Ranking,
+  stages: Stages,
   problem: Problem,
   aimed: Problem,
   bounds: [Bounds],
@@ -228,19 +164,19 @@ fn Ranking.best_move(
   uses_leeway: Bool,
 ) -> Plan {
   var best = rounded(problem, bounds.map(_ => 0.0))
-  at_rest = @standing(best.misses)
+  at_rest = ranking.standing(best.misses)
   var branches: List<Branch> = [Branch { bounds, guess: best.turns }]
-  branch_work = F64(bounds.size).powi(2) * F64(problem.misses.size) * F64(@stages.size)
+  branch_work = F64(bounds.size).powi(2) * F64(problem.misses.size) * F64(stages.size)
   for searched in 0..max_branches {
     if F64(searched) * branch_work > ample_work { break }
     branch = branches.pop() else break
-    turns = @solve(aimed, branch, spans, uses_leeway)
+    turns = solve(stages, aimed, branch, spans, uses_leeway)
     candidate = rounded(problem, turns)
-    if @is_gain(best.misses, candidate.misses) { best = candidate }
+    if ranking.is_gain(best.misses, candidate.misses) { best = candidate }
 
     // The leak comes off before rounding, which could make a whole thousandth of it.
-    least = @scores(problem.predict(turns), give: leak)
-    if may_beat(standing_of(least), @standing(best.misses), at_rest) {
+    least = ranking.standing(problem.predict(turns), give: leak)
+    if may_beat(least, ranking.standing(best.misses), at_rest) {
       branches.append(split(problem, branch.bounds, turns))
     }
   }
@@ -250,20 +186,21 @@ fn Ranking.best_move(
 
 // Whether a branch that could leave the standing `least` is worth searching. Each rank has to gain
 // a share of what the best move does, or else it counts as a tie and the next rank decides.
-fn may_beat(least: [Score], at_best: [Score], at_rest: [Score]) -> Bool {
-  for r, best in at_best {
-    edge = least_edge * min(best.distance, (at_rest[r].distance - best.distance).abs() + 0.01)
-    if is_further(best.distance - edge, least[r].distance) { return true }
-    if is_further(least[r].distance, best.distance) { return false }
-    if least[r].missed != best.missed { return least[r].missed < best.missed }
+fn may_beat(least: Standing, best: Standing, at_rest: Standing) -> Bool {
+  for r in 0..best.rank_count() {
+    distance = best.distance(r)
+    edge = least_edge * min(distance, (at_rest.distance(r) - distance).abs() + 0.01)
+    if is_further(distance - edge, least.distance(r)) { return true }
+    if is_further(least.distance(r), distance) or least.misses_more(best, r) { return false }
+    if best.misses_more(least, r) { return true }
   }
 
   false
 }
 
 // Returns the best turns in a branch, as if knobs could stop between their increments.
-fn Ranking.solve(
-  self,
+fn solve(
+  stages: Stages,
   problem: Problem,
   branch: Branch,
   spans: [F64],
@@ -271,7 +208,7 @@ fn Ranking.solve(
 ) -> List<F64> {
   var turns = List.filled_by(spans.size, k => branch.bounds[k].nearest(branch.guess[k]))
   var misses = problem.predict(turns), holds = List<Hold>()
-  for group in @stages {
+  for group in stages {
     if group.any(t => misses[t].abs() > inside_edge + leak) {
       aims = group.map(t => Hold { target: t, width: inside_edge })
       turns = solve_held(problem, holds, aims, branch.bounds, turns, spans)
