@@ -1,4 +1,5 @@
 import random
+import ./model { Model }
 import ./ranking { ranking_of }
 
 // Each knob may be turned by up to `limit` either way.
