@@ -1,34 +1,20 @@
 // A check: a search of its own, for a setting that meets just some of the targets.
 
-import ./closeup { Closeup }
+import ./focus { Focus }
 import ./knob { Knob, allows_all }
-import ./measurement { Measurement, meets_all, misses_of }
+import ./measurement { Measurement }
 import ./model { Model }
 import ./search { Attempt, Search }
 import ./strategy { Step }
-import ./target { Target, error_of }
 
-pub type Check {
-  pub readonly chosen: List<Int>,  // the positions of its targets among all of them
-  best: Measurement,               // which has only their readings, and their error
-  search: Search,
-  targets: List<Target>,
-}
+pub type Check { pub readonly focus: Focus, search: Search }
 
-// Starts at `from`, with the knobs' whole ranges. `slopes` are the search's, for all the targets.
-pub fn Check.new(
-  knobs: [Knob],
-  all_targets: [Target],
-  chosen: [Int],
-  slopes: Model,
-  from: Measurement,
-) -> Check {
-  claim if allows_all(knobs, from.setting) { result.fits(knobs) }
+// Starts with the knobs' whole ranges. `slopes` are the search's, for all the targets.
+pub fn Check.new(knobs: [Knob], take focus: Focus, slopes: Model) -> Check {
+  claim if focus.fits(knobs) { result.fits(knobs) }
 
-  targets = chosen.map(t => all_targets[t])
-  best = narrowed(from, chosen, targets)
-  search = Search.from_slopes(knobs, slopes.narrowed(chosen), :by_error(:meet_targets))
-  Check { chosen, best, search, targets }
+  search = Search.from_slopes(knobs, slopes.narrowed(focus.chosen), :by_error(:meet_targets))
+  Check { focus, search }
 }
 
 // Returns none once it has met its targets or given up.
@@ -36,13 +22,13 @@ pub fn Check.propose(edit self, knobs: [Knob]) -> Attempt? {
   claim if (old self).fits(knobs) { @fits(knobs) }
   claim if (old self).fits(knobs) and result is some(attempt) {
     allows_all(knobs, attempt.setting)
-      and (attempt.step is not :move or @search.reach.covers(@best.setting, attempt.setting))
+      and (attempt.step is not :move or @search.reach.covers(@focus.best.setting, attempt.setting))
   }
 
-  claim identical(@search.reach, old @search.reach) and identical(@best, old @best)
+  claim identical(@search.reach, old @search.reach) and identical(@focus, old @focus)
 
-  if meets_all(@targets, @best.readings) { return none }
-  @search.propose(knobs, @targets, @best)
+  if @focus.is_met() { return none }
+  @search.propose(knobs, @focus.targets, @focus.best)
 }
 
 // `measured` has a reading for every target, and not just the check's.
@@ -55,30 +41,20 @@ pub fn Check.learn(edit self, knobs: [Knob], measured: Measurement, step: Step) 
   claim @search.follows(
     was.search,
     knobs,
-    was.best.setting,
+    was.focus.best.setting,
     measured.setting,
     step,
-    narrowed(measured, was.chosen, was.targets).error < was.best.error,
+    was.focus.narrowed(measured).error < was.focus.best.error,
   )
 
-  tried = narrowed(measured, @chosen, @targets)
-  is_better = tried.is_better_than(@best)
-  @search.learn(knobs, @targets, @best, tried, step, is_better)
-  if is_better { @best = tried }
+  tried = @focus.narrowed(measured)
+  @search.learn(knobs, @focus.targets, @focus.best, tried, step, tried.is_better_than(@focus.best))
+  @focus.keep_if_better(tried)
 }
 
-// Returns a close look at the increments from where it gave up, by its own last slopes.
-pub fn Check.closeup(self, knobs: [Knob], all_targets: [Target]) -> Closeup {
-  claim if @fits(knobs) { result.fits(knobs) }
-
-  Closeup(knobs, all_targets, @chosen, @search.slopes(), @best)
-}
-
-pub fn narrowed(measured: Measurement, chosen: [Int], targets: [Target]) -> Measurement {
-  readings = chosen.map(t => measured.readings[t])
-  Measurement { setting: measured.setting, readings, error: error_of(misses_of(targets, readings)) }
-}
+// Returns the slopes that its last nudges measured, for just its own targets.
+pub fn Check.slopes(self) -> Model { @search.slopes() }
 
 // The claims are written in these terms.
 
-pub spec fn Check.fits(self, knobs: [Knob]) -> Bool { allows_all(knobs, @best.setting) }
+pub spec fn Check.fits(self, knobs: [Knob]) -> Bool { @focus.fits(knobs) }

@@ -1,4 +1,5 @@
 import ./knob { Value }
+import ./target { Target }
 
 fn side_and_area(setting: [Value]) -> Measurement {
   side = F64(setting[0])
@@ -9,7 +10,7 @@ fn side_and_area(setting: [Value]) -> Measurement {
 fn check_of_area(area: F64) -> (Check, List<Value>) {
   knobs = [Knob("side", 0, 100, 1)]
   targets = [Target("side", 10.0, 0.1), Target("area", area, 100.0)]
-  var check = Check(knobs, targets, [1], Model.blank(2, 1), side_and_area([10]))
+  var check = Check(knobs, Focus(targets, [1], side_and_area([10])), Model.blank(2, 1))
   var moves = List<Value>()
   while check.propose(knobs) is some(attempt) {
     if attempt.step is :move { moves.push(attempt.setting[0]) }
@@ -21,13 +22,13 @@ fn check_of_area(area: F64) -> (Check, List<Value>) {
 
 test "a check ignores the other targets, and stops when it has met its own" {
   (check, moves) = check_of_area(8100.0)
-  expect check.best.setting == [90] and check.best.readings == [8100.0]
+  expect check.focus.best.setting == [90] and check.focus.best.readings == [8100.0]
   expect moves.last() == 90
 }
 
 test "a check gives up at the end of the range" {
   (check, moves) = check_of_area(20_000.0)
-  expect check.best.setting == [100] and moves == [100]
+  expect check.focus.best.setting == [100] and moves == [100]
 }
 
 test "a move that's worse for a check's targets halves its next move" {

@@ -4,10 +4,10 @@
 // It takes the knobs in turn. Where trials of one have passed over the targets, it closes in on
 // them by halves. Then it measures that knob's slopes over a single increment.
 
-import ./check { narrowed }
 import ./evidence { Evidence }
+import ./focus { Focus }
 import ./knob { End, Knob, Value, allows_all, spans_of, turns_between }
-import ./measurement { Measurement, meets_all, misses_any, misses_of }
+import ./measurement { Measurement, misses_any, misses_of }
 import ./model { Model }
 import ./nudges { faint_effect }
 import ./obstacles { was_stepped_over }
@@ -18,9 +18,7 @@ import ./target { Target }
 const target_width = 2.0
 
 pub type Closeup {
-  pub readonly chosen: List<Int>,  // the positions of its targets among all of them
-  targets: List<Target>,
-  best: Measurement,  // which has only their readings, and their error
+  pub readonly focus: Focus,
   model: Model,
   verdict: Verdict = :cleared,
   next_knob: Size = 0,
@@ -30,17 +28,11 @@ pub type Closeup {
 // An open one has the way that each knob should go to meet the targets.
 type Verdict = open(List<End>) | cleared | suspected
 
-// `model` and `best` are of just the chosen targets.
-pub fn Closeup.new(
-  knobs: [Knob],
-  all_targets: [Target],
-  chosen: [Int],
-  take model: Model,
-  best: Measurement,
-) -> Closeup {
-  claim if allows_all(knobs, best.setting) { result.fits(knobs) }
+// `model` is of just the focus's targets.
+pub fn Closeup.new(knobs: [Knob], take focus: Focus, take model: Model) -> Closeup {
+  claim if focus.fits(knobs) { result.fits(knobs) }
 
-  var closeup = Closeup { chosen, targets: chosen.map(t => all_targets[t]), best, model }
+  var closeup = Closeup { focus, model }
   evidence = closeup.evidence(knobs)
   if evidence.suspects_increments() {
     closeup.verdict =
@@ -55,7 +47,7 @@ pub fn Closeup.new(
 // Ends it with no more nudges. A lone knob's slope may be from the wrong side of the best setting,
 // so the trials that have been made can still blame its increments.
 pub fn Closeup.end(edit self, knobs: [Knob]) {
-  claim identical(@best, old @best)
+  claim identical(@focus.best, old @focus.best)
 
   @verdict = if lone_knob(knobs) is some(k) and @may_be_coarse(k) { :suspected } else { :cleared }
 }
@@ -75,14 +67,14 @@ pub fn Closeup.is_blaming(
   all_targets: [Target],
   history: [Measurement],
 ) -> Bool {
-  claim if result and knobs is [knob] and all_targets is [target] and @chosen.has(0) {
+  claim if result and knobs is [knob] and all_targets is [target] and @focus.chosen.has(0) {
     was_stepped_over(target, knob, history)
       or any tried in history { not misses_any(all_targets, [0], tried.readings) }
   }
 
   if @verdict is not :suspected { return false }
   k = lone_knob(knobs) else return true
-  has_straddle(history, knobs, k, all_targets, @chosen)
+  has_straddle(history, knobs, k, all_targets, @focus.chosen)
 }
 
 // Returns the next nudge, or none once it has a verdict. `history` has every trial.
@@ -92,17 +84,17 @@ pub fn Closeup.propose(
   all_targets: [Target],
   history: [Measurement],
 ) -> Attempt? {
-  claim identical(@best, old @best)
+  claim identical(@focus.best, old @focus.best)
   claim if @fits(knobs) and result is some(attempt) { allows_all(knobs, attempt.setting) }
 
   :open(ways) = copy @verdict else return none
-  if meets_all(@targets, @best.readings) {
+  if @focus.is_met() {
     @verdict = :cleared
     return none
   }
 
   if lone_knob(knobs) is some(k) {
-    if not has_straddle(history, knobs, k, all_targets, @chosen) {
+    if not has_straddle(history, knobs, k, all_targets, @focus.chosen) {
       turn = @halfway(knobs, k, all_targets, history) else @onward(knobs, k, ways[k], history)
       if turn is some(found) { return @nudge(knobs, k, found) }
     }
@@ -124,13 +116,14 @@ pub fn Closeup.propose(
 
 // `measured` has a reading for every target, and not just the chosen ones.
 pub fn Closeup.learn(edit self, measured: Measurement) {
-  claim identical(@best, old @best) or @best.setting == measured.setting
+  claim identical(@focus.best, old @focus.best) or @focus.best.setting == measured.setting
 
-  tried = narrowed(measured, @chosen, @targets)
-  if tried.is_better_than(@best) { @best = tried }
+  @focus.keep_if_better(@focus.narrowed(measured))
 }
 
-fn Closeup.evidence(self, knobs: [Knob]) -> Evidence { Evidence(@model, knobs, @targets, @best) }
+fn Closeup.evidence(self, knobs: [Knob]) -> Evidence {
+  Evidence(@model, knobs, @focus.targets, @focus.best)
+}
 
 // An increment with a faint effect can't be to blame, and a nudge of one might only show noise.
 fn Closeup.may_be_coarse(self, k: Int) -> Bool { @model.strength(k) >= faint_effect }
@@ -138,7 +131,7 @@ fn Closeup.may_be_coarse(self, k: Int) -> Bool { @model.strength(k) >= faint_eff
 fn Closeup.nudge(self, knobs: [Knob], k: Int, turn: Int) -> Attempt {
   claim if @fits(knobs) { allows_all(knobs, result.setting) }
 
-  var setting = copy @best.setting
+  var setting = copy @focus.best.setting
   setting[k] = knobs[k].turned(setting[k], turn)
   Attempt { setting, step: :nudge(k) }
 }
@@ -159,11 +152,11 @@ fn Closeup.halfway(
   history: [Measurement],
 ) -> Int? {
   line = history
-    .filter(tried => differ_only_at(k, tried.setting, @best.setting))
+    .filter(tried => differ_only_at(k, tried.setting, @focus.best.setting))
     .sorted_by(tried => tried.setting[k].units)
-  turns = line.map(tried => knobs[k].increments_in(tried.setting[k] - @best.setting[k]))
+  turns = line.map(tried => knobs[k].increments_in(tried.setting[k] - @focus.best.setting[k]))
   gaps = List.filled_by(line.size - 1, i => i).filter(i => {
-    turns[i] < turns[i + 1] and are_astride(line[i], line[i + 1], all_targets, @chosen)
+    turns[i] < turns[i + 1] and are_astride(line[i], line[i + 1], all_targets, @focus.chosen)
   })
 
   i = try gaps.min_by(gap => turns[gap + 1] - turns[gap])
@@ -173,9 +166,9 @@ fn Closeup.halfway(
 
 // Returns a turn that may get past the targets. They double in size, as far as the range's end.
 fn Closeup.onward(edit self, knobs: [Knob], k: Int, way: End, history: [Measurement]) -> Int? {
-  claim identical(@best, old @best)
+  claim identical(@focus.best, old @focus.best)
 
-  room = knobs[k].room(@best.setting[k], way)
+  room = knobs[k].room(@focus.best.setting[k], way)
   loop {
     size = min(@stride, room)
     @stride = size + min(size, room - size)
@@ -188,19 +181,19 @@ fn Closeup.onward(edit self, knobs: [Knob], k: Int, way: End, history: [Measurem
 // Takes knob `k`'s slopes from a trial that's one increment from the best, and preferably on the
 // targets' side. If there's none yet, it returns the turn that would make one.
 fn Closeup.take_slopes(edit self, knobs: [Knob], k: Int, way: End, history: [Measurement]) -> Int? {
-  claim identical(@best, old @best)
+  claim identical(@focus.best, old @focus.best)
 
   sides: List<End> = if way == :high { [:high, :low] } else { [:low, :high] }
   turns = sides
-    .filter(side => knobs[k].room(@best.setting[k], side) > 0)
+    .filter(side => knobs[k].room(@focus.best.setting[k], side) > 0)
     .map(side => if side == :high { 1 } else { -1 })
   at = turns.filter_map(turn => @trial_at(knobs, k, turn, history)).first() else return turns[0]
-  tried = narrowed(history[at], @chosen, @targets)
+  tried = @focus.narrowed(history[at])
   @model.learn(
-    turns_between(knobs, @best.setting, tried.setting),
+    turns_between(knobs, @focus.best.setting, tried.setting),
     spans_of(knobs),
-    misses_of(@targets, @best.readings),
-    misses_of(@targets, tried.readings),
+    misses_of(@focus.targets, @focus.best.readings),
+    misses_of(@focus.targets, tried.readings),
   )
 
   none
@@ -241,4 +234,4 @@ fn are_astride(a: Measurement, b: Measurement, targets: [Target], chosen: [Int])
 
 // The claims are written in these terms.
 
-pub spec fn Closeup.fits(self, knobs: [Knob]) -> Bool { allows_all(knobs, @best.setting) }
+pub spec fn Closeup.fits(self, knobs: [Knob]) -> Bool { allows_all(knobs, @focus.best.setting) }

@@ -1,9 +1,10 @@
 // Works out why a search gave up. The model says which targets to suspect, and they're only named
 // once real trials have failed to meet them.
 
-import ./check { Check, narrowed }
+import ./check { Check }
 import ./closeup { Closeup }
 import ./evidence { Evidence }
+import ./focus { Focus }
 import ./knob { Knob, Value, allows_all }
 import ./measurement { Measurement, misses_any }
 import ./obstacles { Obstacle, is_fair_to_increments, obstacle_of, remaining_after }
@@ -52,12 +53,12 @@ pub fn Inquiry.propose(
 
   loop {
     if edit @check is some(check) and check.propose(knobs) is some(attempt) {
-      return CheckAttempt { chosen: check.chosen, attempt }
+      return CheckAttempt { chosen: check.focus.chosen, attempt }
     }
 
     if edit @closeup is some(closeup)
         and closeup.propose(knobs, targets, history) is some(attempt) {
-      return CheckAttempt { chosen: closeup.chosen, attempt }
+      return CheckAttempt { chosen: closeup.focus.chosen, attempt }
     }
 
     ended = @check.take()
@@ -68,10 +69,10 @@ pub fn Inquiry.propose(
     }
 
     remaining = remaining_after(@named(targets, history), targets)
-    is_settled = has_met(history, targets, remaining) or @closeup?.chosen == remaining
+    is_settled = has_met(history, targets, remaining) or @closeup?.focus.chosen == remaining
     if is_settled or @survey.has_begun() { break }
-    if ended is some(check) and check.chosen == remaining {
-      @closeup = check.closeup(knobs, targets)
+    if ended is some(check) and check.focus.chosen == remaining {
+      @closeup = Closeup(knobs, check.focus, check.slopes())
     } else {
       @suspect_increments(knobs, targets, remaining, best)
     }
@@ -91,7 +92,7 @@ fn Inquiry.begin_check(
   claim if (old self).fits(knobs) and allows_all(knobs, best.setting) { @fits(knobs) }
 
   @checked.push(chosen)
-  @check = Check(knobs, targets, chosen.sorted(), @evidence.model(), best)
+  @check = Check(knobs, Focus(targets, chosen.sorted(), best), @evidence.model())
 }
 
 // Asks the search's slopes whether the increments keep the `remaining` targets from being met. If
@@ -105,8 +106,8 @@ fn Inquiry.suspect_increments(
 ) {
   claim if (old self).fits(knobs) and allows_all(knobs, best.setting) { @fits(knobs) }
 
-  from = narrowed(best, remaining, remaining.map(t => targets[t]))
-  var closeup = Closeup(knobs, targets, remaining, @evidence.model().narrowed(remaining), from)
+  var closeup =
+    Closeup(knobs, Focus(targets, remaining, best), @evidence.model().narrowed(remaining))
   if closeup.is_worth_a_check(knobs) and @findings.any(finding => finding is not :kept) {
     by_rank = @order.filter(t => remaining.has(t))
     if not @has_aimed_at(by_rank, targets) {
@@ -200,7 +201,7 @@ pub fn Inquiry.obstacles(
   var found = @named(targets, history)
   remaining = remaining_after(found, targets)
   if @closeup is some(closeup)
-      and closeup.chosen == remaining
+      and closeup.focus.chosen == remaining
       and closeup.is_blaming(knobs, targets, history)
       and not has_met(history, targets, remaining) {
     found.push(:coarse_increments)
