@@ -2,11 +2,12 @@
 // once real trials have failed to meet them.
 
 import ./check { Check }
-import ./closeup { Closeup }
+import ./closeup { Closeup, Verdict, is_worth_a_check }
 import ./evidence { Evidence }
 import ./focus { Focus }
 import ./knob { Knob, Value, allows_all }
 import ./measurement { Measurement, misses_any }
+import ./model { Model }
 import ./obstacles { Obstacle, is_fair_to_increments, obstacle_of, remaining_after }
 import ./search { Attempt }
 import ./strategy { Step }
@@ -22,6 +23,7 @@ pub type Inquiry {
   checked: List<List<Int>> = [],  // the targets of each check that has been started
   check: Check? = none,           // the latest of those, until it ends
   closeup: Closeup? = none,       // of the targets that remain once the others are given up
+  verdict: Verdict? = none,       // on the increments, for those targets
   pub readonly survey: Survey,    // which comes after them all
 }
 
@@ -61,6 +63,7 @@ pub fn Inquiry.propose(
       return CheckAttempt { chosen: closeup.focus.chosen, attempt }
     }
 
+    if @closeup.take() is some(closeup) { @verdict = closeup.verdict(knobs) }
     ended = @check.take()
     if @next_to_check(targets, history) is some(chosen) {
       // No move may follow from the survey's nudges, so suspects that they turn up go unchecked.
@@ -69,10 +72,10 @@ pub fn Inquiry.propose(
     }
 
     remaining = remaining_after(@named(targets, history), targets)
-    is_settled = has_met(history, targets, remaining) or @closeup?.focus.chosen == remaining
+    is_settled = has_met(history, targets, remaining) or @verdict?.chosen == remaining
     if is_settled or @survey.has_begun() { break }
     if ended is some(check) and check.focus.chosen == remaining {
-      @closeup = Closeup(knobs, check.focus, check.slopes())
+      @look_closely(knobs, check.focus, check.slopes())
     } else {
       @suspect_increments(knobs, targets, remaining, best)
     }
@@ -106,20 +109,23 @@ fn Inquiry.suspect_increments(
 ) {
   claim if (old self).fits(knobs) and allows_all(knobs, best.setting) { @fits(knobs) }
 
-  var closeup =
-    Closeup(knobs, Focus(targets, remaining, best), @evidence.model().narrowed(remaining))
-  if closeup.is_worth_a_check(knobs) and @findings.any(finding => finding is not :kept) {
-    by_rank = @order.filter(t => remaining.has(t))
-    if not @has_aimed_at(by_rank, targets) {
-      @begin_check(knobs, targets, by_rank, best)
-      return
-    }
-
-    // Those trials are over, and no group of targets is checked twice.
-    closeup.end(knobs)
+  focus = Focus(targets, remaining, best)
+  slopes = @evidence.model().narrowed(remaining)
+  by_rank = @order.filter(t => remaining.has(t))
+  if @findings.all(finding => finding is :kept) {
+    @look_closely(knobs, focus, slopes)
+  } else if not @has_aimed_at(by_rank, targets) and is_worth_a_check(knobs, focus, slopes) {
+    @begin_check(knobs, targets, by_rank, best)
+  } else {
+    @verdict = Verdict.without_nudges(knobs, remaining, slopes)
   }
+}
 
-  @closeup = closeup
+fn Inquiry.look_closely(edit self, knobs: [Knob], focus: Focus, slopes: Model) {
+  @closeup = Closeup.open(knobs, focus, slopes)
+  if @closeup is none {
+    @verdict = Verdict.without_nudges(knobs, focus.chosen, slopes)
+  }
 }
 
 // `best` is from before the trial that was `measured`.
@@ -139,7 +145,7 @@ pub fn Inquiry.learn(
   }
 
   :nudge(k) = step else panic("only a check makes moves")
-  if edit @closeup is some(closeup) and closeup.is_open() {
+  if edit @closeup is some(closeup) {
     closeup.learn(measured)
   } else {
     @survey.learn(knobs, targets, best, measured, k)
@@ -200,9 +206,9 @@ pub fn Inquiry.obstacles(
 
   var found = @named(targets, history)
   remaining = remaining_after(found, targets)
-  if @closeup is some(closeup)
-      and closeup.focus.chosen == remaining
-      and closeup.is_blaming(knobs, targets, history)
+  if @verdict is some(verdict)
+      and verdict.chosen == remaining
+      and verdict.is_blaming(knobs, targets, history)
       and not has_met(history, targets, remaining) {
     found.push(:coarse_increments)
   }
