@@ -1,6 +1,5 @@
 // The calibration itself: it asks for trials, keeps the best, and says when it's over.
 
-import ./evidence { Evidence }
 import ./inquiry { Inquiry }
 import ./knob { Knob, Value, allows_all }
 import ./measurement { Measurement, is_on_target, meets_all, misses_of }
@@ -426,8 +425,7 @@ fn next_status(
     seeking = Search.from_slopes(knobs, search.slopes(), :by_rank(Ranking(targets)))
   }
 
-  var begun = inquiry.take()
-    else Inquiry(Evidence(search.slopes(), knobs, targets, best), targets, best.setting)
+  var begun = inquiry.take() else Inquiry(knobs, targets, search.slopes(), best)
   if edit seeking is some(seeker) and seeker.propose(knobs, targets, compromise) is some(attempt) {
     inquiry = begun
     return :waiting(Trial { setting: attempt.setting, purpose: :seek(attempt.step) })

@@ -18,7 +18,7 @@ pub fn Evidence.new(model: Model, knobs: [Knob], targets: [Target], best: Measur
   Evidence { problem, bounds: Reach.whole(knobs).bounds(knobs, best.setting), spans }
 }
 
-pub fn Evidence.model(self) -> Model { @problem.model }
+pub fn Evidence.model(self) -> read Model { @problem.model }
 
 // Returns the fewest targets that the model can't meet together, out of `kept` and then `target`.
 // It's none if the model can meet them all.

@@ -5,7 +5,7 @@ import ./check { Check }
 import ./closeup { Closeup, Verdict, is_worth_a_check }
 import ./evidence { Evidence }
 import ./focus { Focus }
-import ./knob { Knob, Value, allows_all }
+import ./knob { Knob, allows_all }
 import ./measurement { Measurement, misses_any }
 import ./model { Model }
 import ./obstacles { Obstacle, is_fair_to_increments, obstacle_of, remaining_after }
@@ -17,27 +17,40 @@ import ./target { Target }
 // It takes the targets by rank, and keeps each that can be met along with those kept so far. Each
 // of the others gets an obstacle, in which it's the last target named.
 pub type Inquiry {
+  stage: Stage = :opening,
   evidence: Evidence,
   order: List<Int>,               // the targets' positions, by rank and then as declared
   findings: List<Finding> = [],   // one for each of those that it has come to
   checked: List<List<Int>> = [],  // the targets of each check that has been started
-  check: Check? = none,           // the latest of those, until it ends
-  closeup: Closeup? = none,       // of the targets that remain once the others are given up
-  verdict: Verdict? = none,       // on the increments, for those targets
-  pub readonly survey: Survey,    // which comes after them all
+  verdict: Verdict? = none,       // on the increments, for the targets that last remained
+  pub readonly survey: Survey,
 }
+
+// They come in this order, with any number of checks. A trial can happen to clear some suspects,
+// and checks may then follow a close look, but nothing follows the survey.
+type Stage = opening | checking(Check) | looking_closely(Closeup) | surveying
 
 type Finding = kept | suspected(List<Int>)
 
 pub data CheckAttempt { chosen: List<Int>, attempt: Attempt }
 
-pub fn Inquiry.new(take evidence: Evidence, targets: [Target], gave_up_at: [Value]) -> Inquiry {
-  order = List.filled_by(targets.size, t => t).sorted_by(t => targets[t].rank)
-  Inquiry { survey: Survey(evidence.model(), gave_up_at), evidence, order }
+// `slopes` are the search's last, and `gave_up_at` was its best, which is near where it took them.
+pub fn Inquiry.new(
+  knobs: [Knob],
+  targets: [Target],
+  slopes: Model,
+  gave_up_at: Measurement,
+) -> Inquiry {
+  claim result.fits(knobs)
+
+  Inquiry {
+    evidence: Evidence(slopes, knobs, targets, gave_up_at),
+    order: List.filled_by(targets.size, t => t).sorted_by(t => targets[t].rank),
+    survey: Survey(slopes, gave_up_at.setting),
+  }
 }
 
-// Returns the next step of a check, or none once every obstacle has been tried and the survey is
-// done. `history` has every trial.
+// Returns the next trial, or none once it's ready to give its obstacles. `history` has every trial.
 pub fn Inquiry.propose(
   edit self,
   knobs: [Knob],
@@ -47,42 +60,107 @@ pub fn Inquiry.propose(
 ) -> CheckAttempt? {
   spec is_sound = (old self).fits(knobs) and allows_all(knobs, best.setting)
 
-  claim if is_sound and result is some(next) {
-    @fits(knobs) and allows_all(knobs, next.attempt.setting)
-  }
-
+  claim if is_sound { @fits(knobs) }
+  claim if is_sound and result is some(next) { allows_all(knobs, next.attempt.setting) }
   claim if result is none { @is_upheld_by(history, targets) }
 
   loop {
-    if edit @check is some(check) and check.propose(knobs) is some(attempt) {
-      return CheckAttempt { chosen: check.focus.chosen, attempt }
-    }
-
-    if edit @closeup is some(closeup)
-        and closeup.propose(knobs, targets, history) is some(attempt) {
-      return CheckAttempt { chosen: closeup.focus.chosen, attempt }
-    }
-
-    if @closeup.take() is some(closeup) { @verdict = closeup.verdict(knobs) }
-    ended = @check.take()
-    if @next_to_check(targets, history) is some(chosen) {
-      // No move may follow from the survey's nudges, so suspects that they turn up go unchecked.
-      if not @survey.has_begun() { @begin_check(knobs, targets, chosen, best) }
-      continue
-    }
-
-    remaining = remaining_after(@named(targets, history), targets)
-    is_settled = has_met(history, targets, remaining) or @verdict?.chosen == remaining
-    if is_settled or @survey.has_begun() { break }
-    if ended is some(check) and check.focus.chosen == remaining {
-      @look_closely(knobs, check.focus, check.slopes())
-    } else {
-      @suspect_increments(knobs, targets, remaining, best)
-    }
+    if @propose_in_stage(knobs, targets, best, history) is some(next) { return next }
+    if @stage is :surveying { break }
+    @stage = @next_stage(knobs, targets, best, history)
   }
 
-  nudge = try @survey.propose(knobs, best.setting)
-  CheckAttempt { chosen: List.filled_by(targets.size, t => t), attempt: nudge }
+  // The survey may have cleared some suspects. No move may follow it, so new ones go unchecked.
+  loop {
+    if @next_to_check(targets, history) is none { return none }
+  }
+}
+
+// Returns none once the stage has ended.
+fn Inquiry.propose_in_stage(
+  edit self,
+  knobs: [Knob],
+  targets: [Target],
+  best: Measurement,
+  history: [Measurement],
+) -> CheckAttempt? {
+  spec is_sound = (old self).fits(knobs) and allows_all(knobs, best.setting)
+
+  claim if is_sound { @fits(knobs) }
+  claim if is_sound and result is some(next) { allows_all(knobs, next.attempt.setting) }
+
+  match edit @stage {
+    :opening => none
+    :checking(check) => {
+      attempt = try check.propose(knobs)
+      CheckAttempt { chosen: check.focus.chosen, attempt }
+    }
+    :looking_closely(closeup) => {
+      attempt = try closeup.propose(knobs, targets, history)
+      CheckAttempt { chosen: closeup.focus.chosen, attempt }
+    }
+    :surveying => {
+      attempt = try @survey.propose(knobs, best.setting)
+      CheckAttempt { chosen: List.filled_by(targets.size, t => t), attempt }
+    }
+  }
+}
+
+// Returns what follows the stage that has just ended: a check of the next suspects, or else
+// whatever it takes to judge the increments, or else the survey.
+fn Inquiry.next_stage(
+  edit self,
+  knobs: [Knob],
+  targets: [Target],
+  best: Measurement,
+  history: [Measurement],
+) -> Stage {
+  claim if (old self).fits(knobs) and allows_all(knobs, best.setting) {
+    @fits(knobs) and result.fits(knobs)
+  }
+
+  if @stage is :looking_closely(closeup) { @verdict = closeup.verdict(knobs) }
+  if @next_to_check(targets, history) is some(suspects) {
+    return @begin_check(knobs, targets, suspects, best)
+  }
+
+  remaining = remaining_after(@named(targets, history), targets)
+  if not has_met(history, targets, remaining) and @verdict?.chosen != remaining {
+    return @judge_increments(knobs, targets, remaining, best)
+  }
+
+  :surveying
+}
+
+// Returns the next stage toward a verdict on the increments, for the `remaining` targets. A close
+// look only follows trials that were aimed at just those, so it may need a check first.
+fn Inquiry.judge_increments(
+  edit self,
+  knobs: [Knob],
+  targets: [Target],
+  remaining: [Int],
+  best: Measurement,
+) -> Stage {
+  claim if (old self).fits(knobs) and allows_all(knobs, best.setting) {
+    @fits(knobs) and result.fits(knobs)
+  }
+
+  if @stage is :checking(ended) and ended.focus.chosen == remaining {
+    return @begin_close_look(knobs, ended.focus, ended.slopes())
+  }
+
+  focus = Focus(targets, remaining, best)
+  slopes = @evidence.model().narrowed(remaining)
+
+  // With no suspects, all the targets remain, and the search was aimed at those.
+  if @findings.all(finding => finding is :kept) { return @begin_close_look(knobs, focus, slopes) }
+
+  by_rank = @order.filter(t => remaining.has(t))
+  if not @has_aimed_at(by_rank, targets) and is_worth_a_check(knobs, focus, slopes) {
+    return @begin_check(knobs, targets, by_rank, best)
+  }
+
+  @skip_close_look(knobs, remaining, slopes)
 }
 
 fn Inquiry.begin_check(
@@ -91,41 +169,22 @@ fn Inquiry.begin_check(
   targets: [Target],
   chosen: [Int],
   best: Measurement,
-) {
-  claim if (old self).fits(knobs) and allows_all(knobs, best.setting) { @fits(knobs) }
+) -> Stage {
+  claim if allows_all(knobs, best.setting) { result.fits(knobs) }
 
   @checked.push(chosen)
-  @check = Check(knobs, Focus(targets, chosen.sorted(), best), @evidence.model())
+  :checking(Check(knobs, Focus(targets, chosen.sorted(), best), @evidence.model()))
 }
 
-// Asks the search's slopes whether the increments keep the `remaining` targets from being met. If
-// so, a close look follows trials that were aimed at just those, so it may need a check first.
-fn Inquiry.suspect_increments(
-  edit self,
-  knobs: [Knob],
-  targets: [Target],
-  remaining: [Int],
-  best: Measurement,
-) {
-  claim if (old self).fits(knobs) and allows_all(knobs, best.setting) { @fits(knobs) }
-
-  focus = Focus(targets, remaining, best)
-  slopes = @evidence.model().narrowed(remaining)
-  by_rank = @order.filter(t => remaining.has(t))
-  if @findings.all(finding => finding is :kept) {
-    @look_closely(knobs, focus, slopes)
-  } else if not @has_aimed_at(by_rank, targets) and is_worth_a_check(knobs, focus, slopes) {
-    @begin_check(knobs, targets, by_rank, best)
-  } else {
-    @verdict = Verdict.without_nudges(knobs, remaining, slopes)
-  }
+fn Inquiry.begin_close_look(edit self, knobs: [Knob], focus: Focus, slopes: Model) -> Stage {
+  closeup =
+    Closeup.open(knobs, focus, slopes) else return @skip_close_look(knobs, focus.chosen, slopes)
+  :looking_closely(closeup)
 }
 
-fn Inquiry.look_closely(edit self, knobs: [Knob], focus: Focus, slopes: Model) {
-  @closeup = Closeup.open(knobs, focus, slopes)
-  if @closeup is none {
-    @verdict = Verdict.without_nudges(knobs, focus.chosen, slopes)
-  }
+fn Inquiry.skip_close_look(edit self, knobs: [Knob], chosen: [Int], slopes: Model) -> Stage {
+  @verdict = Verdict.without_nudges(knobs, chosen, slopes)
+  :surveying
 }
 
 // `best` is from before the trial that was `measured`.
@@ -139,21 +198,21 @@ pub fn Inquiry.learn(
 ) {
   claim if (old self).fits(knobs) and allows_all(knobs, measured.setting) { @fits(knobs) }
 
-  if edit @check is some(check) {
-    check.learn(knobs, measured, step)
-    return
-  }
-
-  :nudge(k) = step else panic("only a check makes moves")
-  if edit @closeup is some(closeup) {
-    closeup.learn(measured)
-  } else {
-    @survey.learn(knobs, targets, best, measured, k)
+  match edit @stage {
+    :opening => panic("the opening has no trials")
+    :checking(check) => check.learn(knobs, measured, step)
+    :looking_closely(closeup) => closeup.learn(measured)
+    :surveying => {
+      :nudge(k) = step else panic("the survey only nudges")
+      @survey.learn(knobs, targets, best, measured, k)
+    }
   }
 }
 
+// Adds findings until one has suspects that haven't been checked, and returns those.
 fn Inquiry.next_to_check(edit self, targets: [Target], history: [Measurement]) -> List<Int>? {
-  claim @is_upheld_by(history, targets) and identical(@check, old @check)
+  claim @is_upheld_by(history, targets)
+  claim identical(@stage, old @stage) and identical(@verdict, old @verdict)
 
   // One check can happen to meet the targets of an earlier one. Later findings rest on that one.
   disproved = @findings.find_where(finding => {
@@ -202,7 +261,7 @@ pub fn Inquiry.obstacles(
     every obstacle in result { obstacle.is_upheld_by(history, targets) }
   }
 
-  claim is_fair_to_increments(result, knobs, targets, history)
+  claim if @fits(knobs) { is_fair_to_increments(result, knobs, targets, history) }
 
   var found = @named(targets, history)
   remaining = remaining_after(found, targets)
@@ -246,8 +305,15 @@ fn has_met(history: [Measurement], targets: [Target], chosen: [Int]) -> Bool {
 // The claims are written in these terms.
 
 pub spec fn Inquiry.fits(self, knobs: [Knob]) -> Bool {
-  (if @check is some(check) { check.fits(knobs) })
-    and if @closeup is some(closeup) { closeup.fits(knobs) }
+  @stage.fits(knobs) and if @verdict is some(verdict) { verdict.fits(knobs) }
+}
+
+spec fn Stage.fits(self, knobs: [Knob]) -> Bool {
+  match self {
+    :checking(check) => check.fits(knobs)
+    :looking_closely(closeup) => closeup.fits(knobs)
+    :opening | :surveying => true
+  }
 }
 
 pub spec fn Inquiry.is_upheld_by(self, history: [Measurement], targets: [Target]) -> Bool {

@@ -68,7 +68,7 @@ pub fn Search.learn(
 }
 
 // Returns the slopes that its last nudges measured.
-pub fn Search.slopes(self) -> Model { @strategy.slopes() }
+pub fn Search.slopes(self) -> read Model { @strategy.slopes() }
 
 // The claims are written in these terms.
 

@@ -155,7 +155,7 @@ pub fn Strategy.propose(edit self, knobs: [Knob], best: Point, reach: Reach) -> 
 }
 
 // Returns the slopes that the last nudges measured.
-pub fn Strategy.slopes(self) -> Model { @round.model }
+pub fn Strategy.slopes(self) -> read Model { @round.model }
 
 // Whether the round measured the slopes near `best`. The first one's nudges are too wide for that.
 fn Strategy.is_fresh(self, best: Point) -> Bool {

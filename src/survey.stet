@@ -26,8 +26,6 @@ pub type Survey {
 
 pub fn Survey.new(take model: Model, gave_up_at: [Value]) -> Survey { Survey { model, gave_up_at } }
 
-pub fn Survey.has_begun(self) -> Bool { @next_knob > 0 }
-
 // Returns none once every knob at a limit has slopes from near `best`.
 pub fn Survey.propose(self, knobs: [Knob], best: [Value]) -> Attempt? {
   claim if allows_all(knobs, best) and result is some(attempt) {
