@@ -9,6 +9,7 @@ import ./src/obstacles
 import ./src/report
 import ./src/strategy
 import ./src/target
+import ./src/trial
 
 pub type Value = knob.Value
 pub type Knob = knob.Knob
@@ -21,9 +22,9 @@ pub type TargetFault = target.TargetFault
 
 pub type Calibrator = calibration.Calibrator
 pub type Status = calibration.Status
-pub type Trial = calibration.Trial
-pub type Purpose = calibration.Purpose
-pub type CheckStep = calibration.CheckStep
+pub type Trial = trial.Trial
+pub type Purpose = trial.Purpose
+pub type CheckStep = trial.CheckStep
 pub type Step = strategy.Step
 pub type Measurement = measurement.Measurement
 pub type Outcome = calibration.Outcome

@@ -1,6 +1,6 @@
 // Laws about several trials. This file is only here for its proofs, and users can't import it.
 
-import ./src/calibration { Calibrator, Outcome, Trial }
+import ./src/calibration { Calibrator, Outcome }
 import ./src/knob { Knob, Value, allows_all }
 import ./src/measurement { is_on_target }
 import ./src/ranks { meets_down_to }

@@ -1,32 +1,16 @@
 // The calibration itself: it asks for trials, keeps the best, and says when it's over.
 
-import ./inquiry { Inquiry }
+import ./course { Course }
 import ./knob { Knob, Value, allows_all }
 import ./measurement { Measurement, is_on_target, meets_all, misses_of }
 import ./obstacles { is_fair_to_increments }
-import ./ranking { Ranking }
 import ./ranks {
   are_equal, are_usable, gives_up_nothing_met, is_ahead, is_as_close_at_first, meets_down_to,
-  ranks_of,
 }
 import ./reach { is_half_or_less }
-import ./report { Report, report_on }
-import ./search { Search }
-import ./strategy { Step }
+import ./report { Report }
 import ./target { Target, error_of }
-
-// A setting to measure. It has a value for each knob, in the order that they were declared.
-pub data Trial { setting: List<Value>, purpose: Purpose }
-
-// Why a trial is asked for. A nudge turns only the knob at that position, to learn its effects.
-// If the search gives up and ranks differ, it goes on to seek a better compromise.
-// Checks come after that, and try some targets before a report names them.
-// Any that are aimed at all the targets come last, and are nudges. They look closely at the
-// increments, or turn a knob inward from its limit.
-pub type Purpose = start | nudge(Int) | move | seek(Step) | check(CheckStep)
-
-// A nudge or a move that's aimed at just the targets at these positions.
-pub data CheckStep { targets: List<Int>, step: Step }
+import ./trial { Trial }
 
 pub type Outcome = calibrated(Measurement) | stuck(Report)
 
@@ -65,10 +49,7 @@ pub type Calibrator {
   pub readonly compromise: Measurement? = none,  // the trial that's ahead of the others by rank
   pub readonly trial_count: Int = 0,
   history: List<Measurement> = [],  // every trial
-  search: Search,
-  // begins when the search gives up, if ranks differ, and is none once it ends
-  seeking: Search? = none,
-  inquiry: Inquiry? = none,  // is opened when the search gives up, and waits for any seeking to end
+  course: Course,
 }
   // Every setting is within each knob's range and on its increments.
   claim if @status is :waiting(trial) { allows_all(@knobs, trial.setting) }
@@ -118,22 +99,20 @@ pub type Calibrator {
   claim if @status is :waiting(trial) and trial.purpose is :start { @best is none }
 
   // A move stays within reach of the best setting.
-  claim @search.reach.distances.size == @knobs.size
   claim if @status is :waiting(trial) and trial.purpose is :move {
-    @best is some(best) and @search.reach.covers(best.setting, trial.setting)
+    @best is some(best) and @course.search.reach.covers(best.setting, trial.setting)
   }
 
   // A seeking move stays within reach of the compromise.
-  claim if @seeking is some(seeking) { seeking.reach.distances.size == @knobs.size }
   claim if @status is :waiting(trial) and trial.purpose is :seek(:move) {
     @compromise is some(compromise)
-      and @seeking is some(seeking)
-      and seeking.reach.covers(compromise.setting, trial.setting)
+      and @course.stage is :seeking(seeking)
+      and seeking.search.reach.covers(compromise.setting, trial.setting)
   }
 
   // Once the search has given up, every trial seeks, and once that has ended, every one is a check.
-  claim if @status is :waiting(trial) { trial.purpose.fits(@seeking, @inquiry) }
-  claim if @inquiry is some(inquiry) { inquiry.fits(@knobs) }
+  claim if @status is :waiting(trial) { @course.stage.asks_for(trial.purpose) }
+  claim @course.fits(@knobs)
 
   // No report names targets that some trial met.
   claim if @status is :finished(:stuck(report)) {
@@ -205,7 +184,7 @@ pub fn Calibrator.new(knobs: [Knob], targets: [Target]) -> Calibrator fails BadS
     knobs,
     targets,
     status: :waiting(Trial { setting: knobs.map(knob => knob.start), purpose: :start }),
-    search: Search(knobs, targets.size),
+    course: Course(knobs, targets.size),
   }
 }
 
@@ -285,9 +264,17 @@ pub fn Calibrator.record(edit self, readings: [F64]) fails BadReadings {
     is_better = was.is_bettered_by(readings)
     match asked.purpose {
       _ if is_on_target(@targets, readings) => @reaches_no_further(was)
-      :move => @search.follows(was.search, @knobs, kept.setting, asked.setting, :move, is_better)
-      :nudge(k) =>
-        @search.follows(was.search, @knobs, kept.setting, asked.setting, :nudge(k), is_better)
+      :move => @course.search.follows(
+        was.course.search, @knobs, kept.setting, asked.setting, :move, is_better,
+      )
+      :nudge(k) => @course.search.follows(
+        was.course.search,
+        @knobs,
+        kept.setting,
+        asked.setting,
+        :nudge(k),
+        is_better,
+      )
       :start | :seek(_) | :check(_) => @reaches_no_further(was)
     }
   }
@@ -295,11 +282,11 @@ pub fn Calibrator.record(edit self, readings: [F64]) fails BadReadings {
   // Seeking's own reach follows the same rules, by whether the trial is ahead of the compromise.
   claim if succeeds and was.status is :waiting(asked) and asked.purpose is :seek(step) {
     was.compromise is some(kept)
-      and was.seeking is some(earlier)
-      and if @seeking is some(seeking) {
+      and was.course.stage is :seeking(earlier)
+      and if @course.stage is :seeking(seeking) {
         is_on_target(@targets, readings)
-          or seeking.follows(
-            earlier,
+          or seeking.search.follows(
+            earlier.search,
             @knobs,
             kept.setting,
             asked.setting,
@@ -324,8 +311,7 @@ pub fn Calibrator.record(edit self, readings: [F64]) fails BadReadings {
     has_overtaken = is_ahead(@targets, readings, before.readings)
     if not has_overtaken { compromise = before }
     if trial.purpose is :seek(step) {
-      edit seeking = @seeking else panic("a seeking trial comes from the seeking")
-      seeking.learn(@knobs, @targets, before, measured, step, has_overtaken)
+      @course.learn(@knobs, @targets, before, measured, step, has_overtaken)
     }
   }
 
@@ -341,105 +327,20 @@ pub fn Calibrator.record(edit self, readings: [F64]) fails BadReadings {
     is_better = measured.is_better_than(before)
     if not is_better { best = before }
     match trial.purpose {
-      :move => @search.learn(@knobs, @targets, before, measured, :move, is_better)
-      :nudge(k) => @search.learn(@knobs, @targets, before, measured, :nudge(k), is_better)
-      :check(check) => {
-        edit inquiry = @inquiry else panic("a check comes from the inquiry")
-        inquiry.learn(@knobs, @targets, before, measured, check.step)
-      }
+      :move => @course.learn(@knobs, @targets, before, measured, :move, is_better)
+      :nudge(k) => @course.learn(@knobs, @targets, before, measured, :nudge(k), is_better)
+      :check(check) => @course.learn(@knobs, @targets, before, measured, check.step, is_better)
       :start | :seek(_) => {}
     }
   }
 
-  @status = next_status(
-    edit @search,
-    edit @seeking,
-    edit @inquiry,
-    @knobs,
-    @targets,
-    best,
-    compromise,
-    @history,
-  )
+  @status = match @course.next_trial(@knobs, @targets, best, compromise, @history) {
+    some(next) => :waiting(next)
+    none => :finished(:stuck(@course.report(@knobs, @targets, best, compromise, @history)))
+  }
+
   @best = best
   @compromise = compromise
-}
-
-fn next_status(
-  edit search: Search,
-  edit seeking: Search?,
-  edit inquiry: Inquiry?,
-  knobs: [Knob],
-  targets: [Target],
-  best: Measurement,
-  compromise: Measurement,
-  history: [Measurement],
-) -> Status {
-  require search.reach.distances.size == knobs.size
-  require best.setting.size == knobs.size, best.readings.size == targets.size
-  require compromise.setting.size == knobs.size, compromise.readings.size == targets.size
-  proved require allows_all(knobs, best.setting) and allows_all(knobs, compromise.setting)
-  proved require if inquiry is some(begun) { begun.fits(knobs) }
-  proved require if seeking is some(begun) {
-    begun.reach.distances.size == knobs.size and inquiry is not none
-  }
-
-  claim identical(search.reach, old search.reach)
-  claim if inquiry is some(begun) { begun.fits(knobs) }
-  claim if seeking is some(begun) {
-    begun.reach.distances.size == knobs.size
-      and (old inquiry is none or (old seeking is some(was) and identical(begun.reach, was.reach)))
-  }
-
-  claim if result is :waiting(trial) {
-    allows_all(knobs, trial.setting)
-      and trial.purpose is not :start
-      and (trial.purpose is not :move or search.reach.covers(best.setting, trial.setting))
-      and (trial.purpose is not :seek(:move)
-        or (seeking is some(begun) and begun.reach.covers(compromise.setting, trial.setting)))
-      and trial.purpose.fits(seeking, inquiry)
-      and (old inquiry is none or inquiry is not none)
-  }
-
-  claim if result is :finished(outcome) {
-    outcome is :stuck(report)
-      and identical(report.best, best)
-      and report.compromise.is_of(compromise)
-      and report.is_accurate(knobs, targets)
-      and is_fair_to_increments(report.obstacles, knobs, targets, history)
-      and every obstacle in report.obstacles {
-        obstacle.is_upheld_by(history, targets) and obstacle.was_never_passed(history, targets)
-      }
-  }
-
-  if inquiry is none and search.propose(knobs, targets, best) is some(attempt) {
-    purpose: Purpose = match attempt.step {
-      :nudge(k) => :nudge(k)
-      :move => :move
-    }
-
-    return :waiting(Trial { setting: attempt.setting, purpose })
-  }
-
-  if inquiry is none and ranks_of(targets).size > 1 {
-    seeking = Search.from_slopes(knobs, search.slopes(), :by_rank(Ranking(targets)))
-  }
-
-  var begun = inquiry.take() else Inquiry(knobs, targets, search.slopes(), best)
-  if edit seeking is some(seeker) and seeker.propose(knobs, targets, compromise) is some(attempt) {
-    inquiry = begun
-    return :waiting(Trial { setting: attempt.setting, purpose: :seek(attempt.step) })
-  }
-
-  seeking = none
-  if begun.propose(knobs, targets, best, history) is some(next) {
-    inquiry = begun
-    purpose = Purpose.check(CheckStep { targets: next.chosen, step: next.attempt.step })
-    return :waiting(Trial { setting: next.attempt.setting, purpose })
-  }
-
-  obstacles = begun.obstacles(knobs, targets, history)
-  :finished(:stuck(report_on(knobs, targets, best, compromise, begun.survey.model, obstacles)))
 }
 
 // Runs a whole calibration, and calls `measure` for the readings at each setting.
@@ -505,14 +406,6 @@ fn repeated(names: [Text]) -> Text? {
 
 // The claims above are written in these terms.
 
-spec fn Purpose.fits(self, seeking: Search?, inquiry: Inquiry?) -> Bool {
-  match self {
-    :start | :nudge(_) | :move => seeking is none and inquiry is none
-    :seek(_) => seeking is not none and inquiry is not none
-    :check(_) => seeking is none and inquiry is not none
-  }
-}
-
 pub spec fn Calibrator.is_bettered_by(self, readings: [F64]) -> Bool {
   best = @best else return true
   readings.size == @targets.size
@@ -529,18 +422,18 @@ pub spec fn Calibrator.has_recorded(self, readings: [F64]) -> Bool {
 }
 
 pub spec fn Calibrator.reaches_no_further(self, was: Calibrator) -> Bool {
-  @search.reaches_no_further(was.search)
+  @course.search.reaches_no_further(was.course.search)
 }
 
 // Whether seeking has ended for good, or else is held to half of the move from `from` to `to`.
 pub spec fn Calibrator.seeks_half_or_less(self, from: [Value], to: [Value]) -> Bool {
   :waiting(trial) = @status else return true
-  seeking = @seeking else return trial.purpose is :check(_)
+  :seeking(seeking) = @course.stage else return trial.purpose is :check(_)
   every k, knob in @knobs {
-    is_half_or_less(seeking.reach.distances[k].units, knob, @knobs, from, to)
+    is_half_or_less(seeking.search.reach.distances[k].units, knob, @knobs, from, to)
   }
 }
 
 pub spec fn Calibrator.is_held_to(self, k: Int, limit: Int) -> Bool {
-  0 <= k < @knobs.size and @search.reach.distances[k].units <= limit
+  0 <= k < @knobs.size and @course.search.reach.distances[k].units <= limit
 }
