@@ -417,10 +417,6 @@ pub spec fn Calibrator.is_overtaken_by(self, readings: [F64]) -> Bool {
   readings.size == @targets.size and is_ahead(@targets, readings, compromise.readings)
 }
 
-pub spec fn Calibrator.has_recorded(self, readings: [F64]) -> Bool {
-  any earlier in @history { identical(earlier.readings, readings) }
-}
-
 pub spec fn Calibrator.reaches_no_further(self, was: Calibrator) -> Bool {
   @course.search.reaches_no_further(was.course.search)
 }

@@ -95,34 +95,31 @@ fn missed_targets(targets: [Target], readings: [F64]) -> List<Text> {
   missed
 }
 
-// A knob that has only one value is at both ends.
 fn limits_of(knobs: [Knob], setting: [Value], model: Model, misses: [F64]) -> List<Limit> {
   claim if allows_all(knobs, setting) {
     names_the_limits(without_estimates(result), knobs, setting)
   }
 
-  var limits = List<Limit>()
-  for k, knob in knobs {
+  ends_reached(knobs, setting).map(((k, end)) => {
     slope = model.error_slope(misses, k)
-    if knob.room(setting[k], :low) == 0 {
-      limits.push(Limit { knob: knob.name, end: :low, is_pressing: slope > 0.0 })
-    }
-
-    if knob.room(setting[k], :high) == 0 {
-      limits.push(Limit { knob: knob.name, end: :high, is_pressing: slope < 0.0 })
-    }
-  }
-
-  limits
+    is_pressing = if end is :low { slope > 0.0 } else { slope < 0.0 }
+    Limit { knob: knobs[k].name, end, is_pressing }
+  })
 }
 
 fn knobs_at_ends(knobs: [Knob], setting: [Value]) -> List<KnobAtEnd> {
   claim if allows_all(knobs, setting) { names_the_limits(result, knobs, setting) }
 
-  var ends = List<KnobAtEnd>()
+  ends_reached(knobs, setting).map(((k, end)) => KnobAtEnd { knob: knobs[k].name, end })
+}
+
+// Returns the position of each knob that's at an end, and which end. A knob that has only one value
+// is at both.
+fn ends_reached(knobs: [Knob], setting: [Value]) -> List<(Int, End)> {
+  var ends = List<(Int, End)>()
   for k, knob in knobs {
-    if knob.room(setting[k], :low) == 0 { ends.push(KnobAtEnd { knob: knob.name, end: :low }) }
-    if knob.room(setting[k], :high) == 0 { ends.push(KnobAtEnd { knob: knob.name, end: :high }) }
+    if knob.room(setting[k], :low) == 0 { ends.push((k, :low)) }
+    if knob.room(setting[k], :high) == 0 { ends.push((k, :high)) }
   }
 
   ends
