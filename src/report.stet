@@ -116,6 +116,19 @@ fn knobs_at_ends(knobs: [Knob], setting: [Value]) -> List<KnobAtEnd> {
 // Returns the position of each knob that's at an end, and which end. A knob that has only one value
 // is at both.
 fn ends_reached(knobs: [Knob], setting: [Value]) -> List<(Int, End)> {
+  claim if allows_all(knobs, setting) {
+    every reached in result {
+      0 <= reached.0 < knobs.size and is_at(reached.1, knobs[reached.0], setting[reached.0])
+    }
+  }
+
+  claim if allows_all(knobs, setting) {
+    every k, knob in knobs {
+      (not is_at(:low, knob, setting[k]) or result.has((k, :low)))
+        and (not is_at(:high, knob, setting[k]) or result.has((k, :high)))
+    }
+  }
+
   var ends = List<(Int, End)>()
   for k, knob in knobs {
     if knob.room(setting[k], :low) == 0 { ends.push((k, :low)) }
