@@ -17,8 +17,7 @@ pub fn ranks_of(targets: [Target]) -> List<Int> {
   ranks.sorted()
 }
 
-// Whether the readings `a` beat `b` at the first rank where either beats the other. Meeting more of
-// the first ranks always does, so that's settled first, with no arithmetic on the errors.
+// Whether the readings `a` beat `b` at the first rank where either beats the other.
 pub fn is_ahead(targets: [Target], a: [F64], b: [F64]) -> Bool {
   require a.size == targets.size, b.size == targets.size
 
@@ -44,6 +43,9 @@ pub fn is_ahead(targets: [Target], a: [F64], b: [F64]) -> Bool {
     result == (error_of(misses_of(targets, a)) < error_of(misses_of(targets, b)))
   }
 
+  // `beats` would give the same answer for any usable readings. But the proof that met ranks are
+  // never lost needs this. Without it, that would rest on every miss having an error above zero,
+  // despite rounding, which is only tested.
   (a_met, b_met) = (met_down_to(targets, a), met_down_to(targets, b))
   if a_met != b_met { return a_met > b_met }
   for rank in ranks_of(targets) {
