@@ -17,6 +17,14 @@ pub data Run {
 // The trials that were made before the search gave up.
 pub fn Run.search_count(self) -> Int { @trial_count - @seek_count - @check_count }
 
+// Returns the report of a small rig that ends stuck, which mustn't take many trials.
+pub fn report_of(knobs: [Knob], targets: [Target], measure: fn([F64]) -> List<F64>) -> Report {
+  run = audited(knobs, targets, measure)
+  expect run.trial_count <= 30
+  :stuck(report) = run.outcome else panic("the targets can't be met")
+  report
+}
+
 // How large a search's next move may be. `shares` has the share of its range for each knob.
 type Limits { shares: List<F64>, largest_next_move: F64 = 1.0 }
 
@@ -267,7 +275,8 @@ pub fn remaining_of(targets: [Target], report: Report) -> List<Text> {
     .filter(name => named_by(report).all(names => names.last() != name))
 }
 
-fn names_in(obstacle: Obstacle) -> List<Text>? {
+// Returns the targets that an obstacle says can't be met, if it's one that names any.
+pub fn names_in(obstacle: Obstacle) -> List<Text>? {
   match obstacle {
     :out_of_reach(name) => [name]
     :conflict(names) => names

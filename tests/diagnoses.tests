@@ -2,8 +2,8 @@
 
 import calibrator { Knob, Limit, Report, Target, Value }
 import random
-import ./audit { Run, audited, error_at, error_of, named_by }
-import ./bands { Band, can_all_hold }
+import ./audit { Run, audited, error_at, error_of, named_by, names_in }
+import ./linear { any_setting, can_meet, sums }
 
 // Targets that can be brought within this many tolerances may count as no obstacle (NOTES.md).
 const nearly = 1.001
@@ -38,10 +38,6 @@ fn drawn_rig(seed: Int, span: Int, stray: F64, power: F64 = 1.0) -> Rig {
   Rig { knobs, targets, weights, power }
 }
 
-fn sums(weights: [List<F64>], levels: [F64]) -> List<F64> {
-  weights.map(row => List.filled_by(row.size, k => row[k] * levels[k]).sum())
-}
-
 fn Rig.levels(self, setting: [F64]) -> List<F64> {
   List.filled_by(setting.size, k => {
     knob = @knobs[k]
@@ -56,37 +52,16 @@ fn Rig.run(self) -> Run {
 // Whether some setting in range meets the named targets, if knobs may stop between increments.
 // Each tolerance is multiplied by `stretch`.
 fn Rig.can_meet(self, names: [Text], stretch: F64 = 1.0) -> Bool {
-  count = @knobs.size
-  var bands = List.filled_by(count, k => {
-    weights = List.filled_by(count, other => if other == k { 1.0 } else { 0.0 })
-    Band { weights, center: 0.5, radius: 0.5 }
-  })
-
-  for t, target in @targets {
-    if names.has(target.name) {
-      bands.push(Band {
-        weights: @weights[t],
-        center: target.value,
-        radius: stretch * target.tolerance,
-      })
-    }
-  }
-
-  can_all_hold(bands, count)
+  can_meet(@weights, 1.0, @targets, names, stretch)
 }
 
 // Whether each obstacle means what README.md says, and giving up their last names is enough.
 fn Rig.bears_out(self, report: Report) -> Bool {
   var rest = @targets.map(target => target.name)
   for obstacle in report.obstacles {
-    names: List<Text> = match obstacle {
-      :out_of_reach(name) => [name]
-      :conflict(several) if several.size > 1 => several
-      :unpredictable if report.obstacles.size == 1 => continue
-      :coarse_increments => continue
-      else => return false
-    }
-
+    if obstacle is :unpredictable and report.obstacles.size > 1 { return false }
+    names = names_in(obstacle) else continue
+    if obstacle is :conflict(_) and names.size < 2 { return false }
     if @can_meet(names) or not names.is_sorted() { return false }
     if not names.all(spared => @can_meet(names.filter(name => name != spared), nearly)) {
       return false
@@ -107,14 +82,10 @@ fn Rig.gains_past(self, limit: Limit, report: Report) -> Bool {
 }
 
 fn Rig.has_setting_on_target(self, span: Int) -> Bool {
-  values = span + 1
-  for n in 0..values.pow(@knobs.size) {
-    levels =
-      List.filled_by(@knobs.size, k => (F64(n / values.pow(k) % values) / F64(span)).pow(@power))
-    if error_of(@targets, sums(@weights, levels)) == 0.0 { return true }
-  }
-
-  false
+  any_setting(@knobs.size, span, setting => {
+    levels = setting.map(value => (value / F64(span)).pow(@power))
+    error_of(@targets, sums(@weights, levels)) == 0.0
+  })
 }
 
 // Returns the rigs that end stuck, out of 2,000, with their reports.

@@ -3,6 +3,7 @@
 import calibrator { Calibrator, Knob, Target }
 import random
 import ./audit { audited, named_by }
+import ./linear { sums }
 
 fn to_one_decimal(reading: F64) -> F64 { (reading * 10.0).round() / 10.0 }
 
@@ -76,12 +77,12 @@ test "with a meter of one decimal, successes and reports go by the readings as t
     var rng = random.new(seed)
     knobs = List.filled_by(3, k => Knob("{k}", 0, 10, 0.1))
     weights = knobs.map(_ => knobs.map(_ => rng.normal()))
-    wanted = weights.map(row => tenths_at(row, [5.0; 3]) + rng.between(-40, 40))
+    wanted = tenths_at(weights, [5.0; 3]).map(middle => middle + rng.between(-40, 40))
     targets = List.filled_by(3, t => Target("{t}", written(wanted[t], -1), 0.1))
     var met = List<List<Text>>()
     run = audited(knobs, targets, setting => {
       expect met.all(names => names.size < 3)
-      tenths = weights.map(row => tenths_at(row, setting))
+      tenths = tenths_at(weights, setting)
       met.push([0, 1, 2].filter(t => (tenths[t] - wanted[t]).abs() <= 1).map(t => "{t}"))
       tenths.map(digits => written(digits, -1))
     })
@@ -90,8 +91,7 @@ test "with a meter of one decimal, successes and reports go by the readings as t
     :stuck(report) = run.outcome else continue
     stuck += 1
     expect not named_by(report).any(named => met.any(names => named.all(name => names.has(name))))
-    for t, row in weights {
-      at_best = tenths_at(row, report.best.setting.map(value => F64(value)))
+    for t, at_best in tenths_at(weights, report.best.setting.map(value => F64(value))) {
       expect report.missed.has("{t}") == ((at_best - wanted[t]).abs() > 1)
     }
   }
@@ -99,7 +99,8 @@ test "with a meter of one decimal, successes and reports go by the readings as t
   expect 200 < stuck < 800
 }
 
-fn tenths_at(weights: [F64], setting: [F64]) -> Int {
-  reading = List.filled_by(weights.size, k => weights[k] * setting[k]).sum()
-  (10.0 * reading).round().to_int() else panic("the rig's readings are small")
+fn tenths_at(weights: [List<F64>], setting: [F64]) -> List<Int> {
+  sums(weights, setting).map(reading => {
+    (10.0 * reading).round().to_int() else panic("the rig's readings are small")
+  })
 }

@@ -3,7 +3,7 @@
 import calibrator { Knob, Obstacle, Target, Value }
 import random
 import ./audit { Run, audited, error_of, meets, named_by, remaining_of }
-import ./bands { Band, can_all_hold }
+import ./linear { any_setting, can_meet, sums }
 
 // A success has none.
 fn obstacles_in(run: Run) -> List<Obstacle> {
@@ -58,9 +58,7 @@ fn Curve.target(self, edit rng: random.Rng, name: Str, x: F64) -> Target {
 }
 
 fn Curve.has_setting_for(self, target: Target, span: Int) -> Bool {
-  List
-    .filled_by(span + 1, n => @at(F64(n) / F64(span)))
-    .any(reading => error_of([target], [reading]) == 0.0)
+  any_setting(1, span, s => error_of([target], [@at(s[0] / F64(span))]) == 0.0)
 }
 
 fn drawn_knob(edit rng: random.Rng, span: Int) -> Knob {
@@ -108,29 +106,8 @@ test "the increments aren't blamed for a target that's to be given up" {
 }
 
 // Each reading is a weighted sum of the knobs, after each has been bent by a power.
-fn sums(weights: [List<F64>], power: F64, setting: [F64]) -> List<F64> {
-  levels = setting.map(value => 10.0 * (value / 10.0).pow(power))
-  weights.map(row => List.filled_by(row.size, k => row[k] * levels[k]).sum())
-}
-
-// Whether the named targets can be met if the knobs may stop between increments.
-fn can_meet_between(weights: [List<F64>], targets: [Target], names: [Text]) -> Bool {
-  count = weights[0].size
-  var bands = List.filled_by(count, k => {
-    Band {
-      weights: List.filled_by(count, other => if other == k { 1.0 } else { 0.0 }),
-      center: 5.0,
-      radius: 5.0,
-    }
-  })
-
-  for t, target in targets {
-    if names.has(target.name) {
-      bands.push(Band { weights: weights[t], center: target.value, radius: target.tolerance })
-    }
-  }
-
-  can_all_hold(bands, count)
+fn bent_sums(weights: [List<F64>], power: F64, setting: [F64]) -> List<F64> {
+  sums(weights, setting.map(value => 10.0 * (value / 10.0).pow(power)))
 }
 
 // README.md gives these rates. The ticket asks for 99% on linear rigs.
@@ -146,21 +123,20 @@ test "after other obstacles, the increments are blamed just when no setting meet
     places = [0, 9][seed % 2]
     weights = List.filled_by(rng.between(2, 4), _ => knobs.map(_ => rng.normal().round_to(places)))
     targets = List.filled_by(weights.size, t => {
-      value = sums(weights, power, knobs.map(_ => 12.0 * rng.float()))[t].round_to(places + 1)
+      value = bent_sums(weights, power, knobs.map(_ => 12.0 * rng.float()))[t].round_to(places + 1)
       Target("{t}", value, [0.05, 0.2, 1.0][rng.below(3)], rank: 1 + rng.below(1 + seed % 3))
     })
 
-    run = audited(knobs, targets, setting => sums(weights, power, setting))
+    run = audited(knobs, targets, setting => bent_sums(weights, power, setting))
     :stuck(report) = run.outcome else continue
     if named_by(report).is_empty() { continue }
     remaining = remaining_of(targets, report)
-    has_setting = List.filled_by(Int(11).pow(knobs.size), n => n).any(n => {
-      setting = List.filled_by(knobs.size, k => F64(n / Int(11).pow(k) % 11))
-      meets(targets, remaining, sums(weights, power, setting))
+    has_setting = any_setting(knobs.size, 10, setting => {
+      meets(targets, remaining, bent_sums(weights, power, setting))
     })
 
     // On a curve the rest may still conflict, and that's not the increments' fault.
-    is_coarse = not has_setting and (power == 1.0 or can_meet_between(weights, targets, remaining))
+    is_coarse = not has_setting and (power == 1.0 or can_meet(weights, 10.0, targets, remaining))
     is_blamed = report.obstacles.has(:coarse_increments)
     reports += 1
     if is_coarse { coarse += 1 }

@@ -1,15 +1,10 @@
 // Ranked targets, and the compromise that keeps the important ones.
 
-import calibrator { Calibrator, Compromise, Knob, KnobAtEnd, Limit, Report, Target, Trial, Value }
+import calibrator { Calibrator, Compromise, Knob, KnobAtEnd, Limit, Target, Trial, Value }
 import random
-import ./audit { audited }
+import ./audit { audited, report_of }
 
-// Each knob goes from 0 to 10 by 1.
-fn report_of(names: [Str], targets: [Target], measure: fn([F64]) -> List<F64>) -> Report {
-  run = audited(names.map(name => Knob(name, 0, 10, 1)), targets, measure)
-  :stuck(report) = run.outcome else panic("the targets can't be met")
-  report
-}
+fn dials(names: [Str]) -> List<Knob> { names.map(name => Knob(name, 0, 10, 1)) }
 
 fn rivals(p_rank: Int, q_rank: Int) -> List<Target> {
   [Target("p", 2.0, 0.5, p_rank), Target("q", 8.0, 0.5, q_rank)]
@@ -17,7 +12,7 @@ fn rivals(p_rank: Int, q_rank: Int) -> List<Target> {
 
 test "a conflict names its targets by rank, and the best takes no notice of ranks" {
   (p_rank, q_rank, names) = each((1, 2, "p, q"), (2, 1, "q, p"), (3, 3, "p, q"))
-  report = report_of(["a"], rivals(p_rank, q_rank), s => [s[0], s[0]])
+  report = report_of(dials(["a"]), rivals(p_rank, q_rank), s => [s[0], s[0]])
   expect report.obstacles is [:conflict(named)] and named.join(", ") == names
   expect report.best.setting == [5] and report.best.error == 50.0 and report.missed == ["p", "q"]
 }
@@ -30,7 +25,7 @@ test "obstacles come by rank and then as declared, and missed targets just as de
     Target("further", 30.0, 0.5, rank: 4),
   ]
 
-  report = report_of(["a", "b"], targets, s => [s[1], s[0], s[0], s[1]])
+  report = report_of(dials(["a", "b"]), targets, s => [s[1], s[0], s[0], s[1]])
   expect report.obstacles
     == [:conflict(["high", "low"]), :out_of_reach("further"), :out_of_reach("far")]
   expect report.missed == ["far", "low", "high", "further"]
@@ -60,7 +55,7 @@ test "a report's text adds the compromise's misses and limits, but only if ranks
     each((1, ""), (2, "; the compromise misses far; the compromise has a at its high limit"))
 
   targets = [Target("far", 20.0, 0.5), Target("near", 3.0, 0.5, rank)]
-  report = report_of(["a", "b"], targets, s => [s[0], s[1]])
+  report = report_of(dials(["a", "b"]), targets, s => [s[0], s[1]])
   expect report.compromise.setting == [10, 3] and report.compromise.readings == [10.0, 3.0]
   expect "{report}"
     == "missed far; far is out of the knobs' reach; a is at its high limit, and needs more room"
@@ -90,20 +85,20 @@ test "equal ranks give the same trials and text as no ranks, and the compromise 
 
 test "the compromise meets whichever rival ranks first" {
   (p_rank, q_rank, value, missed) = each((1, 2, Value(2), "q"), (2, 1, Value(8), "p"))
-  compromise = report_of(["a"], rivals(p_rank, q_rank), s => [s[0], s[0]]).compromise
+  compromise = report_of(dials(["a"]), rivals(p_rank, q_rank), s => [s[0], s[0]]).compromise
   expect compromise.setting == [value] and compromise.missed == [missed]
 }
 
 test "rivals that share a rank are balanced, whatever a later rank wants" {
   targets = rivals(1, 1) + [Target("r", 9.0, 0.5, rank: 2)]
-  report = report_of(["a"], targets, s => [s[0], s[0], s[0]])
+  report = report_of(dials(["a"]), targets, s => [s[0], s[0], s[0]])
   expect report.compromise.setting == [5] and report.compromise.missed == ["p", "q", "r"]
   expect report.best.setting == [6] and report.best.error == 83.0
 }
 
 test "a rank that can't be met is brought as close as earlier ranks allow" {
   targets = [Target("p", 12.0, 0.5, 1), Target("q", 10.0, 0.5, 2), Target("r", 9.0, 0.5, 5)]
-  report = report_of(["a", "b"], targets, s => [s[0] + s[1], s[0] - s[1], s[1]])
+  report = report_of(dials(["a", "b"]), targets, s => [s[0] + s[1], s[0] - s[1], s[1]])
   expect report.compromise.setting == [10, 2] and report.compromise.missed == ["q", "r"]
   expect report.compromise.limits == [KnobAtEnd { knob: "a", end: :high }]
   expect report.best.setting == [10, 4]
@@ -111,7 +106,7 @@ test "a rank that can't be met is brought as close as earlier ranks allow" {
 
 test "later ranks are still worked on behind one that's out of reach" {
   targets = [Target("p", 20.0, 1.0, 1), Target("q", 13.0, 0.5, 2), Target("r", 9.0, 0.5, 3)]
-  report = report_of(["a", "b"], targets, s => [s[0], s[0] + s[1], s[1]])
+  report = report_of(dials(["a", "b"]), targets, s => [s[0], s[0] + s[1], s[1]])
   expect report.obstacles.has(:out_of_reach("p"))
   expect report.compromise.setting == [10, 3] and report.compromise.missed == ["p", "r"]
 }
@@ -199,7 +194,7 @@ test "a seeking trial that becomes the best earns a nudge inward, which says wha
 test "a seeking trial can rule out an obstacle" {
   // The flash only shows at 2, where seeking goes for p.
   targets = rivals(1, 2) + [Target("flash", 1.0, 0.1, rank: 3)]
-  report = report_of(["a"], targets, s => [s[0], s[0], if s[0] == 2.0 { 1.0 } else { 0.0 }])
+  report = report_of(dials(["a"]), targets, s => [s[0], s[0], if s[0] == 2.0 { 1.0 } else { 0.0 }])
   expect report.obstacles == [:conflict(["p", "q"])] and report.compromise.missed == ["q"]
 }
 

@@ -1,15 +1,9 @@
 // What's reported when the targets can't all be met.
 
-import calibrator { Knob, Limit, Outcome, Report, Target }
+import calibrator { Knob, Limit, Outcome, Target }
 import random
-import ./audit { audited }
-
-fn report_of(knobs: [Knob], targets: [Target], measure: fn([F64]) -> List<F64>) -> Report {
-  run = audited(knobs, targets, measure)
-  expect run.trial_count <= 30
-  :stuck(report) = run.outcome else panic("the targets can't be met")
-  report
-}
+import ./audit { audited, names_in, report_of }
+import ./linear { sums }
 
 fn two_knobs() -> List<Knob> { [Knob("a", 0, 10, 0.01), Knob("b", 0, 10, 0.01)] }
 
@@ -133,7 +127,7 @@ test "a target that checks have read above and below isn't out of reach" {
 fn linear_outcome(weights: Map<Text, List<F64>>, chosen: [Target]) -> Outcome {
   knobs = ["a", "b", "c"].map(name => Knob(name, -1, 1, 0.000001))
   rows = chosen.map(target => weights[target.name])
-  audited(knobs, chosen, s => rows.map(w => w[0] * s[0] + w[1] * s[1] + w[2] * s[2])).outcome
+  audited(knobs, chosen, setting => sums(rows, setting)).outcome
 }
 
 test "a report's obstacles are borne out by calibrating to fewer targets" {
@@ -143,12 +137,7 @@ test "a report's obstacles are borne out by calibrating to fewer targets" {
   :stuck(report) = linear_outcome(weights, targets) else panic("five are too many for three knobs")
   var rest = copy targets
   for obstacle in report.obstacles {
-    names: List<Text> = match obstacle {
-      :out_of_reach(name) => [name]
-      :conflict(several) => several
-      else => panic("the rig is linear, and its increments are fine")
-    }
-
+    names = names_in(obstacle) else panic("the rig is linear, and its increments are fine")
     group = targets.filter(target => names.has(target.name))
     expect linear_outcome(weights, group) is :stuck(_)
     for spared in names {

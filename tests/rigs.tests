@@ -3,12 +3,13 @@
 import calibrator { Knob, Target, Value }
 import random
 import ./audit { Run, audited }
+import ./linear { sums }
 
 // Each reading is a weighted sum of the knobs, after each has been raised to a power.
 data Rig { weights: List<List<F64>>, powers: List<F64> }
 
 fn Rig.read(self, setting: [F64]) -> List<F64> {
-  @weights.map(row => List.filled_by(row.size, k => row[k] * setting[k].pow(@powers[k])).sum())
+  sums(@weights, List.filled_by(setting.size, k => setting[k].pow(@powers[k])))
 }
 
 // Every channel leaks into every reading, and responds along a curve.
@@ -219,8 +220,8 @@ test "a hopeless rig with kinks, steps and waves is given up on in good time" {
   })
 
   run = audited(knobs, targets, setting => {
-    sums = rig.read(setting)
-    List.filled_by(target_count, t => shaped(shapes[t], sums[t]))
+    straight = rig.read(setting)
+    List.filled_by(target_count, t => shaped(shapes[t], straight[t]))
   })
 
   expect run.search_count() <= 150 and run.seek_count <= 250 and run.check_count <= 250
