@@ -3,6 +3,7 @@
 import calibrator { Knob, Obstacle, Target, Value }
 import random
 import ./audit { Run, audited, error_of, meets, named_by, remaining_of }
+import ./drawn { Rig, stuck_rigs }
 import ./linear { any_setting, can_meet, sums }
 
 // A success has none.
@@ -146,4 +147,51 @@ test "after other obstacles, the increments are blamed just when no setting meet
 
   expect reports > 600 and coarse > 200
   expect 100 * (reports - missing - false_ones) >= percent_right * reports
+}
+
+fn Rig.has_setting_on_target(self, span: Int) -> Bool {
+  any_setting(@knobs.size, span, setting => {
+    levels = setting.map(value => (value / F64(span)).pow(@power))
+    error_of(@targets, sums(@weights, levels)) == 0.0
+  })
+}
+
+test "on a linear rig, the increments are blamed exactly when no setting on them would do" {
+  span = each(1, 4)
+  var early = 0
+  for (rig, report) in stuck_rigs(span, stray: 0.0) {
+    if rig.has_setting_on_target(span) {
+      // Worse nudges can rule out the only move that would do. reports.tests has an example.
+      expect report.obstacles == [:unpredictable]
+      early += 1
+    } else {
+      expect report.obstacles == [:coarse_increments]
+    }
+  }
+
+  expect early <= 3
+}
+
+test "the increments aren't blamed for a range or a conflict, however narrow the miss" {
+  var rng = random.new(each(0..200))
+  knobs = List.filled_by(rng.between(1, 4), k => Knob("{k}", 0, 1, 0.000000001))
+  weights = knobs.map(_ => 1.0 + rng.float())
+  beyond = 0.1 * (1.0 + F64(10).powi(-rng.between(1, 6)))
+  middle = weights.sum() * rng.float()
+  values: List<F64> = if each(true, false) {
+    [weights.sum() + beyond]
+  } else {
+    [middle - beyond, middle + beyond]
+  }
+
+  targets = List.filled_by(values.size, t => Target("{t}", values[t], 0.1))
+  run = audited(knobs, targets, setting => sums(targets.map(_ => weights), setting))
+  expect run.outcome is :stuck(report) and not report.obstacles.has(:coarse_increments)
+}
+
+test "on a curved rig, the increments are seldom blamed when a setting on them would do" {
+  stuck = stuck_rigs(4, stray: 0.0, power: 1.5)
+  blamed = stuck.filter(((_, report)) => report.obstacles == [:coarse_increments])
+  expect blamed.size > 1000
+  expect 100 * blamed.count(((rig, _)) => rig.has_setting_on_target(4)) <= 4 * blamed.size
 }

@@ -2,7 +2,9 @@
 
 import calibrator { Calibrator, Compromise, Knob, KnobAtEnd, Limit, Target, Trial, Value }
 import random
-import ./audit { audited, report_of }
+import ./audit { Run, audited, error_at, report_of }
+import ./drawn { Rig, drawn_rig, fine }
+import ./linear { sums }
 
 fn dials(names: [Str]) -> List<Knob> { names.map(name => Knob(name, 0, 10, 1)) }
 
@@ -252,4 +254,114 @@ test "where a far target hides that two of its rank conflict, seeking meets one 
   run = audited(knobs, targets, s => [s[0], s[1], s[1], s[2]])
   :stuck(report) = run.outcome else panic("one target is out of reach")
   expect report.compromise.missed == ["far", "q"] or report.compromise.missed == ["far", "p"]
+}
+
+// Returns the drawn rigs whose ranks differ and that end stuck, out of 2,000, with their runs.
+fn ranked_rigs(span: Int, power: F64) -> List<(Rig, Run)> {
+  var stuck = List<(Rig, Run)>(), rng = random.new(1)
+  for seed in 0..2000 {
+    var rig = drawn_rig(seed, span, stray: 0.5, power: power)
+    rig.targets = rig.targets.map(t => Target(t.name, t.value, t.tolerance, rng.between(1, 4)))
+    run = rig.run()
+    if run.outcome is :stuck(report) and report.ranks_differ { stuck.push((rig, run)) }
+  }
+
+  expect stuck.size > 1000
+  stuck
+}
+
+// Returns the targets down to the last rank that can be met with half of each tolerance to spare.
+fn Rig.easy_targets(self) -> List<Text> {
+  var easy = List<Text>()
+  for rank in 1..=4 {
+    names = @targets.filter(target => target.rank <= rank).map(target => target.name)
+    if @can_meet(names, stretch: 0.5) { easy = names }
+  }
+
+  easy
+}
+
+// Whether some setting brings each missed target of a rank `gain` tolerances closer, and takes no
+// other target of that rank or an earlier one further out than it's allowed or already is. Seeking
+// may leave the last thousandth of a tolerance unused.
+fn Rig.can_improve_on(self, readings: [F64], rank: Int, gain: F64) -> Bool {
+  var eased = copy self, has_missed = false
+  for t, edit target in eased.targets {
+    distance = (readings[t] - target.value).abs()
+    is_to_gain = target.rank == rank and distance > (1.0 + gain) * target.tolerance
+    allowed = if is_to_gain { distance - gain * target.tolerance } else { distance }
+    target = Target(target.name, target.value, max(allowed, 0.999 * target.tolerance), target.rank)
+    if is_to_gain { has_missed = true }
+  }
+
+  has_missed
+    and eased.can_meet(@targets.filter(target => target.rank <= rank).map(target => target.name))
+}
+
+// README.md gives these rates. The ticket asks for 99% of the first count, on linear rigs.
+test "a compromise meets the first ranks that can be met, and leaves little to gain on any other" {
+  set_time_limit(120s)
+  (power, percent_loose) = each((1.0, 0), (2.2, 1))
+  rigs = ranked_rigs(fine, power)
+  var easy = 0, kept = 0, loose = 0
+  for (rig, run) in rigs {
+    :stuck(report) = run.outcome else panic("these are the stuck ones")
+    names = rig.easy_targets()
+    if not names.is_empty() {
+      easy += 1
+      if not names.any(name => report.compromise.missed.has(name)) { kept += 1 }
+    }
+
+    readings = report.compromise.readings
+    if [1, 2, 3, 4].any(rank => rig.can_improve_on(readings, rank, gain: 0.1)) { loose += 1 }
+  }
+
+  expect easy > 500 and 100 * kept >= 99 * easy
+  expect 100 * loose <= percent_loose * rigs.size
+}
+
+// The extra target is about 4 or 10,000 tolerances off, and the knobs move it by at most 0.0003 of
+// one. It has a rank of its own, or shares the first with others.
+test "a first rank that the knobs barely move doesn't hold back the others" {
+  set_time_limit(120s)
+  (value, rank) = each((5.0, 1), (5.0, 2), (10_001.0, 2))
+  var easy = 0, kept = 0, rng = random.new(2)
+  for seed in 0..1000 {
+    var rig = drawn_rig(seed, fine, stray: 0.5)
+    rig.targets = rig.targets.map(t => Target(t.name, t.value, t.tolerance, rng.between(2, 4)))
+    names = rig.easy_targets()
+
+    // With only one rank, the exact error decides, and the extra target may cost another a hair.
+    if names.is_empty() or rig.targets.all(target => target.rank <= rank) { continue }
+    rig.targets.push(Target("faint", value, 1.0, rank))
+    rig.weights.push(rig.knobs.map(_ => 0.00015 * (rng.float() - 0.5)))
+    :stuck(report) = rig.run().outcome else panic("the faint target is out of reach")
+    easy += 1
+    if not names.any(name => report.compromise.missed.has(name)) { kept += 1 }
+  }
+
+  expect easy > 400 and 100 * kept >= 99 * easy
+}
+
+// Each rig is made from a setting that meets its first ranks, and one or more others pull against
+// those. The tolerances go down to about a billionth of what the knobs can do.
+test "a compromise meets the first ranks that can be met, however their tolerances compare" {
+  var rng = random.new(each(0..300))
+  weakest = each(0, 3)  // some knobs may move a reading this many powers of ten less than others
+  knobs = List.filled_by(rng.between(2, 3), k => Knob("{k}", 0, 10, 0.000000001))
+  weights = List.filled_by(knobs.size + 1, _ => {
+    knobs.map(_ => rng.normal() * F64(10).powi(-rng.between(0, weakest)))
+  })
+
+  known = sums(weights, knobs.map(_ => F64(rng.between(1000, 9000)) / 1000.0))
+  easy = rng.between(2, knobs.size)
+  targets = List.filled_by(known.size, t => {
+    stray = if t < easy { 0.0 } else { 10.0 * rng.normal() }
+    Target("{t}", known[t] + stray, F64(10).powi(-rng.between(1, 8)), rank: 1 + t)
+  })
+
+  run = audited(knobs, targets, setting => sums(weights, setting))
+  for rank in 1..=easy {
+    expect error_at(rank, targets, run.compromise.readings) == 0.0
+  }
 }
