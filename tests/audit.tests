@@ -1,6 +1,9 @@
 // Runs a calibration, and checks every trial against the spec's rules with its own arithmetic.
 
-import calibrator { Calibrator, Knob, Measurement, Obstacle, Outcome, Report, Step, Target, Value }
+import calibrator {
+  Calibrator, CheckStep, Knob, Measurement, Obstacle, Outcome, Purpose, Report, Step, Target, Trial,
+  Value,
+}
 
 // Far more than any test needs, so a calibration that gets this far isn't going to end.
 const too_many_trials = 1000
@@ -25,6 +28,9 @@ pub fn report_of(knobs: [Knob], targets: [Target], measure: fn([F64]) -> List<F6
   report
 }
 
+// A trial, with the best and the compromise once it was recorded.
+data Entry { purpose: Purpose, measured: Measurement, best: Measurement, compromise: Measurement }
+
 // How large a search's next move may be. `shares` has the share of its range for each knob.
 type Limits { shares: List<F64>, largest_next_move: F64 = 1.0 }
 
@@ -35,108 +41,146 @@ type Check { names: List<Text>, setting: List<Value>, error: F64, limits: Limits
 data LastNudge { knob: Int, from: List<Value> }
 
 pub fn audited(knobs: [Knob], targets: [Target], measure: fn([F64]) -> List<F64>) -> Run {
-  unlimited = Limits { shares: knobs.map(_ => 1.0) }
-  var calibration = Calibrator(knobs, targets), limits = copy unlimited
-  var history = List<Measurement>(), checks = List<Check>(), check_count = 0
-  var seeking = copy unlimited, seek_count = 0, closest = F64.infinity()
-  var gave_up_at = List<Value>(), is_best_a_check = false, last_nudges = List<LastNudge>()
-  loop {
-    trial = copy match calibration.status {
-      :waiting(waiting) => waiting
-      :finished(outcome) => {
-        if outcome is :stuck(report) { audit_report(calibration, report, history, checks) }
-        audit_last_nudges(knobs, last_nudges, gave_up_at, outcome)
+  var calibration = Calibrator(knobs, targets), log = List<Entry>()
+  while calibration.status is :waiting(trial) {
+    expect calibration.trial_count < too_many_trials
+    expect (trial.purpose is :start) == (calibration.best is none)
+    audit_setting(knobs, trial)
+    log.push(recorded(edit calibration, trial, measure(trial.setting.map(value => F64(value)))))
+  }
 
-        compromise = calibration.compromise else panic("a trial has been recorded")
-        trial_count = calibration.trial_count
-        return Run { outcome, compromise, trial_count, seek_count, check_count, is_best_a_check }
-      }
-    }
+  :finished(outcome) = calibration.status else panic("no trial is waiting")
+  audit_order(targets, log)
+  audit_best(targets, log)
+  audit_compromise(targets, log)
+  audit_moves(knobs, targets, log)
+  audit_last_nudges(knobs, targets, log, outcome)
+  checks = audited_checks(knobs, targets, log)
+  if outcome is :stuck(report) {
+    audit_report(calibration, report, log.map(entry => entry.measured), checks)
+  }
 
-    expect calibration.trial_count < too_many_trials and trial.setting.size == knobs.size
-    for k, value in trial.setting {
-      expect knobs[k].low <= value <= knobs[k].high
-      expect (value - knobs[k].low) % knobs[k].increment == 0
-    }
+  last = log[log.size - 1]
+  Run {
+    outcome,
+    compromise: last.compromise,
+    trial_count: calibration.trial_count,
+    seek_count: log.count(entry => entry.purpose is :seek(_)),
+    check_count: log.count(entry => entry.purpose is :check(_)),
+    is_best_a_check: log.first_where(entry => entry.best == last.best)?.purpose is some(:check(_)),
+  }
+}
 
-    before = copy calibration.best
-    compromise_before = copy calibration.compromise
-    expect (trial.purpose is :start) == (before is none)
-    expect before is not none or trial.setting == knobs.map(knob => knob.start)
-    readings = measure(trial.setting.map(value => F64(value)))
-    calibration.record(readings)
-    best = calibration.best else panic("a trial has been recorded")
-    error = error_of(targets, readings)
-    expect (calibration.status is :finished(:calibrated(_))) == (error == 0.0)
+fn audit_setting(knobs: [Knob], trial: Trial) {
+  expect trial.setting.size == knobs.size
+  expect trial.purpose is not :start or trial.setting == knobs.map(knob => knob.start)
+  for k, value in trial.setting {
+    expect knobs[k].low <= value <= knobs[k].high
+    expect (value - knobs[k].low) % knobs[k].increment == 0
+  }
+}
 
-    is_better = before is none or (before is some(b) and error < error_of(targets, b.readings))
-    if is_better {
-      expect best.setting == trial.setting and best.readings == readings and best.error == error
+fn recorded(edit calibration: Calibrator, trial: Trial, readings: [F64]) -> Entry {
+  calibration.record(readings)
+  error = error_of(calibration.targets, readings)
+  expect (calibration.status is :finished(:calibrated(_))) == (error == 0.0)
+  Entry {
+    purpose: trial.purpose,
+    measured: Measurement { setting: trial.setting, readings, error },
+    best: calibration.best else panic("a trial has been recorded"),
+    compromise: calibration.compromise else panic("a trial has been recorded"),
+  }
+}
+
+// The search comes first, then any seeking, then checks of some targets, and then those of all.
+fn audit_order(targets: [Target], log: [Entry]) {
+  stages = log.map(entry => match entry.purpose {
+    :start | :nudge(_) | :move => 0
+    :seek(_) => 1
+    :check(aim) => if is_aimed_at_all(aim, targets) { 3 } else { 2 }
+  })
+
+  expect stages.is_sorted()
+  if log.any(entry => entry.purpose is :seek(_)) {
+    expect targets.any(target => target.rank != targets[0].rank)
+  }
+}
+
+fn is_aimed_at_all(aim: CheckStep, targets: [Target]) -> Bool {
+  aim.targets == List.filled_by(targets.size, t => t)
+}
+
+fn audit_best(targets: [Target], log: [Entry]) {
+  expect log[0].best == log[0].measured
+  for n in 1..log.size {
+    (before, entry) = (log[n - 1].best, log[n])
+    if entry.measured.error < error_of(targets, before.readings) {
+      expect entry.best == entry.measured
 
       // However the error is worked out, a trial that brings no reading closer can't be better.
-      expect before is none or (before is some(b) and is_any_closer(targets, readings, b.readings))
+      expect is_any_closer(targets, entry.measured.readings, before.readings)
     } else {
-      expect before == best
+      expect entry.best == before
     }
+  }
+}
 
-    measured = Measurement { setting: trial.setting, readings, error }
-    history.push(measured)
-    is_new_compromise = compromise_before is none
-      or (compromise_before is some(c) and is_ahead(targets, readings, c.readings))
-    expect calibration.compromise
-      == if is_new_compromise { some(measured) } else { compromise_before }
+fn audit_compromise(targets: [Target], log: [Entry]) {
+  var closest = F64.infinity()
+  for n, entry in log {
+    readings = entry.measured.readings
+    is_new = n == 0 or is_ahead(targets, readings, log[n - 1].compromise.readings)
+    expect entry.compromise == if is_new { entry.measured } else { log[n - 1].compromise }
 
     // Small losses never add up.
     closest = min(closest, first_distance(targets, readings))
-    expect calibration.compromise is some(kept)
-      and first_distance(targets, kept.readings) - closest <= 0.001
+    expect first_distance(targets, entry.compromise.readings) - closest <= 0.001
+  }
+}
 
-    if is_better { is_best_a_check = trial.purpose is :check(_) }
-    match trial.purpose {
-      :check(_) => check_count += 1
-      :seek(_) => seek_count += 1
-      :start | :nudge(_) | :move => {
-        expect seek_count == 0 and check_count == 0
-        gave_up_at = best.setting
-      }
-    }
-
-    from = before else continue
-    expect checks.is_empty() or trial.purpose is :check(_)
-    match trial.purpose {
-      :start => {}
-      :nudge(k) => limits.audit(knobs, from.setting, trial.setting, :nudge(k), is_better)
-      :move => limits.audit(knobs, from.setting, trial.setting, :move, is_better)
+// The search and seeking each keep to their own limits.
+fn audit_moves(knobs: [Knob], targets: [Target], log: [Entry]) {
+  var search = Limits(knobs), seeking = Limits(knobs)
+  for n in 1..log.size {
+    (best, compromise, tried) = (log[n - 1].best, log[n - 1].compromise, log[n].measured)
+    is_better = tried.error < error_of(targets, best.readings)
+    match log[n].purpose {
+      :nudge(k) => search.audit(knobs, best.setting, tried.setting, :nudge(k), is_better)
+      :move => search.audit(knobs, best.setting, tried.setting, :move, is_better)
       :seek(step) => {
-        expect check_count == 0 and targets.any(target => target.rank != targets[0].rank)
-        compromise = compromise_before else panic("a trial has been recorded")
-        seeking.audit(knobs, compromise.setting, trial.setting, step, is_new_compromise)
+        has_overtaken = is_ahead(targets, tried.readings, compromise.readings)
+        seeking.audit(knobs, compromise.setting, tried.setting, step, has_overtaken)
       }
-      :check(aim) if aim.targets == List.filled_by(targets.size, t => t) => {
-        :nudge(k) = aim.step else panic("no check moves toward all the targets")
-        limits.audit(knobs, from.setting, trial.setting, aim.step, is_better)
-        last_nudges.push(LastNudge { knob: k, from: from.setting })
-      }
-      :check(aim) => {
-        expect last_nudges.is_empty()
-        expect aim.targets.is_sorted()
-        aimed_at = aim.targets.map(t => targets[t])
-        names = names_by_rank(aimed_at)
-        if checks.last()?.names != names {
-          // No check is wasted on what's already known.
-          expect 0 < names.size < targets.size and checks.all(check => check.names != names)
-          expect not history[..history.size - 1].any(
-            earlier => meets(targets, names, earlier.readings)
-          )
-          at_start = error_of(aimed_at, aim.targets.map(t => from.readings[t]))
-          checks.push(Check { names, setting: from.setting, error: at_start, limits: unlimited })
-        }
-
-        own_error = error_of(aimed_at, aim.targets.map(t => readings[t]))
-        checks[checks.size - 1].audit(knobs, trial.setting, own_error, aim.step)
-      }
+      :check(aim) if is_aimed_at_all(aim, targets) =>
+        search.audit(knobs, best.setting, tried.setting, aim.step, is_better)
+      :start | :check(_) => {}
     }
   }
+}
+
+// Returns the checks that were aimed at just some of the targets.
+fn audited_checks(knobs: [Knob], targets: [Target], log: [Entry]) -> List<Check> {
+  var checks = List<Check>()
+  for n, entry in log {
+    :check(aim) = entry.purpose else continue
+    if is_aimed_at_all(aim, targets) { continue }
+    expect aim.targets.is_sorted()
+    aimed_at = aim.targets.map(t => targets[t])
+    names = names_by_rank(aimed_at)
+    if checks.last()?.names != names {
+      // No check is wasted on what's already known.
+      expect 0 < names.size < targets.size and checks.all(check => check.names != names)
+      expect not log[..n].any(earlier => meets(targets, names, earlier.measured.readings))
+      from = log[n - 1].best
+      at_start = error_of(aimed_at, aim.targets.map(t => from.readings[t]))
+      checks.push(Check { names, setting: from.setting, error: at_start, limits: Limits(knobs) })
+    }
+
+    own_error = error_of(aimed_at, aim.targets.map(t => entry.measured.readings[t]))
+    checks[checks.size - 1].audit(knobs, entry.measured.setting, own_error, aim.step)
+  }
+
+  checks
 }
 
 fn Check.audit(edit self, knobs: [Knob], setting: [Value], error: F64, step: Step) {
@@ -147,6 +191,8 @@ fn Check.audit(edit self, knobs: [Knob], setting: [Value], error: F64, step: Ste
     @error = error
   }
 }
+
+fn Limits.new(knobs: [Knob]) -> Limits { Limits { shares: knobs.map(_ => 1.0) } }
 
 fn Limits.audit(edit self, knobs: [Knob], from: [Value], to: [Value], step: Step, is_better: Bool) {
   size = size_of(knobs, from, to)
@@ -173,7 +219,10 @@ fn Limits.audit(edit self, knobs: [Knob], from: [Value], to: [Value], step: Step
 
 // Nudges inward come last. If no target is named, a close look at the increments may come before,
 // which takes the knobs in order.
-fn audit_last_nudges(knobs: [Knob], nudges: [LastNudge], gave_up_at: [Value], outcome: Outcome) {
+fn audit_last_nudges(knobs: [Knob], targets: [Target], log: [Entry], outcome: Outcome) {
+  nudges = last_nudges(targets, log)
+  searched = log.count(entry => entry.purpose is :start | :nudge(_) | :move)
+  gave_up_at = log[searched - 1].best.setting
   may_look_closely = not (outcome is :stuck(report) and not named_by(report).is_empty())
 
   // No limit goes by slopes that seeking or a check has left behind.
@@ -191,6 +240,18 @@ fn audit_last_nudges(knobs: [Knob], nudges: [LastNudge], gave_up_at: [Value], ou
       )
       and limits.all(k => inward.any(nudge => nudge.knob == k))
   })
+}
+
+fn last_nudges(targets: [Target], log: [Entry]) -> List<LastNudge> {
+  var nudges = List<LastNudge>()
+  for n, entry in log {
+    if entry.purpose is :check(aim) and is_aimed_at_all(aim, targets) {
+      :nudge(k) = aim.step else panic("no check moves toward all the targets")
+      nudges.push(LastNudge { knob: k, from: log[n - 1].best.setting })
+    }
+  }
+
+  nudges
 }
 
 fn are_once_each(nudges: [LastNudge]) -> Bool {
