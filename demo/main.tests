@@ -16,7 +16,7 @@ test "the lamp reaches 500 lux of white, and runs out of red before 950" {
   )
 }
 
-// From 0, 0, 0, one run in ten used to end stuck after a worse move of one increment.
+// From 0, 0, 0, a move of one increment is often worse, and that mustn't leave the run stuck.
 test "the lamp reaches a drawn color from the middle and from every corner" {
   targets = reachable_targets(each(0..100))
   corners = List.filled_by(8, n => [n % 2, n / 2 % 2, n / 4].map(bit => 255 * bit))

@@ -1,5 +1,5 @@
 #!/bin/sh
-# This rig takes about 15 s. It took 160 s when the planner had no limit on its work.
+# Guards the planner's limit on its work. This rig takes about 15 s with it, and 160 s without.
 set -e
 mkdir -p tmp
 stet build bench/many_knobs.stet -o tmp/many_knobs

@@ -1,6 +1,7 @@
 #!/bin/sh
 # These rigs end stuck. The first two take about 2 s and 13 s with their checks. The last has two
-# ranks, and takes about 7 s. It took 30 s when the ranked planner had the planner's limit.
+# ranks, and guards the ranked planner's lower limit on work. It takes about 7 s with that, and 30 s
+# with the planner's.
 set -e
 mkdir -p tmp
 stet build bench/many_knobs.stet -o tmp/stuck_knobs

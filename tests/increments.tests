@@ -111,7 +111,7 @@ fn bent_sums(weights: [List<F64>], power: F64, setting: [F64]) -> List<F64> {
   sums(weights, setting.map(value => 10.0 * (value / 10.0).pow(power)))
 }
 
-// README.md gives these rates. The ticket asks for 99% on linear rigs.
+// A conflict or a target out of reach mustn't hide coarse increments. README.md gives these rates.
 test "after other obstacles, the increments are blamed just when no setting meets the rest" {
   set_time_limit(120s)
   (most_knobs, power, percent_right) = each((3, 1.0, 99), (1, 2.2, 99), (3, 1.5, 90))

@@ -134,7 +134,7 @@ test "the taps give the right temperature, with nearly all the flow that it allo
   expect compromise.missed == ["flow"] and compromise.readings[0] >= 14.0
 }
 
-// At some flows the hot tap alone reads 60.00000000000001, and that used to win.
+// At some flows the hot tap alone reads 60.00000000000001, which mustn't outweigh the flow.
 test "taps that can't get hot enough still give any flow" {
   compromise = taps_compromise(F64(each(10..100)) / 10.0, 65.0)
   expect compromise.setting[1] == 0 and compromise.missed == ["temperature"]
@@ -298,7 +298,8 @@ fn Rig.can_improve_on(self, readings: [F64], rank: Int, gain: F64) -> Bool {
     and eased.can_meet(@targets.filter(target => target.rank <= rank).map(target => target.name))
 }
 
-// README.md gives these rates. The ticket asks for 99% of the first count, on linear rigs.
+// Seeking mustn't stop while a rank could still be met or brought closer. README.md gives the
+// rates.
 test "a compromise meets the first ranks that can be met, and leaves little to gain on any other" {
   set_time_limit(120s)
   (power, percent_loose) = each((1.0, 0), (2.2, 1))

@@ -199,7 +199,8 @@ fn shaped(shape: Int, x: F64) -> F64 {
   }
 }
 
-// The last two seeds once crept along for thousands of trials, each a tiny bit better.
+// The last two seeds offer thousands of moves that are each a tiny bit better, and it mustn't creep
+// along those.
 test "a hopeless rig with kinks, steps and waves is given up on in good time" {
   var rng = random.new(each(List.filled_by(60, seed => seed) + [13439, 16743]))
   is_ranked = each(false, true)
