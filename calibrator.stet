@@ -7,9 +7,9 @@ import ./src/knob
 import ./src/measurement
 import ./src/obstacles
 import ./src/report
+import ./src/status
 import ./src/strategy
 import ./src/target
-import ./src/trial
 
 pub type Value = knob.Value
 pub type Knob = knob.Knob
@@ -21,13 +21,13 @@ pub type BadTarget = target.BadTarget
 pub type TargetFault = target.TargetFault
 
 pub type Calibrator = calibration.Calibrator
-pub type Status = calibration.Status
-pub type Trial = trial.Trial
-pub type Purpose = trial.Purpose
-pub type CheckStep = trial.CheckStep
+pub type Status = status.Status
+pub type Trial = status.Trial
+pub type Purpose = status.Purpose
+pub type CheckStep = status.CheckStep
 pub type Step = strategy.Step
 pub type Measurement = measurement.Measurement
-pub type Outcome = calibration.Outcome
+pub type Outcome = status.Outcome
 pub type BadSetup = calibration.BadSetup
 pub type BadReadings = calibration.BadReadings
 

@@ -1,10 +1,11 @@
 // Laws about several trials. This file is only here for its proofs, and users can't import it.
 
-import ./src/calibration { Calibrator, Outcome }
+import ./src/calibration { Calibrator }
 import ./src/knob { Knob, Value, allows_all }
 import ./src/measurement { is_on_target }
 import ./src/ranks { meets_down_to }
 import ./src/reach { gap, is_half_or_less, scaled, trimmed, width_of }
+import ./src/status { Outcome }
 import ./src/target { Target }
 
 // After a move that's no better, the next move is at most half its size, however many nudges come

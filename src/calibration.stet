@@ -8,13 +8,8 @@ import ./ranks {
   are_equal, are_usable, gives_up_nothing_met, is_ahead, is_as_close_at_first, meets_down_to,
 }
 import ./reach { is_half_or_less }
-import ./report { Report }
+import ./status { Outcome, Status, Trial }
 import ./target { Target, error_of }
-import ./trial { Trial }
-
-pub type Outcome = calibrated(Measurement) | stuck(Report)
-
-pub type Status = waiting(Trial) | finished(Outcome)
 
 pub type BadSetup = no_knobs | no_targets | repeated_knob(Text) | repeated_target(Text)
 
@@ -334,11 +329,7 @@ pub fn Calibrator.record(edit self, readings: [F64]) fails BadReadings {
     }
   }
 
-  @status = match @course.next_trial(@knobs, @targets, best, compromise, @history) {
-    some(next) => :waiting(next)
-    none => :finished(:stuck(@course.report(@knobs, @targets, best, compromise, @history)))
-  }
-
+  @status = @course.next_status(@knobs, @targets, best, compromise, @history)
   @best = best
   @compromise = compromise
 }

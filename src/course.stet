@@ -7,11 +7,11 @@ import ./measurement { Measurement }
 import ./obstacles { is_fair_to_increments }
 import ./ranking { Ranking }
 import ./ranks { ranks_of }
-import ./report { Report, report_on }
+import ./report { report_on }
 import ./search { Search }
+import ./status { CheckStep, Purpose, Status, Trial }
 import ./strategy { Step }
 import ./target { Target }
-import ./trial { CheckStep, Purpose, Trial }
 
 // The search outlasts its stage, since each later one begins with its last slopes.
 pub type Course { pub readonly search: Search, pub readonly stage: Stage = :searching }
@@ -26,21 +26,20 @@ pub fn Course.new(knobs: [Knob], target_count: Size) -> Course {
   Course { search: Search(knobs, target_count) }
 }
 
-// Returns none once the last stage has ended. `history` has every trial.
-pub fn Course.next_trial(
+// Returns the next trial, or a report once the last stage has ended. `history` has every trial.
+pub fn Course.next_status(
   edit self,
   knobs: [Knob],
   targets: [Target],
   best: Measurement,
   compromise: Measurement,
   history: [Measurement],
-) -> Trial? {
+) -> Status {
   proved require @fits(knobs)
   proved require allows_all(knobs, best.setting) and allows_all(knobs, compromise.setting)
 
   claim @fits(knobs) and @comes_after(old self)
-  claim result is not none or @is_ready_to_report(history, targets)
-  claim if result is some(trial) {
+  claim if result is :waiting(trial) {
     allows_all(knobs, trial.setting)
       and trial.purpose is not :start
       and @stage.asks_for(trial.purpose)
@@ -50,12 +49,23 @@ pub fn Course.next_trial(
           and seeking.search.reach.covers(compromise.setting, trial.setting)))
   }
 
-  @search_on(knobs, targets, best)
-    else @seek_on(knobs, targets, compromise)
-    else @check_on(knobs, targets, best, history)
+  claim if result is :finished(outcome) {
+    outcome is :stuck(report)
+      and identical(report.best, best)
+      and report.compromise.is_of(compromise)
+      and report.is_accurate(knobs, targets)
+      and is_fair_to_increments(report.obstacles, knobs, targets, history)
+      and every obstacle in report.obstacles {
+        obstacle.is_upheld_by(history, targets) and obstacle.was_never_passed(history, targets)
+      }
+  }
+
+  if @search_on(knobs, targets, best) is some(trial) { return :waiting(trial) }
+  if @seek_on(knobs, targets, compromise) is some(trial) { return :waiting(trial) }
+  @check_on(knobs, targets, best, compromise, history)
 }
 
-// This and the next two return none if their stage is over or has just ended.
+// This and `seek_on` return none if their stage is over. When it ends, they begin the next.
 fn Course.search_on(edit self, knobs: [Knob], targets: [Target], best: Measurement) -> Trial? {
   if @stage is not :searching { return none }
   if @search.propose(knobs, targets, best) is some(attempt) {
@@ -92,12 +102,17 @@ fn Course.check_on(
   knobs: [Knob],
   targets: [Target],
   best: Measurement,
+  compromise: Measurement,
   history: [Measurement],
-) -> Trial? {
+) -> Status {
   :checking(inquiry) = edit @stage else panic("the earlier stages have ended")
-  next = try inquiry.propose(knobs, targets, best, history)
-  purpose = Purpose.check(CheckStep { targets: next.chosen, step: next.attempt.step })
-  Trial { setting: next.attempt.setting, purpose }
+  if inquiry.propose(knobs, targets, best, history) is some(next) {
+    purpose = Purpose.check(CheckStep { targets: next.chosen, step: next.attempt.step })
+    return :waiting(Trial { setting: next.attempt.setting, purpose })
+  }
+
+  obstacles = inquiry.obstacles(knobs, targets, history)
+  :finished(:stuck(report_on(knobs, targets, best, compromise, inquiry.survey.model, obstacles)))
 }
 
 // Gives the stage the result of its trial. `before` is the compromise while seeking, and otherwise
@@ -116,29 +131,6 @@ pub fn Course.learn(
     :seeking(seeking) => seeking.search.learn(knobs, targets, before, measured, step, is_better)
     :checking(inquiry) => inquiry.learn(knobs, targets, before, measured, step)
   }
-}
-
-pub fn Course.report(
-  self,
-  knobs: [Knob],
-  targets: [Target],
-  best: Measurement,
-  compromise: Measurement,
-  history: [Measurement],
-) -> Report {
-  proved require @fits(knobs) and @is_ready_to_report(history, targets)
-  proved require allows_all(knobs, best.setting) and allows_all(knobs, compromise.setting)
-
-  claim identical(result.best, best) and result.compromise.is_of(compromise)
-  claim result.is_accurate(knobs, targets)
-  claim is_fair_to_increments(result.obstacles, knobs, targets, history)
-  claim every obstacle in result.obstacles {
-    obstacle.is_upheld_by(history, targets) and obstacle.was_never_passed(history, targets)
-  }
-
-  :checking(inquiry) = @stage else panic("only the checks end in a report")
-  obstacles = inquiry.obstacles(knobs, targets, history)
-  report_on(knobs, targets, best, compromise, inquiry.survey.model, obstacles)
 }
 
 // The claims are written in these terms.
@@ -167,8 +159,4 @@ spec fn Course.comes_after(self, was: Course) -> Bool {
       or (@stage is :seeking(seeking) and identical(seeking.search.reach, earlier.search.reach))
     :checking(_) => @stage is :checking(_)
   }
-}
-
-spec fn Course.is_ready_to_report(self, history: [Measurement], targets: [Target]) -> Bool {
-  @stage is :checking(inquiry) and inquiry.is_upheld_by(history, targets)
 }

@@ -71,9 +71,9 @@ pub fn Inquiry.propose(
   }
 
   // The survey may have cleared some suspects. No move may follow it, so new ones go unchecked.
-  loop {
-    if @next_to_check(targets, history) is none { return none }
-  }
+  @drop_disproved(targets, history)
+  while @findings.size < targets.size { @findings.push(@next_finding(targets, history)) }
+  none
 }
 
 // Returns none once the stage has ended.
@@ -214,12 +214,7 @@ fn Inquiry.next_to_check(edit self, targets: [Target], history: [Measurement]) -
   claim @is_upheld_by(history, targets)
   claim identical(@stage, old @stage) and identical(@verdict, old @verdict)
 
-  // One check can happen to meet the targets of an earlier one. Later findings rest on that one.
-  disproved = @findings.find_where(finding => {
-    finding is :suspected(chosen) and has_met(history, targets, chosen)
-  })
-
-  if disproved is some(t) { @findings.truncate(t) }
+  @drop_disproved(targets, history)
   while @findings.size < targets.size {
     finding = @next_finding(targets, history)
     @findings.push(finding)
@@ -227,6 +222,15 @@ fn Inquiry.next_to_check(edit self, targets: [Target], history: [Measurement]) -
   }
 
   none
+}
+
+// One check can happen to meet the targets of an earlier one. Later findings rest on that one.
+fn Inquiry.drop_disproved(edit self, targets: [Target], history: [Measurement]) {
+  disproved = @findings.find_where(finding => {
+    finding is :suspected(chosen) and has_met(history, targets, chosen)
+  })
+
+  if disproved is some(t) { @findings.truncate(t) }
 }
 
 // The search itself was aimed at all the targets together.

@@ -1,6 +1,8 @@
-// A trial that the user is asked to make.
+// What a calibration gives its user: a trial to make, or the outcome.
 
 import ./knob { Value }
+import ./measurement { Measurement }
+import ./report { Report }
 import ./strategy { Step }
 
 // A setting to measure. It has a value for each knob, in the order that they were declared.
@@ -15,3 +17,7 @@ pub type Purpose = start | nudge(Int) | move | seek(Step) | check(CheckStep)
 
 // A nudge or a move that's aimed at just the targets at these positions.
 pub data CheckStep { targets: List<Int>, step: Step }
+
+pub type Outcome = calibrated(Measurement) | stuck(Report)
+
+pub type Status = waiting(Trial) | finished(Outcome)
