@@ -34,10 +34,16 @@ None.
   the knob's limit.
 - A knob with only one value is never nudged, and is reported at both limits, as not pressing.
 
-**The search**
+**Trials**
+- Every trial counts in `trial_count`, and one of any purpose can become the best, the compromise or
+  a success, or rule out an obstacle. A success has an error of 0.
+- If the calibration has already finished, `run` returns that outcome and measures nothing.
 - A trial that ties with the best counts as worse, so the earlier setting is kept.
+
+**The search**
 - The first move may go anywhere in range. After a better move, the next may be twice its size if
-  that's more than was allowed, and every knob may turn by at least one increment.
+  that's more than was allowed, and every knob may turn by at least one increment. Nothing else
+  raises a limit on moves.
 - After a worse move of one increment, that knob sits out of moves until one of finer knobs
   succeeds. If there are none, only nudges follow, even where a larger move would meet the targets.
 - A knob's first nudge is a sixteenth of its range, rounded up to whole increments. A nudge that
@@ -75,10 +81,13 @@ None.
 - Obstacles take the targets by rank, and then as declared. Missed targets are listed as declared.
 - A conflict of all the targets needs no check, since the search was aimed at those. If no knob has
   a second value, the first trial has tried everything, so there's no check at all.
-- A check starts from the best setting, with the knobs' whole ranges as its limits. It ends when it
-  meets its targets, or as the search would give up. No group of targets is checked twice.
+- A check starts from the best setting, with the knobs' whole ranges as its limits. They shrink by
+  what's worse for its own targets. It ends when it meets those, or as the search would give up. No
+  group of targets is checked twice.
 - If a target's own check fails, but trials have read both above and below it, the report says
-  `:unpredictable` in its place, once, and beside any other obstacles. It's still a remaining target.
+  `:unpredictable` in its place, once, and beside any other obstacles. It counts as remaining.
+- On linear equipment, a conflict's targets could be met without any one of them, if knobs could
+  stop between increments. Targets that the slopes say can be met aren't checked as suspects.
 - If a trial meets the targets that the slopes pointed to, the last of them is tried together with
   every earlier target that isn't to be given up. That conflict may have a target to spare.
 - Targets that could be met but for a thousandth of a tolerance may not be named as an obstacle.

@@ -1,6 +1,6 @@
 #!/bin/sh
-# Measures README.md's figures for many knobs, in about twenty minutes. Run it from the project's
-# top. The limits on time leave room for a slower machine.
+# Measures the figures for many knobs in MEASUREMENTS.md, in about twenty minutes. Run it from the
+# project's top. The limits on time leave room for a slower machine.
 set -e
 mkdir -p tmp
 stet build bench/many_knobs.stet -o tmp/many_knobs_slow

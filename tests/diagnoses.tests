@@ -9,7 +9,8 @@ import ./linear { sums }
 // Targets that can be brought within this many tolerances may count as no obstacle (NOTES.md).
 const nearly = 1.001
 
-// Whether each obstacle means what README.md says, and giving up their last names is enough.
+// Whether each obstacle means what README.md and NOTES.md say, and giving up their last names is
+// enough.
 fn Rig.bears_out(self, report: Report) -> Bool {
   var rest = @targets.map(target => target.name)
   for obstacle in report.obstacles {
@@ -57,7 +58,7 @@ test "a knob is pressing exactly when going past its limit would help" {
   expect pressing > 1000 and resting > 50
 }
 
-// The rest have a target to spare, or an obstacle missing. README.md gives these rates.
+// The rest have a target to spare, or an obstacle missing. MEASUREMENTS.md gives these rates.
 test "on a curved rig with fine increments, it's right to give up, and most reports say why" {
   (power, percent_right) = each((1.5, 87), (2.2, 81))
   stuck = stuck_rigs(fine, stray: 0.5, power: power)

@@ -66,7 +66,7 @@ fn drawn_knob(edit rng: random.Rng, span: Int) -> Knob {
   Knob("drive", 0, 1, Value.units(1_000_000_000 / span), Value(0.5) * rng.below(3))
 }
 
-// The second knob has a target of its own, which it can meet. README.md gives these rates.
+// The second knob has a target of its own, which it can meet. MEASUREMENTS.md gives these rates.
 test "on a curve, the increments are blamed if no setting would do, and not if one would" {
   set_time_limit(120s)
   (knob_count, percent_found) = each((1, 100), (2, 99))
@@ -111,7 +111,8 @@ fn bent_sums(weights: [List<F64>], power: F64, setting: [F64]) -> List<F64> {
   sums(weights, setting.map(value => 10.0 * (value / 10.0).pow(power)))
 }
 
-// A conflict or a target out of reach mustn't hide coarse increments. README.md gives these rates.
+// A conflict or a target out of reach mustn't hide coarse increments. MEASUREMENTS.md gives these
+// rates.
 test "after other obstacles, the increments are blamed just when no setting meets the rest" {
   set_time_limit(120s)
   (most_knobs, power, percent_right) = each((3, 1.0, 99), (1, 2.2, 99), (3, 1.5, 90))

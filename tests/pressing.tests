@@ -94,7 +94,7 @@ fn Rig.gains_past(self, limit: Limit, report: Report) -> Bool {
   error_of(@targets, readings_at(@curves, setting)) < at_limit
 }
 
-// README.md gives these rates. The noise is counted in tolerances.
+// MEASUREMENTS.md gives these rates. The noise is counted in tolerances.
 test "where readings rise and fall, is_pressing is seldom wrong, whichever trial was the best" {
   set_time_limit(120s)
   (increment, tolerance, noise, percent_wrong) =

@@ -298,7 +298,7 @@ fn Rig.can_improve_on(self, readings: [F64], rank: Int, gain: F64) -> Bool {
     and eased.can_meet(@targets.filter(target => target.rank <= rank).map(target => target.name))
 }
 
-// Seeking mustn't stop while a rank could still be met or brought closer. README.md gives the
+// Seeking mustn't stop while a rank could still be met or brought closer. MEASUREMENTS.md gives the
 // rates.
 test "a compromise meets the first ranks that can be met, and leaves little to gain on any other" {
   set_time_limit(120s)

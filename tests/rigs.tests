@@ -125,7 +125,7 @@ fn stuck_count(increments: [Value], target_count: Size, tolerance: F64, noise: F
   stuck
 }
 
-// The search is local, so it doesn't solve all of these. README.md gives the same rates.
+// The search is local, so it doesn't solve all of these. MEASUREMENTS.md gives the same rates.
 test "few hard lamps end stuck from the ends of their ranges" {
   expect stuck_count([0.25, 0.0001, 0.0001], 3, 0.001) <= 3
   expect stuck_count([0.1, 0.1, 0.1], 3, 0.01) <= 3
